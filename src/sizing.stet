@@ -1,0 +1,91 @@
+// Works out how much of a chemical one pulse gives, and how long that takes to pump.
+
+// Chlorine raises the free chlorine level, and acid lowers the pH.
+pub type Chemical = chlorine | acid
+
+// The limit is far beyond any pool, and is only there to keep the arithmetic in range.
+pub const max_ml = 1_000_000_000
+
+// A volume in milliliters.
+pub type Ml = Int where 0 <= it <= max_ml
+pub type PositiveMl = Int where 1 <= it <= max_ml
+
+// The highest levels that a probe in pool water can really show: 100 ppm, and pH 14.
+pub const max_chlorine_ppb = 100_000
+pub const max_ph_milli = 14_000
+
+// The state of the water, either measured or wanted.
+pub data Levels {
+  // Free chlorine in parts per billion, so 2 ppm is 2000.
+  chlorine_ppb: Int,
+  // pH in thousandths, so pH 7.4 is 7400.
+  ph_milli: Int,
+} where 0 <= chlorine_ppb <= max_chlorine_ppb and 0 <= ph_milli <= max_ph_milli
+
+// One chemical's pump, and the limits on what it gives.
+pub data Pump {
+  // How fast it pumps.
+  ml_per_minute: PositiveMl,
+  // The smallest volume that it can measure out. Every pulse is a multiple of this.
+  resolution_ml: PositiveMl,
+  // The volume that moves this pool by 1 ppm of chlorine, or by 1 pH. If in doubt, give less.
+  ml_per_unit: PositiveMl,
+  // The most that one pulse may give.
+  max_pulse_ml: PositiveMl,
+  // The most that may be given in any rolling hour. With 0, the pump never runs.
+  hourly_cap_ml: Ml,
+} where resolution_ml <= max_pulse_ml, "a pulse can't be smaller than the pump's resolution"
+
+// What kept a pulse from being any larger.
+pub type Limit = target | hourly_cap | max_pulse
+
+pub data PulseSize { ml: Ml, limit: Limit }
+
+// Returns how far the water is from its target, in thousandths of a unit, in the direction that
+// the chemical moves it. That's negative if the water is already past the target.
+pub fn shortfall(chemical: Chemical, measured: Levels, targets: Levels) -> i32 {
+  match chemical {
+    :chlorine => i32(targets.chlorine_ppb - measured.chlorine_ppb)
+    :acid => i32(measured.ph_milli - targets.ph_milli)
+  }
+}
+
+// Sizes a pulse to make up a shortfall, when the hourly cap has `room` left. A size of 0 means
+// that there's no pulse to give.
+pub fn Pump.size_pulse(self, shortfall: i32, room: Ml) -> PulseSize {
+  spec fits_target = result.ml * 1000 <= max(shortfall, 0) * @ml_per_unit
+  spec larger = result.ml + @resolution_ml
+
+  // **The size.** It's a whole number of the pump's steps, and within all three limits.
+  claim result.ml >= 0 and result.ml % @resolution_ml == 0
+  claim fits_target and result.ml <= room and result.ml <= @max_pulse_ml
+
+  // One more step would break the limit that's named, so it's rounded down by less than a step.
+  claim match result.limit {
+    :target => larger * 1000 > shortfall * @ml_per_unit
+    :hourly_cap => larger > room
+    :max_pulse => larger > @max_pulse_ml
+  }
+
+  needed = max(Int(shortfall), 0) * @ml_per_unit / 1000
+  steps = min(needed, min(room, @max_pulse_ml)) / @resolution_ml
+  ml = steps * @resolution_ml
+  limit: Limit = if needed < ml + @resolution_ml {
+    :target
+  } else if room < ml + @resolution_ml {
+    :hourly_cap
+  } else {
+    :max_pulse
+  }
+
+  PulseSize { ml, limit }
+}
+
+// Returns how long the pump takes to give a volume.
+pub fn Pump.run_time(self, ml: Ml) -> Duration {
+  // It's rounded down to a microsecond, so a pump that runs for this long never gives too much.
+  claim result.micros() * @ml_per_minute <= ml * 60_000_000
+  claim (result.micros() + 1) * @ml_per_minute > ml * 60_000_000
+
+  1m * ml / @ml_per_minute
+}

@@ -1,0 +1,55 @@
+const pump = Pump {
+  ml_per_minute: 120,
+  resolution_ml: 10,
+  ml_per_unit: 400,
+  max_pulse_ml: 305,
+  hourly_cap_ml: 1000,
+}
+
+test "chlorine is short below its target, and acid above its target" {
+  targets = Levels { chlorine_ppb: 2000, ph_milli: 7400 }
+  low = Levels { chlorine_ppb: 1500, ph_milli: 7100 }
+  high = Levels { chlorine_ppb: 2700, ph_milli: 7600 }
+  expect shortfall(:chlorine, low, targets) == 500 and shortfall(:acid, low, targets) == -300
+  expect shortfall(:chlorine, high, targets) == -700 and shortfall(:acid, high, targets) == 200
+}
+
+test "a pulse is rounded down to the pump's resolution" {
+  expect pump.size_pulse(500, 1000) == PulseSize { ml: 200, limit: :target }
+  expect pump.size_pulse(499, 1000) == PulseSize { ml: 190, limit: :target }
+  expect pump.size_pulse(24, 1000) == PulseSize { ml: 0, limit: :target }
+}
+
+test "water at or past its target gets nothing, even when the cap is used up" {
+  expect pump.size_pulse(each(0, -1, -100_000), each(0, 1000))
+    == PulseSize { ml: 0, limit: :target }
+}
+
+test "a pulse is cut to the largest allowed, and to what the cap has left" {
+  expect pump.size_pulse(2000, 1000) == PulseSize { ml: 300, limit: :max_pulse }
+  expect pump.size_pulse(2000, 129) == PulseSize { ml: 120, limit: :hourly_cap }
+  expect pump.size_pulse(2000, 9) == PulseSize { ml: 0, limit: :hourly_cap }
+}
+
+test "in a tie, the target is named first and then the cap" {
+  expect pump.size_pulse(750, 300) == PulseSize { ml: 300, limit: :target }
+  expect pump.size_pulse(2000, 300) == PulseSize { ml: 300, limit: :hourly_cap }
+}
+
+test "the run time follows from the rate, and is rounded down" {
+  expect pump.run_time(300) == 150s
+  expect Pump { ..pump, ml_per_minute: 7 }.run_time(1) == 8_571_428us
+}
+
+test "the largest numbers don't overflow" {
+  huge = Pump {
+    ml_per_minute: 1,
+    resolution_ml: 1,
+    ml_per_unit: max_ml,
+    max_pulse_ml: max_ml,
+    hourly_cap_ml: max_ml,
+  }
+
+  expect huge.size_pulse(max_chlorine_ppb, max_ml).ml == max_ml
+  expect huge.run_time(max_ml).seconds() == 60 * max_ml
+}
