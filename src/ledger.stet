@@ -1,0 +1,94 @@
+// Remembers what the pool has been given, and decides when it may have more, and how much.
+
+import ./sizing { Chemical, Ml }
+
+// A volume that went into the pool, or may have, at some time from `start` to `end`.
+pub data Dose { chemical: Chemical, ml: Ml, start: MonotonicTime, end: MonotonicTime }
+
+pub data Caps { chlorine: Ml, acid: Ml }
+
+pub fn Caps.of(self, chemical: Chemical) -> Ml {
+  match chemical {
+    :chlorine => @chlorine
+    :acid => @acid
+  }
+}
+
+// The total of a chemical in the hour that begins at `from`. A dose counts in full if any part of
+// it is in that hour, even just its first or last instant.
+pub spec fn given_in_hour(doses: [Dose], chemical: Chemical, from: MonotonicTime) -> Int {
+  doses.sum(dose => {
+    is_in_hour = dose.end >= from and dose.start - from <= 1h
+    if dose.chemical == chemical and is_in_hour { dose.ml } else { 0 }
+  })
+}
+
+pub type Ledger {
+  pub readonly caps: Caps,
+  pub readonly mixing_delay: Duration,
+  // When the latest dose ended.
+  pub readonly last_end: MonotonicTime? = none,
+  // The doses that may still count against a cap.
+  recent: List<Dose> = [],
+  // Every dose that there's ever been, which is what the rules are about.
+  pub readonly history: ProofOnly<List<Dose>> = proof_only([]),
+} where mixing_delay > 0s
+  // **The cap.**
+  claim every chemical: Chemical, from: MonotonicTime {
+    given_in_hour(@history, chemical, from) <= @caps.of(chemical)
+  }
+  // **The wait.**
+  claim every i in 1..@history.size { @history[i].start - @history[i - 1].end >= @mixing_delay }
+  // The stored fields agree with the history.
+  claim @last_end == @history.last()?.end
+  claim every dose in @history { @last_end is some(end) and dose.start <= dose.end <= end }
+  claim every dose in @recent { @last_end is some(end) and dose.start <= end }
+  claim every chemical: Chemical, from: MonotonicTime {
+    if @last_end is not some(end) or end - from <= 1h {
+      given_in_hour(@recent, chemical, from) == given_in_hour(@history, chemical, from)
+    }
+  }
+
+pub fn Ledger.new(caps: Caps, mixing_delay: Duration) -> Ledger {
+  require mixing_delay > 0s
+
+  Ledger { caps, mixing_delay }
+}
+
+fn still_counts(dose: Dose, now: MonotonicTime) -> Bool { now - dose.end <= 1h }
+
+// Whether the water had finished mixing by the time `age` before `now`.
+pub fn Ledger.had_mixed(self, now: MonotonicTime, age: Duration = 0s) -> Bool {
+  claim result
+    == (@last_end is not some(end)
+      or (now - end).micros() >= @mixing_delay.micros() + max(age.micros(), 0))
+
+  end = @last_end else return true
+  now - end >= @mixing_delay and now - end - @mixing_delay >= age
+}
+
+// Returns how much of a chemical a dose that starts `now` may give.
+pub fn Ledger.room(self, chemical: Chemical, now: MonotonicTime) -> Ml {
+  proved require @had_mixed(now)
+
+  // It's all that the last hour has left of the cap, so nothing is held back.
+  claim result == @caps.of(chemical) - given_in_hour(@history, chemical, now - 1h)
+
+  used = @recent.sum(dose => {
+    if dose.chemical == chemical and still_counts(dose, now) { dose.ml } else { 0 }
+  })
+
+  Ml.of(@caps.of(chemical) - used) else panic("no hour is over its cap")
+}
+
+pub fn Ledger.record(edit self, dose: Dose) {
+  proved require dose.start <= dose.end and @had_mixed(dose.start)
+  proved require dose.ml <= @room(dose.chemical, dose.start)
+  claim @history == old @history + [dose]
+  claim @caps == old @caps and @mixing_delay == old @mixing_delay
+
+  @recent.push(dose)
+  @recent.retain(each => still_counts(each, dose.end))
+  @last_end = dose.end
+  @history = proof_only(@history + [dose])
+}
