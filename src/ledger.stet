@@ -67,6 +67,12 @@ pub fn Ledger.had_mixed(self, now: MonotonicTime, age: Duration = 0s) -> Bool {
   now - end >= @mixing_delay and now - end - @mixing_delay >= age
 }
 
+// Returns how long it is from `now` until the water has mixed, or 0 if it already has.
+pub fn Ledger.mixing_left(self, now: MonotonicTime) -> Duration {
+  end = @last_end else return 0s
+  max(@mixing_delay - (now - end), 0s)
+}
+
 // Returns how much of a chemical a dose that starts `now` may give.
 pub fn Ledger.room(self, chemical: Chemical, now: MonotonicTime) -> Ml {
   proved require @had_mixed(now)

@@ -1,0 +1,93 @@
+// Gets a reading that can be trusted, by waiting until the dosed water has reached the sensors.
+
+import tasks
+import ./ledger { Ledger }
+import ./sizing { Levels, max_chlorine_ppb, max_ph_milli }
+
+// What the sensors show. The numbers aren't limited here, so that a broken probe's can be passed
+// on as they are. They end the cycle with `impossible_reading`.
+pub data Reading {
+  // Free chlorine in parts per billion, from 0 to 100,000.
+  chlorine_ppb: Int,
+  // pH in thousandths, from 0 to 14,000.
+  ph_milli: Int,
+  // How long ago the pool was in this state, at most. Count the water's trip to the probes, their
+  // response time, and the time since they were last sampled.
+  age: Duration,
+}
+
+// The pool's chlorine and pH probes.
+pub port Sensors {
+  // Returns the latest reading, or `fault` with the reason that there's none, such as no flow.
+  read() readonly within forever -> reading(Reading) | fault(Text)
+    guarded claim if result is :reading(reading) {
+      0 <= reading.chlorine_ppb <= max_chlorine_ppb
+        and 0 <= reading.ph_milli <= max_ph_milli
+        and reading.age >= 0s
+    }
+}
+
+// Why the sensors couldn't be used.
+pub type SensorProblem =
+  // They reported this fault.
+  | fault(Text)
+  // A level was outside its physical range, or the age was negative.
+  | impossible_reading
+  // A reading was older than `max_reading_age`.
+  | stale_reading
+  // They didn't answer within `callback_timeout`.
+  | no_answer
+
+pub data Canceled {}
+
+// Levels that already show the effect of every dose, and the time when they were asked for.
+pub data Trusted { levels: Levels, at: MonotonicTime }
+
+// Sleeps through what's left of the mixing delay, and then reads until the sensors have caught up.
+pub fn read_trusted(ledger: Ledger, max_age: Duration, timeout: Duration) -> Trusted {
+  // **The reading.** The answer is the sensors' latest, and it's of water that had mixed.
+  claim if succeeds {
+    last Sensors.read returned :reading(reading)
+      and result.levels.chlorine_ppb == reading.chlorine_ppb
+      and result.levels.ph_milli == reading.ph_milli
+      and reading.age <= max_age
+      and ledger.had_mixed(result.at, reading.age)
+  }
+
+  claim if succeeds { last Clock.monotonic returned now and result.at == now }
+  claim before Sensors.read { last Clock.monotonic returned now and ledger.had_mixed(now) }
+
+  loop {
+    // The time is taken first, since a slow answer would otherwise look newer than it is.
+    now = Clock.monotonic()
+    if not ledger.had_mixed(now) {
+      sleep(ledger.mixing_left(now))
+      continue
+    }
+
+    Reading { chlorine_ppb, ph_milli, age } = read(timeout)
+    if age > max_age { fail SensorProblem.stale_reading }
+    if ledger.had_mixed(now, age) {
+      return Trusted { levels: Levels { chlorine_ppb, ph_milli }, at: now }
+    }
+
+    // The pool has mixed by now, and the sensors are this far behind it.
+    sleep(age)
+  }
+}
+
+fn read(timeout: Duration) -> Reading {
+  match tasks.limit_waits(timeout, () => Sensors.read()) {
+    :reading(reading) => reading
+    :fault(why) => fail SensorProblem.fault(why)
+    :malformed => fail SensorProblem.impossible_reading
+    :timed_out | :canceled => {
+      if tasks.is_canceled() { fail Canceled {} }
+      fail SensorProblem.no_answer
+    }
+  }
+}
+
+fn sleep(time: Duration) {
+  if tasks.sleep(time) is not :woke { fail Canceled {} }
+}
