@@ -6,4 +6,4 @@
 3. **The wait.** No pulse starts until the previous pulse's mixing delay has passed, whichever chemical that was.
 4. **The reading.** A pulse is sized only from a reading that's physically possible, and of water that the previous pulse has had time to reach.
 5. **The log.** Every pump run that's started is logged once, as finished or aborted.
-6. **The pump.** A pump whose run didn't finish is switched off.
+6. **The pump.** A pump is switched off after every run, however the run ended.

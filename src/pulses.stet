@@ -1,0 +1,123 @@
+// Runs a pump for one pulse, and sees that it's switched off, counted and logged however it ends.
+
+import tasks
+import ./ledger { Dose, Ledger }
+import ./sizing { Chemical, Limit, Ml, PulseSize }
+
+// The two dosing pumps.
+pub port Pumps {
+  // Gives `ml` and no more, which takes `time` at the pump's rate, and returns once that's over.
+  // Returns `fault` with the reason if the pump couldn't finish.
+  run(chemical: Chemical, ml: Ml, time: Duration) within forever -> done | fault(Text)
+
+  // Switches a pump off before it returns. It's called after every run, so it has to be harmless
+  // when the pump is already off.
+  stop(chemical: Chemical)
+}
+
+// Where each pulse is written as it ends. Unlike a cycle's report, this still gets the pulse if
+// the cycle's future is dropped, or another callback returns an error or panics.
+pub port PulseLog {
+  record(pulse: Pulse)
+}
+
+// One run of a pump.
+pub data Pulse {
+  chemical: Chemical,
+  // What the pump was asked for. All of it counts against the cap, even if the run was aborted.
+  ml: Ml,
+  started: Moment,
+  outcome: Outcome,
+}
+
+// Why a pulse stopped.
+pub type Outcome =
+  // The pump gave all that it was asked for, which this limit had set.
+  | finished(Limit)
+  // The pump may have given any part of what it was asked for.
+  | aborted(AbortReason)
+
+pub type AbortReason =
+  // The pump reported this fault.
+  | pump_fault(Text)
+  // The pump hadn't finished `callback_timeout` after it should have.
+  | timed_out
+  // The cycle was canceled, as it is when its future is dropped.
+  | canceled
+  // A pump's callback returned an error, panicked or gave an invalid answer.
+  | callback_failed
+
+// A pump run that has begun. Every path has to end it with `close`. If the controller's own error
+// tears the call down first, no path runs, and the fields' cleanups do the job instead.
+unique type OpenRun { unlogged: Unlogged, running: Running } must finish
+
+unique type Running { chemical: Chemical } cleanup Pumps.stop(chemical)
+
+unique type Unlogged { chemical: Chemical, ml: Ml, started: Moment }
+  cleanup PulseLog.record(Pulse { chemical, ml, started, outcome: :aborted(:callback_failed) })
+
+fn OpenRun.new(chemical: Chemical, ml: Ml) -> OpenRun {
+  // Cleanups run newest first, and the pump should be off before the log is written.
+  unlogged = Unlogged { chemical, ml, started: Clock.now() }
+  OpenRun { unlogged, running: Running { chemical } }
+}
+
+fn OpenRun.close(take self, take outcome: Outcome) -> Pulse {
+  OpenRun { unlogged, running } = take self
+  _ = take running  // This stops the pump.
+
+  pulse = Pulse { chemical: unlogged.chemical, ml: unlogged.ml, started: unlogged.started, outcome }
+  unlogged.cancel_cleanup()
+  as_cleanup(() => PulseLog.record(pulse))
+  pulse
+}
+
+// A pulse that was decided on at the time `at`, and takes `time` to pump.
+pub data Plan { chemical: Chemical, size: PulseSize, time: Duration, at: MonotonicTime }
+
+// Gives a pulse that the ledger allows. The pump gets `grace` beyond its time to say that it's
+// done.
+pub fn give(edit ledger: Ledger, plan: Plan, grace: Duration) -> Pulse {
+  proved require ledger.had_mixed(plan.at)
+  proved require plan.size.ml <= ledger.room(plan.chemical, plan.at)
+
+  // The pump is run once, as planned.
+  claim Pumps.run.calls.size == 1
+  claim before Pumps.run(chemical, ml, time) {
+    chemical == plan.chemical and ml == plan.size.ml and time == plan.time
+  }
+
+  // **The pump** and **the log.**
+  claim after Pumps.run(chemical) returned _ { Pumps.stop(chemical) called }
+  claim if succeeds {
+    PulseLog.record.calls.map(call => call.args.pulse) == [result]
+  }
+
+  claim result.chemical == plan.chemical and result.ml == plan.size.ml
+  claim (result.outcome is :finished(_)) == (Pumps.run returned :done)
+  claim if result.outcome is :finished(limit) { limit == plan.size.limit }
+
+  // The ledger counts it in full, up to a time when the pump had stopped.
+  claim ledger.last_end is some(end)
+    and ledger.history
+      == old ledger.history
+        + [Dose { chemical: plan.chemical, ml: plan.size.ml, start: plan.at, end }]
+  claim after Pumps.stop returned _ {
+    last Clock.monotonic returned now and ledger.last_end is some(end) and end >= now
+  }
+
+  claim ledger.caps == old ledger.caps and ledger.mixing_delay == old ledger.mixing_delay
+
+  Plan { chemical, size, time, at } = plan
+  run = OpenRun(chemical, size.ml)
+  answer = tasks.limit_waits(time + grace, () => Pumps.run(chemical, size.ml, time))
+  pulse = run.close(match answer {
+    :done => :finished(size.limit)
+    :fault(why) => :aborted(:pump_fault(why))
+    :timed_out | :canceled => :aborted(if tasks.is_canceled() { :canceled } else { :timed_out })
+    :malformed => :aborted(:callback_failed)
+  })
+
+  ledger.record(Dose { chemical, ml: size.ml, start: at, end: max(at, Clock.monotonic()) })
+  pulse
+}
