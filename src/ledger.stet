@@ -80,11 +80,16 @@ pub fn Ledger.room(self, chemical: Chemical, now: MonotonicTime) -> Ml {
   // It's all that the last hour has left of the cap, so nothing is held back.
   claim result == @caps.of(chemical) - given_in_hour(@history, chemical, now - 1h)
 
-  used = @recent.sum(dose => {
-    if dose.chemical == chemical and still_counts(dose, now) { dose.ml } else { 0 }
-  })
+  var room = @caps.of(chemical)
+  for at, dose in @recent {
+    invariant room == @caps.of(chemical) - given_in_hour(@recent[..at], chemical, now - 1h)
 
-  Ml.of(@caps.of(chemical) - used) else panic("no hour is over its cap")
+    if dose.chemical == chemical and still_counts(dose, now) {
+      room = Ml.of(room - dose.ml) else panic("no hour is over its cap")
+    }
+  }
+
+  room
 }
 
 pub fn Ledger.record(edit self, dose: Dose) {

@@ -1,0 +1,160 @@
+import sim
+import tasks
+import ./src/sensors { Reading }
+import ./src/sizing { Ml }
+
+const settings = Settings {
+  chlorine: Pump {
+    ml_per_minute: 100,
+    resolution_ml: 10,
+    ml_per_unit: 500,
+    max_pulse_ml: 300,
+    hourly_cap_ml: 1000,
+  },
+  acid: Pump {
+    ml_per_minute: 50,
+    resolution_ml: 5,
+    ml_per_unit: 1000,
+    max_pulse_ml: 150,
+    hourly_cap_ml: 400,
+  },
+  mixing_delay: 10m,
+  max_reading_age: 30m,
+  callback_timeout: 5s,
+  max_pulses: 20,
+}
+
+const targets = Levels { chlorine_ppb: 2000, ph_milli: 7400 }
+
+// What the pool saw of a pump's run. It has no end until the pump is switched off.
+data Run { chemical: Chemical, ml: Int, start: MonotonicTime, end: MonotonicTime? = none }
+
+// A pool in which a run shows nothing for the whole mixing delay, and then all of its effect. The
+// sensors are `lag` behind that. If they're stuck, they show the first levels forever.
+shared type FakePool {
+  chlorine_ppb: Int = 2000,
+  ph_milli: Int = 7400,
+  lag: Duration = 0s,
+  is_stuck: Bool = false,
+  runs: List<Run> = [],
+}
+
+fn FakePool.total(self, chemical: Chemical, mixed_by: MonotonicTime) -> Int {
+  @runs
+    .filter(run => run.chemical == chemical and run.end is some(end) and end + 10m <= mixed_by)
+    .sum(run => run.ml)
+}
+
+FakePool is Sensors {
+  fn read(self) -> Sensors.read {
+    then = if @is_stuck { MonotonicTime.distant_past() } else { Clock.monotonic() - @lag }
+    :reading(Reading {
+      chlorine_ppb: @chlorine_ppb + 2 * @total(:chlorine, then),
+      ph_milli: @ph_milli - @total(:acid, then),
+      age: @lag,
+    })
+  }
+}
+
+FakePool is Pumps {
+  fn run(edit self, chemical: Chemical, ml: Ml, time: Duration) -> Pumps.run {
+    @runs.push(Run { chemical, ml, start: Clock.monotonic() })
+    Sim.delay(time.ms())
+    :done
+  }
+
+  fn stop(edit self, chemical: Chemical) {
+    for edit run in @runs {
+      if run.chemical == chemical and run.end is none { run.end = Clock.monotonic() }
+    }
+  }
+}
+
+with Sensors, Pumps = FakePool {}
+
+fn new_doser(chosen: Settings = settings) -> Doser { Doser(chosen) }
+
+fn Report.summary(self) -> Text {
+  lines = @pulses.map(pulse => "{pulse.chemical} {pulse.ml} {pulse.outcome}")
+  (lines + ["{@ending}"]).join(", ")
+}
+
+test "water that's at or past its targets gets nothing" {
+  Sensors.chlorine_ppb = each(1981, 2000, 9000)
+  Sensors.ph_milli = each(7404, 7400, 6000)
+  var doser = new_doser()
+  expect doser.dose(targets).summary() == "nothing_needed"
+  expect Pumps.run never called
+}
+
+test "the chemicals take turns up to their targets, however far the sensors lag" {
+  Sensors.chlorine_ppb = 1210
+  Sensors.ph_milli = 7622
+  Sensors.lag = each(0s, 1s, 4m, 30m)
+  var doser = new_doser()
+  report = doser.dose(targets)
+  expect report.summary()
+    == "acid 150 finished(max_pulse), chlorine 300 finished(max_pulse), "
+      + "acid 70 finished(target), chlorine 90 finished(target), nothing_needed"
+  expect Pumps.run.calls.map(call => call.args.time) == [3m, 3m, 84s, 54s]
+  expect PulseLog.record.calls.map(call => call.args.pulse) == report.pulses
+}
+
+test "stuck sensors get the cap and no more, until the hour has rolled on" {
+  sim.set_max_delay(0ms)
+  Sensors.chlorine_ppb = 0
+  Sensors.is_stuck = true
+  var doser = new_doser()
+  expect doser.dose(targets).summary()
+    == "chlorine 300 finished(max_pulse), ".repeat(3)
+      + "chlorine 100 finished(hourly_cap), hourly_cap"
+
+  // It's now minute 50, and the first pulse ended in minute 3.
+  _ = tasks.sleep(13m)
+  expect doser.dose(targets).summary() == "hourly_cap"
+  _ = tasks.sleep(1s)
+  expect doser.dose(targets).pulses[0].ml == 300
+}
+
+test "a chemical that's capped doesn't hold up the other" {
+  Sensors.chlorine_ppb = 1000
+  Sensors.ph_milli = 8000
+  var doser = new_doser(Settings { ..settings, acid: Pump { ..settings.acid, hourly_cap_ml: 0 } })
+  expect doser.dose(targets).summary()
+    == "chlorine 300 finished(max_pulse), chlorine 200 finished(target), hourly_cap"
+}
+
+test "a cycle ends at its limit on pulses, and the next takes up the turns" {
+  Sensors.chlorine_ppb = 1800
+  Sensors.ph_milli = 7600
+  var doser = new_doser(Settings { ..settings, max_pulses: 1 })
+  expect doser.dose(targets).summary() == "acid 150 finished(max_pulse), pulse_limit"
+  expect doser.dose(targets).summary() == "chlorine 100 finished(target), pulse_limit"
+  expect doser.dose(targets).summary() == "acid 50 finished(target), nothing_needed"
+}
+
+test "an aborted pulse ends the cycle, and the next cycle waits for it to mix" {
+  Sensors.ph_milli = 7450
+  Pumps.run.answer_next(:fault("jammed"))
+  var doser = new_doser()
+  expect doser.dose(targets).summary() == `acid 50 aborted(pump_fault("jammed")), pulse_aborted`
+
+  aborted_at = Clock.monotonic()
+  expect doser.dose(targets).summary() == "acid 50 finished(target), nothing_needed"
+  expect Pumps.runs[0].start - aborted_at >= 10m
+}
+
+test "the pulses so far are reported when the sensors fail" {
+  Sensors.read.answer_next(:reading(Reading { chlorine_ppb: 2000, ph_milli: 7450, age: 0s }))
+  Sensors.read.answer_next(:malformed)
+  var doser = new_doser()
+  expect doser.dose(targets).summary()
+    == "acid 50 finished(target), sensors_failed(impossible_reading)"
+}
+
+test "the pulses so far are reported when the cycle is canceled as they mix" {
+  Sensors.ph_milli = 7450
+  var doser = new_doser()
+  report = tasks.limit_waits(5m, () => doser.dose(targets))
+  expect report.summary() == "acid 50 finished(target), canceled"
+}
