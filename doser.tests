@@ -51,7 +51,7 @@ FakePool is Sensors {
     :reading(Reading {
       chlorine_ppb: @chlorine_ppb + 2 * @total(:chlorine, then),
       ph_milli: @ph_milli - @total(:acid, then),
-      age: @lag,
+      age_ms: @lag.ms(),
     })
   }
 }
@@ -145,7 +145,7 @@ test "an aborted pulse ends the cycle, and the next cycle waits for it to mix" {
 }
 
 test "the pulses so far are reported when the sensors fail" {
-  Sensors.read.answer_next(:reading(Reading { chlorine_ppb: 2000, ph_milli: 7450, age: 0s }))
+  Sensors.read.answer_next(:reading(Reading { chlorine_ppb: 2000, ph_milli: 7450, age_ms: 0 }))
   Sensors.read.answer_next(:malformed)
   var doser = new_doser()
   expect doser.dose(targets).summary()

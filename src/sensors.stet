@@ -11,9 +11,9 @@ pub data Reading {
   chlorine_ppb: Int,
   // pH in thousandths, from 0 to 14,000.
   ph_milli: Int,
-  // How long ago the pool was in this state, at most. Count the water's trip to the probes, their
-  // response time, and the time since they were last sampled.
-  age: Duration,
+  // How many milliseconds ago the pool was in this state, at most. Count the water's trip to the
+  // probes, their response time, and the time since they were last sampled.
+  age_ms: Int,
 }
 
 // The pool's chlorine and pH probes.
@@ -23,7 +23,7 @@ pub port Sensors {
     guarded claim if result is :reading(reading) {
       0 <= reading.chlorine_ppb <= max_chlorine_ppb
         and 0 <= reading.ph_milli <= max_ph_milli
-        and reading.age >= 0s
+        and reading.age_ms >= 0
     }
 }
 
@@ -50,8 +50,8 @@ pub fn read_trusted(ledger: Ledger, max_age: Duration, timeout: Duration) -> Tru
     last Sensors.read returned :reading(reading)
       and result.levels.chlorine_ppb == reading.chlorine_ppb
       and result.levels.ph_milli == reading.ph_milli
-      and reading.age <= max_age
-      and ledger.had_mixed(result.at, reading.age)
+      and Duration.from_ms(reading.age_ms) <= max_age
+      and ledger.had_mixed(result.at, Duration.from_ms(reading.age_ms))
   }
 
   claim if succeeds { last Clock.monotonic returned now and result.at == now }
@@ -65,7 +65,8 @@ pub fn read_trusted(ledger: Ledger, max_age: Duration, timeout: Duration) -> Tru
       continue
     }
 
-    Reading { chlorine_ppb, ph_milli, age } = read(timeout)
+    Reading { chlorine_ppb, ph_milli, age_ms } = read(timeout)
+    age = Duration.from_ms(age_ms)
     if age > max_age { fail SensorProblem.stale_reading }
     if ledger.had_mixed(now, age) {
       return Trusted { levels: Levels { chlorine_ppb, ph_milli }, at: now }

@@ -8,7 +8,7 @@ FakeSensors is Sensors {
   fn read(self) -> Sensors.read {
     Sim.delay(@takes_ms)
     age = if @frozen_at is some(then) { Clock.monotonic() - then } else { @lag }
-    :reading(Reading { chlorine_ppb: 1500, ph_milli: 7600, age })
+    :reading(Reading { chlorine_ppb: 1500, ph_milli: 7600, age_ms: age.ms() })
   }
 }
 
@@ -55,7 +55,17 @@ test "sensors that froze just before the water mixed are given up on, after few 
 }
 
 test "a reading that's too old is refused" {
-  Sensors.lag = 5m + 1us
+  Sensors.lag = 5m + 1ms
+  expect seconds_to_trust() fails SensorProblem.stale_reading
+}
+
+test "the largest age that a host can give is just another stale reading" {
+  Sensors.read.answer_next(:reading(Reading {
+    chlorine_ppb: 0,
+    ph_milli: 0,
+    age_ms: Int.max_value(),
+  }))
+
   expect seconds_to_trust() fails SensorProblem.stale_reading
 }
 
