@@ -1,0 +1,28 @@
+//! Runs one dosing cycle on a simulated pool that's low on chlorine and high in pH.
+
+use controller::{settings, Pool, TARGETS};
+use stet_doser::{
+    stet::{block_on, BoxError},
+    Doser, Pulse, PulseLog,
+};
+
+struct Printer;
+
+impl PulseLog for Printer {
+    fn record(&mut self, pulse: Pulse) -> Result<(), BoxError> {
+        println!("{:?} {} ml: {:?}", pulse.chemical, pulse.ml, pulse.outcome);
+        Ok(())
+    }
+}
+
+fn main() -> Result<(), BoxError> {
+    let pool = Pool::new(1210, 7622);
+    println!("Before: {:?}", pool.levels());
+
+    let mut doser = Doser::new(&settings())?;
+    let report = block_on(doser.dose(&TARGETS, &mut Printer, &pool, &pool))?;
+
+    println!("{:?} after {} pulses", report.ending, report.pulses.len());
+    println!("After: {:?}", pool.levels());
+    Ok(())
+}

@@ -1,0 +1,142 @@
+//! Whole cycles, on the real clock.
+
+use controller::{settings, Pool, MIXING_DELAY, SENSOR_LAG, TARGETS};
+use stet_doser::{
+    stet::{block_on, BoxError, Micros},
+    *,
+};
+
+#[derive(Default)]
+struct Log(Vec<Pulse>);
+
+impl PulseLog for Log {
+    fn record(&mut self, pulse: Pulse) -> Result<(), BoxError> {
+        self.0.push(pulse);
+        Ok(())
+    }
+}
+
+fn new_doser() -> Doser {
+    Doser::new(&settings()).unwrap()
+}
+
+/// Sensors that always give the same reading.
+struct Stuck(Reading);
+
+impl Sensors for Stuck {
+    async fn read(&self) -> Result<SensorsRead, BoxError> {
+        Ok(SensorsRead::Reading(self.0.clone()))
+    }
+}
+
+fn stuck_at(chlorine_ppb: i64, ph_milli: i64, age_ms: i64) -> Stuck {
+    Stuck(Reading {
+        chlorine_ppb,
+        ph_milli,
+        age_ms,
+    })
+}
+
+#[test]
+fn a_lagging_pool_is_dosed_up_to_its_targets_and_not_past_them() {
+    let (pool, mut log) = (Pool::new(1210, 7622), Log::default());
+    let report = block_on(new_doser().dose(&TARGETS, &mut log, &pool, &pool)).unwrap();
+
+    assert_eq!(report.ending, Ending::NothingNeeded);
+    assert_eq!(
+        pool.levels(),
+        Levels {
+            chlorine_ppb: 1990,
+            ph_milli: 7402
+        }
+    );
+    assert_eq!(report.pulses, log.0);
+    let runs = pool.runs();
+    assert_eq!(
+        runs.iter().map(|run| run.ml).collect::<Vec<_>>(),
+        [150, 300, 70, 90]
+    );
+    for pair in runs.windows(2) {
+        assert!(pair[1].start >= pair[0].end.unwrap() + MIXING_DELAY + SENSOR_LAG);
+    }
+}
+
+#[test]
+fn stuck_sensors_get_the_caps_and_no_more_over_several_cycles() {
+    let (pool, sensors, mut doser) = (Pool::new(0, 9000), stuck_at(0, 9000, 0), new_doser());
+    for _ in 0..3 {
+        let report = block_on(doser.dose(&TARGETS, &mut Log::default(), &pool, &sensors)).unwrap();
+        assert_eq!(report.ending, Ending::HourlyCap);
+    }
+
+    let total = |chemical| -> i64 {
+        pool.runs()
+            .iter()
+            .filter(|run| run.chemical == chemical)
+            .map(|run| run.ml)
+            .sum()
+    };
+    assert_eq!(
+        (total(Chemical::Chlorine), total(Chemical::Acid)),
+        (1000, 400)
+    );
+}
+
+#[test]
+fn an_impossible_reading_ends_the_cycle_and_leaves_the_doser_usable() {
+    let (pool, mut doser) = (Pool::new(0, 0), new_doser());
+    let mut ending = |sensors: Stuck| {
+        let targets = Levels {
+            chlorine_ppb: 0,
+            ph_milli: 14_000,
+        };
+        block_on(doser.dose(&targets, &mut Log::default(), &pool, &sensors))
+            .unwrap()
+            .ending
+    };
+
+    for (chlorine, ph, age) in [
+        (-1, 7400, 0),
+        (100_001, 7400, 0),
+        (2000, -1, 0),
+        (2000, 14_001, 0),
+        (2000, 7400, -1),
+        (i64::MIN, i64::MAX, 0),
+    ] {
+        let impossible = Ending::SensorsFailed(SensorProblem::ImpossibleReading);
+        assert_eq!(ending(stuck_at(chlorine, ph, age)), impossible);
+    }
+    let stale = Ending::SensorsFailed(SensorProblem::StaleReading);
+    assert_eq!(ending(stuck_at(2000, 7400, i64::MAX)), stale);
+
+    assert_eq!(ending(stuck_at(0, 0, 0)), Ending::NothingNeeded);
+    assert_eq!(ending(stuck_at(100_000, 14_000, 0)), Ending::NothingNeeded);
+    assert!(pool.runs().is_empty());
+}
+
+#[test]
+fn bad_settings_and_targets_are_refused() {
+    let mistakes: [fn(&mut Settings); 8] = [
+        |s| s.mixing_delay = Micros(0),
+        |s| s.max_reading_age = Micros(-1),
+        |s| s.callback_timeout = Micros(0),
+        |s| s.max_pulses = 0,
+        |s| s.acid.ml_per_minute = 0,
+        |s| s.acid.resolution_ml = 0,
+        |s| s.chlorine.hourly_cap_ml = -1,
+        |s| s.chlorine.max_pulse_ml = s.chlorine.resolution_ml - 1,
+    ];
+    for mistake in mistakes {
+        let mut settings = settings();
+        mistake(&mut settings);
+        assert!(Doser::new(&settings).is_err(), "{settings:?}");
+    }
+
+    let pool = Pool::new(0, 9000);
+    let targets = Levels {
+        chlorine_ppb: 2000,
+        ph_milli: 74_000,
+    };
+    assert!(block_on(new_doser().dose(&targets, &mut Log::default(), &pool, &pool)).is_err());
+    assert!(pool.runs().is_empty());
+}
