@@ -49,6 +49,14 @@ pub type Ending =
   // The cycle was canceled between pulses.
   | canceled
 
+// What a new doser may assume about the time before it.
+pub type PastHour =
+  // Nothing was dosed in the last hour, and nothing is still mixing.
+  | nothing_dosed
+  // Anything may have been, as after a crash or a restart. The doser takes both caps to have just
+  // been used up, so it gives nothing for an hour.
+  | unknown
+
 // Doses one pool. It remembers the last hour's pulses from one cycle to the next, so keep the same
 // one for as long as the controller runs.
 pub type Doser {
@@ -61,13 +69,25 @@ pub type Doser {
   claim @ledger.caps.chlorine == @settings.chlorine.hourly_cap_ml
   claim @ledger.caps.acid == @settings.acid.hourly_cap_ml
   claim @ledger.mixing_delay == @settings.mixing_delay
-  claim every method { @settings == old @settings }
+  claim every method {
+    @settings == old @settings and @ledger.unknown_until == old @ledger.unknown_until
+  }
 
-export fn Doser.new(settings: Settings) -> Doser {
+// Call this when both pumps are off.
+export fn Doser.new(settings: Settings, past_hour: PastHour) -> Doser {
   claim result.settings == settings
+  claim match past_hour {
+    :nothing_dosed => result.ledger.unknown_until is none
+    :unknown => last Clock.monotonic returned now and result.ledger.unknown_until == now
+  }
 
   caps = Caps { chlorine: settings.chlorine.hourly_cap_ml, acid: settings.acid.hourly_cap_ml }
-  Doser { settings, ledger: Ledger(caps, settings.mixing_delay) }
+  unknown_until: MonotonicTime? = match past_hour {
+    :nothing_dosed => none
+    :unknown => Clock.monotonic()
+  }
+
+  Doser { settings, ledger: Ledger(caps, settings.mixing_delay, unknown_until) }
 }
 
 // Runs one dosing cycle. It reads the sensors, gives a pulse, sleeps through the mixing delay and

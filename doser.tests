@@ -72,7 +72,7 @@ FakePool is Pumps {
 
 with Sensors, Pumps = FakePool {}
 
-fn new_doser(chosen: Settings = settings) -> Doser { Doser(chosen) }
+fn new_doser(chosen: Settings = settings) -> Doser { Doser(chosen, :nothing_dosed) }
 
 fn Report.summary(self) -> Text {
   lines = @pulses.map(pulse => "{pulse.chemical} {pulse.ml} {pulse.outcome}")
@@ -157,4 +157,23 @@ test "the pulses so far are reported when the cycle is canceled as they mix" {
   var doser = new_doser()
   report = tasks.limit_waits(5m, () => doser.dose(targets))
   expect report.summary() == "acid 50 finished(target), canceled"
+}
+
+test "after a restart, nothing is given for an hour" {
+  sim.set_max_delay(0ms)
+  Sensors.ph_milli = 7450
+  var doser = Doser(settings, :unknown)
+  expect doser.dose(targets).summary() == "hourly_cap"  // This sleeps through one mixing delay.
+  _ = tasks.sleep(50m)
+  expect doser.dose(targets).summary() == "hourly_cap"
+  _ = tasks.sleep(1ms)
+  expect doser.dose(targets).summary() == "acid 50 finished(target), nothing_needed"
+}
+
+test "after a restart, a mixing delay of over an hour is waited out too" {
+  Sensors.ph_milli = 7450
+  restarted = Clock.monotonic()
+  var doser = Doser(Settings { ..settings, mixing_delay: 3h }, :unknown)
+  expect doser.dose(targets).summary() == "acid 50 finished(target), nothing_needed"
+  expect Pumps.runs[0].start - restarted >= 3h
 }

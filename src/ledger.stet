@@ -26,8 +26,10 @@ pub spec fn given_in_hour(doses: [Dose], chemical: Chemical, from: MonotonicTime
 pub type Ledger {
   pub readonly caps: Caps,
   pub readonly mixing_delay: Duration,
-  // When the latest dose ended.
-  pub readonly last_end: MonotonicTime? = none,
+  // If it's set, doses that aren't in this ledger may have been given up to this time.
+  pub readonly unknown_until: MonotonicTime?,
+  // When the latest dose ended, or may have.
+  pub readonly last_end: MonotonicTime?,
   // The doses that may still count against a cap.
   recent: List<Dose> = [],
   // Every dose that there's ever been, which is what the rules are about.
@@ -39,8 +41,14 @@ pub type Ledger {
   }
   // **The wait.**
   claim every i in 1..@history.size { @history[i].start - @history[i - 1].end >= @mixing_delay }
+  // Both rules hold across a restart, whatever was given before it.
+  claim if @unknown_until is some(restart) {
+    every dose in @history {
+      dose.start - restart >= @mixing_delay and (dose.start - restart > 1h or dose.ml == 0)
+    }
+  }
   // The stored fields agree with the history.
-  claim @last_end == @history.last()?.end
+  claim @last_end == (@history.last()?.end else @unknown_until)
   claim every dose in @history { @last_end is some(end) and dose.start <= dose.end <= end }
   claim every dose in @recent { @last_end is some(end) and dose.start <= end }
   claim every chemical: Chemical, from: MonotonicTime {
@@ -49,10 +57,14 @@ pub type Ledger {
     }
   }
 
-pub fn Ledger.new(caps: Caps, mixing_delay: Duration) -> Ledger {
+pub fn Ledger.new(
+  caps: Caps,
+  mixing_delay: Duration,
+  unknown_until: MonotonicTime? = none,
+) -> Ledger {
   require mixing_delay > 0s
 
-  Ledger { caps, mixing_delay }
+  Ledger { caps, mixing_delay, unknown_until, last_end: unknown_until }
 }
 
 fn still_counts(dose: Dose, now: MonotonicTime) -> Bool { now - dose.end <= 1h }
@@ -77,8 +89,16 @@ pub fn Ledger.mixing_left(self, now: MonotonicTime) -> Duration {
 pub fn Ledger.room(self, chemical: Chemical, now: MonotonicTime) -> Ml {
   proved require @had_mixed(now)
 
-  // It's all that the last hour has left of the cap, so nothing is held back.
-  claim result == @caps.of(chemical) - given_in_hour(@history, chemical, now - 1h)
+  // It's all that the last hour has left of the cap, so nothing is held back. If part of that
+  // hour is unknown, the cap may have been used up then.
+  claim result
+    == if @unknown_until is some(restart) and now - restart <= 1h {
+      0
+    } else {
+      @caps.of(chemical) - given_in_hour(@history, chemical, now - 1h)
+    }
+
+  if @unknown_until is some(restart) and now - restart <= 1h { return 0 }
 
   var room = @caps.of(chemical)
   for at, dose in @recent {
@@ -97,6 +117,7 @@ pub fn Ledger.record(edit self, dose: Dose) {
   proved require dose.ml <= @room(dose.chemical, dose.start)
   claim @history == old @history + [dose]
   claim @caps == old @caps and @mixing_delay == old @mixing_delay
+  claim @unknown_until == old @unknown_until
 
   @recent.push(dose)
   @recent.retain(each => still_counts(each, dose.end))

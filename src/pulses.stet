@@ -107,6 +107,7 @@ pub fn give(edit ledger: Ledger, plan: Plan, grace: Duration) -> Pulse {
   }
 
   claim ledger.caps == old ledger.caps and ledger.mixing_delay == old ledger.mixing_delay
+  claim ledger.unknown_until == old ledger.unknown_until
 
   Plan { chemical, size, time, at } = plan
   run = OpenRun(chemical, size.ml)

@@ -3,7 +3,7 @@
 use controller::{settings, Pool, TARGETS};
 use stet_doser::{
     stet::{block_on, BoxError},
-    Doser, Pulse, PulseLog,
+    Doser, PastHour, Pulse, PulseLog,
 };
 
 struct Printer;
@@ -19,7 +19,8 @@ fn main() -> Result<(), BoxError> {
     let pool = Pool::new(1210, 7622);
     println!("Before: {:?}", pool.levels());
 
-    let mut doser = Doser::new(&settings())?;
+    // This pool is new. A real controller that has just started would say `PastHour::Unknown`.
+    let mut doser = Doser::new(&settings(), PastHour::NothingDosed)?;
     let report = block_on(doser.dose(&TARGETS, &mut Printer, &pool, &pool))?;
 
     println!("{:?} after {} pulses", report.ending, report.pulses.len());

@@ -17,7 +17,7 @@ impl PulseLog for Log {
 }
 
 fn new_doser() -> Doser {
-    Doser::new(&settings()).unwrap()
+    Doser::new(&settings(), PastHour::NothingDosed).unwrap()
 }
 
 /// Sensors that always give the same reading.
@@ -129,7 +129,10 @@ fn bad_settings_and_targets_are_refused() {
     for mistake in mistakes {
         let mut settings = settings();
         mistake(&mut settings);
-        assert!(Doser::new(&settings).is_err(), "{settings:?}");
+        assert!(
+            Doser::new(&settings, PastHour::NothingDosed).is_err(),
+            "{settings:?}"
+        );
     }
 
     let pool = Pool::new(0, 9000);
@@ -138,5 +141,14 @@ fn bad_settings_and_targets_are_refused() {
         ph_milli: 74_000,
     };
     assert!(block_on(new_doser().dose(&targets, &mut Log::default(), &pool, &pool)).is_err());
+    assert!(pool.runs().is_empty());
+}
+
+#[test]
+fn a_doser_that_has_just_restarted_gives_nothing() {
+    let pool = Pool::new(0, 9000);
+    let mut doser = Doser::new(&settings(), PastHour::Unknown).unwrap();
+    let report = block_on(doser.dose(&TARGETS, &mut Log::default(), &pool, &pool)).unwrap();
+    assert_eq!(report.ending, Ending::HourlyCap);
     assert!(pool.runs().is_empty());
 }

@@ -85,7 +85,7 @@ impl PulseLog for &Rig {
 }
 
 fn new_doser(settings: Settings) -> Doser {
-    Doser::new(&settings).unwrap()
+    Doser::new(&settings, PastHour::NothingDosed).unwrap()
 }
 
 #[test]
