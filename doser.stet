@@ -2,10 +2,13 @@
 
 must only panic explicitly
 
-import ./src/ledger { Caps, Ledger }
+import ./src/ledger { Caps, Dose, Ledger }
 import ./src/pulses { Plan, Pulse, PulseLog, Pumps }
-import ./src/sensors { Canceled, SensorProblem, Sensors, Trusted }
-import ./src/sizing { Chemical, Levels, Pump }
+import ./src/sensors { Canceled, Reading, SensorProblem, Sensors, Trusted }
+import ./src/sizing { Chemical, Levels, Ml, Pump }
+
+// A pump is only ever run by the one function that counts and logs the run.
+claim never uses Pumps.run except [pulses.give]
 
 // What the doser has to know about one pool.
 pub data Settings {
@@ -93,8 +96,72 @@ export fn Doser.new(settings: Settings, past_hour: PastHour) -> Doser {
 // Runs one dosing cycle. It reads the sensors, gives a pulse, sleeps through the mixing delay and
 // reads again, until there's nothing more that it should or may give. It's safe to drop the future.
 export fn Doser.dose(edit self, targets: Levels) waits -> Report {
+  // **The cap** and **the wait** are claims of the ledger, which gets exactly the runs that are
+  // made.
+  claim volumes(@ledger.history) == volumes(old @ledger.history) + runs_made()
+
+  // **The size.** The volume that the pump is given doesn't overshoot from the latest reading.
+  claim before Pumps.run(chemical, ml, time) {
+    pump = (old self).settings.pump(chemical)
+    last Sensors.read returned :reading(reading)
+      and 0 < ml <= pump.max_pulse_ml
+      and ml % pump.resolution_ml == 0
+      and ml * 1000 <= needed_microliters((old self).settings, chemical, reading, targets)
+      and time == pump.run_time(ml)
+  }
+
+  // **The wait** and **the reading,** as the clock saw them. Since any pump was stopped, there's
+  // been time for the water to mix, and then to reach the sensors.
+  claim before Pumps.run {
+    last Sensors.read returned :reading(reading)
+      and last Clock.monotonic returned now
+      and (old @ledger).had_mixed(now, Duration.from_ms(reading.age_ms))
+      and after Pumps.stop returned _ {
+        any Clock.monotonic returned stopped {
+          now - stopped - (old @settings).mixing_delay >= Duration.from_ms(reading.age_ms)
+        }
+      }
+  }
+
+  // **The log** and **the pump.**
+  claim result.pulses.map(pulse => (pulse.chemical, pulse.ml)) == runs_made()
+  claim if succeeds {
+    PulseLog.record.calls.map(call => call.args.pulse) == result.pulses
+  }
+
+  claim after Pumps.run(chemical) returned _ { Pumps.stop(chemical) called }
+  claim result.pulses.size <= @settings.max_pulses
+
+  // It doesn't say that the water is fine while another step of either pump would fit.
+  claim if result.ending is :nothing_needed {
+    last Sensors.read returned :reading(reading) and every chemical: Chemical {
+      needed_microliters(@settings, chemical, reading, targets)
+        < @settings.pump(chemical).resolution_ml * 1000
+    }
+  }
+
+  // Nor does it blame a cap unless some chemical is needed and has no room for a step.
+  claim if result.ending is :hourly_cap {
+    last Sensors.read returned :reading(reading)
+      and last Clock.monotonic returned now
+      and (@is_held_back(:chlorine, reading, targets, now)
+        or @is_held_back(:acid, reading, targets, now))
+  }
+
   var log = List<Pulse>()
   loop {
+    invariant volumes(@ledger.history) == volumes(old @ledger.history) + runs_made()
+    invariant log.map(pulse => (pulse.chemical, pulse.ml)) == runs_made()
+    invariant PulseLog.record.calls.map(call => call.args.pulse) == log
+    invariant log.size <= @settings.max_pulses and @settings == old @settings
+    invariant if old @ledger.last_end is some(first) {
+      @ledger.last_end is some(end) and end >= first
+    }
+
+    invariant after Pumps.stop returned _ {
+      any Clock.monotonic returned stopped { @ledger.last_end is some(end) and end >= stopped }
+    }
+
     trusted = sensors.read_trusted(
       @ledger, @settings.max_reading_age, @settings.callback_timeout,
     ) catch e {
@@ -118,6 +185,38 @@ export fn Doser.dose(edit self, targets: Levels) waits -> Report {
     log.push(pulse)
     if pulse.outcome is :aborted(_) { return Report { pulses: log, ending: :pulse_aborted } }
   }
+}
+
+spec fn runs_made() -> [(Chemical, Ml)] {
+  Pumps.run.calls.map(call => (call.args.chemical, call.args.ml))
+}
+
+spec fn volumes(doses: [Dose]) -> [(Chemical, Ml)] { doses.map(dose => (dose.chemical, dose.ml)) }
+
+// The exact volume that would bring a reading to its target. It's negative if that's been passed.
+spec fn needed_microliters(
+  settings: Settings,
+  chemical: Chemical,
+  reading: Reading,
+  targets: Levels,
+) -> Int {
+  match chemical {
+    :chlorine => (targets.chlorine_ppb - reading.chlorine_ppb) * settings.chlorine.ml_per_unit
+    :acid => (reading.ph_milli - targets.ph_milli) * settings.acid.ml_per_unit
+  }
+}
+
+spec fn Doser.is_held_back(
+  self,
+  chemical: Chemical,
+  reading: Reading,
+  targets: Levels,
+  now: MonotonicTime,
+) -> Bool {
+  step = @settings.pump(chemical).resolution_ml
+  needed_microliters(@settings, chemical, reading, targets) >= step * 1000
+    and @ledger.had_mixed(now)
+    and @ledger.room(chemical, now) < step
 }
 
 type Decision = give(Plan) | end(Ending)
