@@ -1,6 +1,7 @@
 // Doses a pool with chlorine and acid in pulses, for a controller that's written in Rust.
 
-must only panic explicitly
+// A panic would close the doser, and lose what it knows of the last hour.
+must not panic
 
 import ./src/ledger { Caps, Dose, Ledger }
 import ./src/pulses { Plan, Pulse, PulseLog, Pumps }

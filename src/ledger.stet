@@ -100,12 +100,14 @@ pub fn Ledger.room(self, chemical: Chemical, now: MonotonicTime) -> Ml {
 
   if @unknown_until is some(restart) and now - restart <= 1h { return 0 }
 
-  var room = @caps.of(chemical)
+  var room: Ml = @caps.of(chemical)
   for at, dose in @recent {
     invariant room == @caps.of(chemical) - given_in_hour(@recent[..at], chemical, now - 1h)
 
     if dose.chemical == chemical and still_counts(dose, now) {
-      room = Ml.of(room - dose.ml) else panic("no hour is over its cap")
+      prove given_in_hour(@recent[..at + 1], chemical, now - 1h)
+        <= given_in_hour(@recent, chemical, now - 1h)
+      room -= dose.ml
     }
   }
 
