@@ -36,6 +36,8 @@ shared type FakePool {
   ph_milli: Int = 7400,
   lag: Duration = 0s,
   is_stuck: Bool = false,
+  // How many of the next runs report a fault, though they give their whole volume.
+  jams: Int = 0,
   runs: List<Run> = [],
 }
 
@@ -47,6 +49,7 @@ fn FakePool.total(self, chemical: Chemical, mixed_by: MonotonicTime) -> Int {
 
 FakePool is Sensors {
   fn read(self) -> Sensors.read {
+    if sim.should_fail("read") { return :fault("no flow") }
     then = if @is_stuck { MonotonicTime.distant_past() } else { Clock.monotonic() - @lag }
     :reading(Reading {
       chlorine_ppb: @chlorine_ppb + 2 * @total(:chlorine, then),
@@ -60,7 +63,9 @@ FakePool is Pumps {
   fn run(edit self, chemical: Chemical, ml: Ml, time: Duration) -> Pumps.run {
     @runs.push(Run { chemical, ml, start: Clock.monotonic() })
     Sim.delay(time.ms())
-    :done
+    if @jams == 0 { return :done }
+    @jams -= 1
+    :fault("jammed")
   }
 
   fn stop(edit self, chemical: Chemical) {
@@ -176,4 +181,84 @@ test "after a restart, a mixing delay of over an hour is waited out too" {
   var doser = Doser(Settings { ..settings, mixing_delay: 3h }, :unknown)
   expect doser.dose(targets).summary() == "acid 50 finished(target), nothing_needed"
   expect Pumps.runs[0].start - restarted >= 3h
+}
+
+// Checks the rules from the pool's side, with the limits written out again.
+fn expect_no_harm() {
+  runs = Pumps.runs
+  for at, run in runs {
+    end = run.end else panic("a pump was left on")
+    expect run.ml > 0 and run.ml % (if run.chemical is :chlorine { 10 } else { 5 }) == 0
+    if runs.get(at + 1) is some(next) { expect next.start - end >= 10m }
+
+    // The fullest hours are among those that begin as a run ends.
+    given = runs[at..]
+      .filter(later => later.chemical == run.chemical and later.start <= end + 1h)
+      .sum(later => later.ml)
+    expect given <= if run.chemical is :chlorine { 1000 } else { 400 }
+  }
+
+  logged = PulseLog.record.calls.map(call => (call.args.pulse.chemical, call.args.pulse.ml))
+  expect logged == Pumps.run.calls.map(call => (call.args.chemical, call.args.ml))
+}
+
+fn expect_no_overshoot() {
+  expect Pumps.chlorine_ppb + 2 * Pumps.total(:chlorine, MonotonicTime.distant_future()) <= 2000
+  expect Pumps.ph_milli - Pumps.total(:acid, MonotonicTime.distant_future()) >= 7400
+}
+
+type Event = cycle | cancel_after(u8) | idle(u8) | lag(u8) | jam | restart
+type Events = List<Event> where it.size <= 20
+
+test "no run of events harms the pool" (events: Events, is_stuck: Bool, low: u8, high: u8) {
+  Sensors.chlorine_ppb = 2000 - 7 * Int(low)
+  Sensors.ph_milli = 7400 + 7 * Int(high)
+  Sensors.is_stuck = is_stuck
+  var doser = new_doser()
+  for event in events {
+    match event {
+      :cycle => _ = doser.dose(targets)
+      :cancel_after(n) => _ = tasks.limit_waits(10s * n, () => doser.dose(targets))
+      :idle(n) => _ = tasks.sleep(30s * n)
+      :lag(n) => Sensors.lag = 10s * n
+      :jam => Pumps.jams += 1
+      :restart => doser = Doser(settings, :unknown)
+    }
+  }
+
+  expect_no_harm()
+  if not is_stuck { expect_no_overshoot() }
+}
+
+test "lost calls and late answers don't harm the pool, and it gets to its targets afterward" {
+  Sensors.chlorine_ppb = 1500
+  Sensors.ph_milli = 7500
+  Sensors.lag = 2m
+  var doser = new_doser()
+
+  // A late request would start a pump after its `stop`, which `Pumps.stop` rules out. The library
+  // couldn't tell that from a request that was lost.
+  simulate(except: [:late_request], () => { _ = doser.dose(targets) })
+
+  _ = tasks.sleep(2h)
+  expect doser.dose(targets).ending is :nothing_needed
+  expect Pumps.total(:chlorine, Clock.monotonic()) == 250
+  expect Pumps.total(:acid, Clock.monotonic()) == 100
+  expect_no_harm()
+}
+
+test "a week of cycles on stuck sensors stays within the caps, and uses most of them" {
+  Sensors.chlorine_ppb = 0
+  Sensors.ph_milli = 9000
+  Sensors.is_stuck = true
+  end = Clock.monotonic() + 7 * 24h
+  var doser =
+    new_doser(Settings { ..settings, chlorine: Pump { ..settings.chlorine, max_pulse_ml: 600 } })
+  while Clock.monotonic() < end {
+    _ = doser.dose(targets)
+    _ = tasks.sleep(1m)
+  }
+
+  expect_no_harm()
+  expect Pumps.total(:chlorine, end) > 7 * 24 * 750 and Pumps.total(:acid, end) > 7 * 24 * 300
 }

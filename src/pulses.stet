@@ -10,8 +10,8 @@ pub port Pumps {
   // Returns `fault` with the reason if the pump couldn't finish.
   run(chemical: Chemical, ml: Ml, time: Duration) within forever -> done | fault(Text)
 
-  // Switches a pump off before it returns. It's called after every run, so it has to be harmless
-  // when the pump is already off.
+  // Switches a pump off before it returns, and cancels any command that's still on its way there.
+  // It's called after every run, so it has to be harmless when the pump is already off.
   stop(chemical: Chemical)
 }
 
