@@ -30,6 +30,9 @@ pub data Settings {
     max_pulses >= 1, "max_pulses has to be at least 1"
 
 fn Settings.pump(self, chemical: Chemical) -> Pump {
+  // Other claims call this, so they wouldn't notice if it mixed the pumps up.
+  claim result == if chemical is :chlorine { @chlorine } else { @acid }
+
   match chemical {
     :chlorine => @chlorine
     :acid => @acid
@@ -98,8 +101,9 @@ export fn Doser.new(settings: Settings, past_hour: PastHour) -> Doser {
 // reads again, until there's nothing more that it should or may give. It's safe to drop the future.
 export fn Doser.dose(edit self, targets: Levels) waits -> Report {
   // **The cap** and **the wait** are claims of the ledger, which gets exactly the runs that are
-  // made.
+  // made, each from a time that the clock had already shown.
   claim volumes(@ledger.history) == volumes(old @ledger.history) + runs_made()
+  claim before pulses.give(_, plan) { last Clock.monotonic returned now and plan.at == now }
 
   // **The size.** The volume that the pump is given doesn't overshoot from the latest reading.
   claim before Pumps.run(chemical, ml, time) {

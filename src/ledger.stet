@@ -8,6 +8,9 @@ pub data Dose { chemical: Chemical, ml: Ml, start: MonotonicTime, end: Monotonic
 pub data Caps { chlorine: Ml, acid: Ml }
 
 pub fn Caps.of(self, chemical: Chemical) -> Ml {
+  // The cap's claim calls this, so it wouldn't notice if this mixed the caps up.
+  claim result == if chemical is :chlorine { @chlorine } else { @acid }
+
   match chemical {
     :chlorine => @chlorine
     :acid => @acid
