@@ -77,7 +77,7 @@ impl Pool {
 
     /// The levels that the sensors show now.
     pub fn levels(&self) -> Levels {
-        let mut levels = self.first.clone();
+        let mut levels = self.first;
         for run in self.runs.borrow().iter() {
             if matches!(run.end, Some(end) if end.elapsed() >= MIXING_DELAY + SENSOR_LAG) {
                 match run.chemical {

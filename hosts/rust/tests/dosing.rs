@@ -25,7 +25,7 @@ struct Stuck(Reading);
 
 impl Sensors for Stuck {
     async fn read(&self) -> Result<SensorsRead, BoxError> {
-        Ok(SensorsRead::Reading(self.0.clone()))
+        Ok(SensorsRead::Reading(self.0))
     }
 }
 
