@@ -115,6 +115,18 @@ export fn Doser.dose(edit self, targets: Levels) waits -> Report {
       and time == pump.run_time(ml)
   }
 
+  // One more step would break the limit that's logged as the reason that the pulse stopped.
+  claim before pulses.give(book, plan) {
+    pump = (old self).settings.pump(plan.chemical)
+    larger = plan.size.ml + pump.resolution_ml
+    last Sensors.read returned :reading(reading) and match plan.size.limit {
+      :target =>
+        larger * 1000 > needed_microliters((old self).settings, plan.chemical, reading, targets)
+      :hourly_cap => book.had_mixed(plan.at) and larger > book.room(plan.chemical, plan.at)
+      :max_pulse => larger > pump.max_pulse_ml
+    }
+  }
+
   // **The wait** and **the reading,** as the clock saw them. Since any pump was stopped, there's
   // been time for the water to mix, and then to reach the sensors.
   claim before Pumps.run {
