@@ -1,5 +1,11 @@
 # Notes
 
+## Open questions
+- **Is an hour without dosing acceptable after a restart?** The spec doesn't say what survives one. The library saves nothing, so with `PastHour::Unknown` it takes both caps to be used up. A controller that restarts more often than hourly never doses.
+- **Is the sensors' lag part of the mixing delay?** The spec gives only the one delay. Here each reading states its own age, which is waited on top of it. A controller whose mixing delay already covers the lag can report an age of 0.
+- **Are the extra settings right?** The spec's list isn't enough to size a pulse or to end a cycle, so there are also `ml_per_unit`, `max_pulse_ml`, `max_reading_age`, `callback_timeout` and `max_pulses`.
+- **Can a pump run on when its callback hangs?** The cap counts what was asked for. A pump with no cutoff of its own could run for `callback_timeout` longer before it's stopped, and that isn't counted.
+
 ## Rules that must always hold
 1. **The cap.** In any rolling hour, the pool gets no more of a chemical than its cap, whatever the sensors say.
 2. **The size.** A pulse is never negative, is rounded down to the pump's resolution, and is never more than it takes to reach the target.
@@ -7,3 +13,15 @@
 4. **The reading.** A pulse is sized only from a reading that's physically possible, and of water that the previous pulse has had time to reach.
 5. **The log.** Every pump run that's started is logged once, as finished or aborted.
 6. **The pump.** A pump is switched off after every run, however the run ended.
+
+## Other rules
+- An aborted pulse counts in full against the cap, is followed by a full mixing delay, and ends its cycle.
+- A pulse counts against its cap until more than an hour after its pump was stopped.
+- A cycle doesn't wait for a cap to free up. It goes on with the other chemical, and then ends with `HourlyCap`.
+- If both chemicals are needed they take turns, also from one cycle to the next, and acid goes first.
+- Nothing lowers chlorine or raises pH, so water that's past a target ends a cycle with `NothingNeeded`.
+- A cycle's last finished pulse is also slept through and followed by a reading, so the ending describes mixed water.
+- A reading from before the water had mixed is retried after a sleep as long as its age. A fault, a timeout, an impossible reading or one older than `max_reading_age` ends the cycle with no retry.
+- Readings and targets go from 0 to 100 ppm and from pH 0 to 14. Volumes are whole milliliters, up to 1,000,000,000.
+- Settings last as long as their doser, and targets are given for each cycle.
+- Waits and caps use the monotonic clock. Only a pulse's `started` is wall-clock time.

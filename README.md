@@ -1,2 +1,68 @@
 # Pool chemical pulse doser
-A library that a pool controller in Rust calls to dose chlorine and acid. SPEC.md says what it has to do.
+A library that a pool controller in Rust calls to dose chlorine and acid. One cycle reads the sensors, gives a pulse, sleeps through the mixing delay, and reads again once the dosed water has reached the sensors. It returns its pulses, why each one stopped, and why the cycle ended.
+
+## Try it
+    stet release doser.stet --lib rust -o dist/rust
+    cargo run --manifest-path hosts/rust/Cargo.toml
+
+That doses a simulated pool, in which a minute takes a few milliseconds:
+
+    Before: Levels { chlorine_ppb: 1210, ph_milli: 7622 }
+    Acid 150 ml: Finished(MaxPulse)
+    Chlorine 300 ml: Finished(MaxPulse)
+    Acid 70 ml: Finished(Target)
+    Chlorine 90 ml: Finished(Target)
+    NothingNeeded after 4 pulses
+    After: Levels { chlorine_ppb: 1990, ph_milli: 7402 }
+
+## Use it
+Add `stet_doser = { path = "dist/rust" }` to your dependencies, and implement three traits. hosts/rust/src has an example of each, and `cargo doc` explains every setting.
+
+| Callback | What it has to do |
+|-|-|
+| `Sensors::read` | Return the levels and their age, which includes the water's trip to the probes |
+| `Pumps::run` | Give the volume and no more, and return when that's over |
+| `Pumps::stop` | Switch the pump off, and cancel any command that's still on its way |
+| `PulseLog::record` | Keep a pulse. It gets each one, even from a cycle that never returns its report |
+
+```rust
+use stet_doser::{stet::{CallError, Micros}, *};
+
+fn new_doser() -> Result<Doser, CallError> {
+    let settings = Settings {
+        // ml_per_unit is the volume that moves your pool by 1 ppm, or by 1 pH.
+        chlorine: Pump { ml_per_minute: 100, resolution_ml: 10, ml_per_unit: 500, max_pulse_ml: 300, hourly_cap_ml: 1000 },
+        acid: Pump { ml_per_minute: 50, resolution_ml: 5, ml_per_unit: 1000, max_pulse_ml: 150, hourly_cap_ml: 400 },
+        mixing_delay: Micros::from_secs(600),
+        max_reading_age: Micros::from_secs(300),
+        callback_timeout: Micros::from_secs(5),
+        max_pulses: 20,
+    };
+    Doser::new(&settings, PastHour::Unknown)
+}
+
+async fn cycle(doser: &mut Doser, log: &mut impl PulseLog, pool: &(impl Pumps + Sensors)) -> Result<Report, CallError> {
+    let targets = Levels { chlorine_ppb: 2000, ph_milli: 7400 }; // 2 ppm, pH 7.4
+    doser.dose(&targets, log, pool, pool).await
+}
+```
+
+- **Keep one `Doser` for each pool,** and run a cycle as often as you like. It's what remembers the last hour. A new one that's told `PastHour::Unknown` gives nothing for an hour, so a restart can't exceed a cap.
+- **To cancel a cycle, drop its future.** The pump is stopped, the pulse is logged as aborted, and the doser can be used again.
+- **Report hardware trouble as `Fault(why)`.** An `Err` or a panic from a callback also stops the pump and logs the pulse, but it can close the doser, and you then need a new one.
+
+## What's proved
+These hold for any settings, and whatever the sensors and pumps answer.
+- **The cap.** The volumes that a doser asks a pump for in any rolling hour add up to no more than its cap, across all its cycles. With `PastHour::Unknown`, it asks for nothing in its first hour.
+- **The size.** A pulse is a positive multiple of the pump's resolution. It's no more than `max_pulse_ml`, or than the latest reading needs to reach its target. One more step would break the limit that's logged with it.
+- **The wait.** No pulse starts until the mixing delay has passed since either pump was last stopped.
+- **The reading.** A pulse is sized from a reading that, going by its age, was taken after that delay.
+- **The log and the pump.** In a cycle that returns, every run is followed by a stop, and is once in the report and once in the log. It's logged as finished exactly when the pump said that it was done.
+- A cycle ends with `NothingNeeded` only if no step of either pump fits, and with `HourlyCap` only if a cap is holding back a chemical that's needed. The library never panics.
+
+## What's checked or only tested
+Each reading is checked against its physical range as it arrives, and so are the settings and targets.
+
+Stopping and logging after a dropped future, or a callback's error or panic, are only tested (hosts/rust/tests). So are the timeouts, the order of the chemicals, and that a cycle ends and gets to its targets.
+
+The library has to trust the controller. A pump that runs on past its volume isn't counted, so give it a cutoff of its own. If `ml_per_unit` is too high, or a reading's age is too low, the pool can overshoot its targets, though the caps still hold. The same goes for a probe that's stuck at a plausible value.
