@@ -140,6 +140,21 @@ export fn Doser.dose(edit self, targets: Levels) waits -> Report {
       }
   }
 
+  // That reading is physically possible, and the settings don't call it stale.
+  claim before Pumps.run {
+    last Sensors.read returned :reading(reading)
+      and 0 <= reading.chlorine_ppb <= 100_000
+      and 0 <= reading.ph_milli <= 14_000
+      and 0s <= Duration.from_ms(reading.age_ms) <= (old @settings).max_reading_age
+  }
+
+  // The limits that these two keep to are the controller's own.
+  claim before sensors.read_trusted(_, max_age, timeout) {
+    max_age == (old @settings).max_reading_age and timeout == (old @settings).callback_timeout
+  }
+
+  claim before pulses.give(_, _, grace) { grace == (old @settings).callback_timeout }
+
   // **The log** and **the pump.**
   claim result.pulses.map(pulse => (pulse.chemical, pulse.ml)) == runs_made()
   claim if succeeds {
@@ -236,10 +251,32 @@ spec fn Doser.is_held_back(
     and @ledger.room(chemical, now) < step
 }
 
+spec fn Doser.needs_step(self, chemical: Chemical, levels: Levels, targets: Levels) -> Bool {
+  pump = @settings.pump(chemical)
+  sizing.shortfall(chemical, levels, targets) * pump.ml_per_unit >= pump.resolution_ml * 1000
+}
+
+spec fn Doser.has_room(self, chemical: Chemical, now: MonotonicTime) -> Bool {
+  @ledger.had_mixed(now) and @ledger.room(chemical, now) >= @settings.pump(chemical).resolution_ml
+}
+
 type Decision = give(Plan) | end(Ending)
 
 fn Doser.decide(self, trusted: Trusted, targets: Levels) -> Decision {
   proved require @ledger.had_mixed(trusted.at)
+
+  spec needs_chlorine = @needs_step(:chlorine, trusted.levels, targets)
+  spec needs_acid = @needs_step(:acid, trusted.levels, targets)
+  spec can_chlorine = needs_chlorine and @has_room(:chlorine, trusted.at)
+  spec can_acid = needs_acid and @has_room(:acid, trusted.at)
+
+  // It gives a pulse whenever one is both needed and allowed.
+  claim match result {
+    :give(plan) => if plan.chemical is :chlorine { can_chlorine } else { can_acid }
+    :end(ending) => not can_chlorine
+      and not can_acid
+      and ending == if needs_chlorine or needs_acid { :hourly_cap } else { :nothing_needed }
+  }
 
   first = @plan(@turn, trusted, targets)
   if first.size.ml > 0 { return :give(first) }

@@ -38,6 +38,9 @@ shared type FakePool {
   is_stuck: Bool = false,
   // How many of the next runs report a fault, though they give their whole volume.
   jams: Int = 0,
+  // How long the sensors take to answer, and how long after its run time a pump says it's done.
+  read_takes: Duration = 0s,
+  pump_late_by: Duration = 0s,
   runs: List<Run> = [],
 }
 
@@ -51,6 +54,7 @@ FakePool is Sensors {
   fn read(self) -> Sensors.read {
     if sim.should_fail("read") { return :fault("no flow") }
     then = if @is_stuck { MonotonicTime.distant_past() } else { Clock.monotonic() - @lag }
+    Sim.delay(@read_takes.ms())
     :reading(Reading {
       chlorine_ppb: @chlorine_ppb + 2 * @total(:chlorine, then),
       ph_milli: @ph_milli - @total(:acid, then),
@@ -62,7 +66,7 @@ FakePool is Sensors {
 FakePool is Pumps {
   fn run(edit self, chemical: Chemical, ml: Ml, time: Duration) -> Pumps.run {
     @runs.push(Run { chemical, ml, start: Clock.monotonic() })
-    Sim.delay(time.ms())
+    Sim.delay((time + @pump_late_by).ms())
     if @jams == 0 { return :done }
     @jams -= 1
     :fault("jammed")
@@ -162,6 +166,40 @@ test "the pulses so far are reported when the cycle is canceled as they mix" {
   var doser = new_doser()
   report = tasks.limit_waits(5m, () => doser.dose(targets))
   expect report.summary() == "acid 50 finished(target), canceled"
+}
+
+test "nothing is given on a reading that's just over max_reading_age" {
+  Sensors.ph_milli = 7450
+  Sensors.lag = 30m + 1ms
+  var doser = new_doser()
+  expect doser.dose(targets).summary() == "sensors_failed(stale_reading)"
+}
+
+test "the sensors and the pumps may take nearly all of callback_timeout" {
+  sim.set_max_delay(0ms)
+  Sensors.ph_milli = 7450
+  Sensors.read_takes = 5s - 1ms
+  Pumps.pump_late_by = 5s - 1ms
+  var doser = new_doser()
+  expect doser.dose(targets).summary() == "acid 50 finished(target), nothing_needed"
+}
+
+test "sensors that hang are given up on after callback_timeout" {
+  sim.set_max_delay(0ms)
+  Sensors.read_takes = each(5s + 1ms, 24h)
+  began = Clock.monotonic()
+  var doser = new_doser()
+  expect doser.dose(targets).summary() == "sensors_failed(no_answer)"
+  expect Clock.monotonic() - began == 5s
+}
+
+test "a pump that hangs is stopped callback_timeout after it should have finished" {
+  sim.set_max_delay(0ms)
+  Sensors.ph_milli = 7450
+  Pumps.pump_late_by = each(5s + 1ms, 24h)
+  var doser = new_doser()
+  expect doser.dose(targets).summary() == "acid 50 aborted(timed_out), pulse_aborted"
+  expect Pumps.runs[0].end == Pumps.runs[0].start + 1m + 5s
 }
 
 test "after a restart, nothing is given for an hour" {
