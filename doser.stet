@@ -164,27 +164,37 @@ export fn Doser.dose(edit self, targets: Levels) waits -> Report {
   claim after Pumps.run(chemical) returned _ { Pumps.stop(chemical) called }
   claim result.pulses.size <= @settings.max_pulses
 
-  // It doesn't say that the water is fine while another step of either pump would fit.
-  claim if result.ending is :nothing_needed {
-    last Sensors.read returned :reading(reading) and every chemical: Chemical {
-      needed_microliters(@settings, chemical, reading, targets)
-        < @settings.pump(chemical).resolution_ml * 1000
-    }
-  }
-
-  // Nor does it blame a cap unless some chemical is needed and has no room for a step.
-  claim if result.ending is :hourly_cap {
+  // **The ending.** Unless something went wrong, it's the right one for the latest reading. So a
+  // cycle gives up on a step that's needed only for a limit that it has really reached.
+  claim if result.ending is :nothing_needed | :hourly_cap | :pulse_limit {
     last Sensors.read returned :reading(reading)
       and last Clock.monotonic returned now
-      and (@is_held_back(:chlorine, reading, targets, now)
-        or @is_held_back(:acid, reading, targets, now))
+      and @ledger.had_mixed(now, Duration.from_ms(reading.age_ms))
+      and Duration.from_ms(reading.age_ms) <= @settings.max_reading_age
+      and result.ending == @ending_for(reading, targets, now)
   }
+
+  claim if result.ending is :pulse_limit { result.pulses.size == @settings.max_pulses }
+
+  // An aborted pulse is the last of its cycle, and the ending says so.
+  claim every i in 0..result.pulses.size - 1 { result.pulses[i].outcome is :finished(_) }
+  claim (result.ending is :pulse_aborted)
+    == (result.pulses.last() is some(pulse) and pulse.outcome is :aborted(_))
+
+  // The sensors are blamed only for what they did, and never for a cancel.
+  claim if result.ending is :sensors_failed(problem) {
+    sensors.is_latest_problem(problem, @settings.max_reading_age)
+  }
+
+  claim (result.ending is :canceled) == (sensors.read_trusted failed Canceled(_))
 
   var log = List<Pulse>()
   loop {
     invariant volumes(@ledger.history) == volumes(old @ledger.history) + runs_made()
     invariant log.map(pulse => (pulse.chemical, pulse.ml)) == runs_made()
     invariant PulseLog.record.calls.map(call => call.args.pulse) == log
+    invariant every pulse in log { pulse.outcome is :finished(_) }
+    invariant sensors.read_trusted never failed
     invariant log.size <= @settings.max_pulses and @settings == old @settings
     invariant if old @ledger.last_end is some(first) {
       @ledger.last_end is some(end) and end >= first
@@ -238,17 +248,31 @@ spec fn needed_microliters(
   }
 }
 
-spec fn Doser.is_held_back(
+spec fn Doser.is_needed(self, chemical: Chemical, reading: Reading, targets: Levels) -> Bool {
+  needed_microliters(@settings, chemical, reading, targets)
+    >= @settings.pump(chemical).resolution_ml * 1000
+}
+
+// Whether the smallest step of a chemical is both needed and within its cap.
+spec fn Doser.is_due(
   self,
   chemical: Chemical,
   reading: Reading,
   targets: Levels,
   now: MonotonicTime,
 ) -> Bool {
-  step = @settings.pump(chemical).resolution_ml
-  needed_microliters(@settings, chemical, reading, targets) >= step * 1000
-    and @ledger.had_mixed(now)
-    and @ledger.room(chemical, now) < step
+  @is_needed(chemical, reading, targets) and @has_room(chemical, now)
+}
+
+// What a cycle has to say if it ends on this reading.
+spec fn Doser.ending_for(self, reading: Reading, targets: Levels, now: MonotonicTime) -> Ending {
+  if @is_due(:chlorine, reading, targets, now) or @is_due(:acid, reading, targets, now) {
+    :pulse_limit
+  } else if @is_needed(:chlorine, reading, targets) or @is_needed(:acid, reading, targets) {
+    :hourly_cap
+  } else {
+    :nothing_needed
+  }
 }
 
 spec fn Doser.needs_step(self, chemical: Chemical, levels: Levels, targets: Levels) -> Bool {

@@ -142,6 +142,15 @@ test "a cycle ends at its limit on pulses, and the next takes up the turns" {
   expect doser.dose(targets).summary() == "acid 50 finished(target), nothing_needed"
 }
 
+test "a long cycle gives exactly max_pulses before it names that limit" {
+  Sensors.chlorine_ppb = 1980
+  Sensors.is_stuck = true
+  max_pulses = each(2, 20, 300)
+  var doser = new_doser(Settings { ..settings, max_pulses })
+  expect doser.dose(targets).summary()
+    == "chlorine 10 finished(target), ".repeat(max_pulses) + "pulse_limit"
+}
+
 test "an aborted pulse ends the cycle, and the next cycle waits for it to mix" {
   Sensors.ph_milli = 7450
   Pumps.run.answer_next(:fault("jammed"))

@@ -57,6 +57,9 @@ pub fn read_trusted(ledger: Ledger, max_age: Duration, timeout: Duration) -> Tru
   claim if succeeds { last Clock.monotonic returned now and result.at == now }
   claim before Sensors.read { last Clock.monotonic returned now and ledger.had_mixed(now) }
 
+  // It gives up on the sensors only for what they've just done.
+  claim if fails SensorProblem(problem) { is_latest_problem(problem, max_age) }
+
   loop {
     // The time is taken first, since a slow answer would otherwise look newer than it is.
     now = Clock.monotonic()
@@ -74,6 +77,16 @@ pub fn read_trusted(ledger: Ledger, max_age: Duration, timeout: Duration) -> Tru
 
     // The pool has mixed by now, and the sensors are this far behind it.
     sleep(age)
+  }
+}
+
+// Whether the sensors' latest answer had this problem.
+pub spec fn is_latest_problem(problem: SensorProblem, max_age: Duration) -> Bool {
+  last Sensors.read returned answer and match problem {
+    :fault(why) => answer is :fault(said) and said == why
+    :impossible_reading => answer is :malformed
+    :stale_reading => answer is :reading(reading) and Duration.from_ms(reading.age_ms) > max_age
+    :no_answer => answer is :timed_out | :canceled
   }
 }
 
