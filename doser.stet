@@ -82,7 +82,7 @@ pub type Doser {
 
 // Call this when both pumps are off.
 export fn Doser.new(settings: Settings, past_hour: PastHour) -> Doser {
-  claim result.settings == settings
+  claim result.settings == settings and result.turn is :acid
   claim match past_hour {
     :nothing_dosed => result.ledger.unknown_until is none
     :unknown => last Clock.monotonic returned now and result.ledger.unknown_until == now
@@ -164,6 +164,18 @@ export fn Doser.dose(edit self, targets: Levels) waits -> Report {
   claim after Pumps.run(chemical) returned _ { Pumps.stop(chemical) called }
   claim result.pulses.size <= @settings.max_pulses
 
+  // **The turns.** Every run passes the turn on, however it ends. A chemical is passed over in its
+  // turn only if no step of it is needed, or its cap has no room for one.
+  claim @turn == whose_turn(old @turn)
+  claim before pulses.give(book, plan) {
+    turn = whose_turn(old @turn)
+    step = (old self).settings.pump(turn).resolution_ml
+    last Sensors.read returned :reading(reading)
+      and (plan.chemical == turn
+        or not (old self).is_needed(turn, reading, targets)
+        or (book.had_mixed(plan.at) and book.room(turn, plan.at) < step))
+  }
+
   // **The ending.** Unless something went wrong, it's the right one for the latest reading. So a
   // cycle gives up on a step that's needed only for a limit that it has really reached.
   claim if result.ending is :nothing_needed | :hourly_cap | :pulse_limit {
@@ -194,6 +206,7 @@ export fn Doser.dose(edit self, targets: Levels) waits -> Report {
     invariant log.map(pulse => (pulse.chemical, pulse.ml)) == runs_made()
     invariant PulseLog.record.calls.map(call => call.args.pulse) == log
     invariant every pulse in log { pulse.outcome is :finished(_) }
+    invariant @turn == whose_turn(old @turn)
     invariant sensors.read_trusted never failed
     invariant log.size <= @settings.max_pulses and @settings == old @settings
     invariant if old @ledger.last_end is some(first) {
@@ -231,6 +244,15 @@ export fn Doser.dose(edit self, targets: Levels) waits -> Report {
 
 spec fn runs_made() -> [(Chemical, Ml)] {
   Pumps.run.calls.map(call => (call.args.chemical, call.args.ml))
+}
+
+// The chemical that wasn't the latest to be run, or `first` if the cycle hasn't run any.
+spec fn whose_turn(first: Chemical) -> Chemical {
+  if last Pumps.run(latest) returned _ {
+    if latest is :acid { :chlorine } else { :acid }
+  } else {
+    first
+  }
 }
 
 spec fn volumes(doses: [Dose]) -> [(Chemical, Ml)] { doses.map(dose => (dose.chemical, dose.ml)) }

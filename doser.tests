@@ -38,6 +38,8 @@ shared type FakePool {
   is_stuck: Bool = false,
   // How many of the next runs report a fault, though they give their whole volume.
   jams: Int = 0,
+  // A pump that reports a fault on every run, and gives nothing.
+  blocked: Chemical? = none,
   // How long the sensors take to answer, and how long after its run time a pump says it's done.
   read_takes: Duration = 0s,
   pump_late_by: Duration = 0s,
@@ -65,6 +67,7 @@ FakePool is Sensors {
 
 FakePool is Pumps {
   fn run(edit self, chemical: Chemical, ml: Ml, time: Duration) -> Pumps.run {
+    if @blocked == chemical { return :fault("blocked") }
     @runs.push(Run { chemical, ml, start: Clock.monotonic() })
     Sim.delay((time + @pump_late_by).ms())
     if @jams == 0 { return :done }
@@ -160,6 +163,19 @@ test "an aborted pulse ends the cycle, and the next cycle waits for it to mix" {
   aborted_at = Clock.monotonic()
   expect doser.dose(targets).summary() == "acid 50 finished(target), nothing_needed"
   expect Pumps.runs[0].start - aborted_at >= 10m
+}
+
+test "a pump that always fails doesn't keep the other chemical from its target" {
+  Sensors.chlorine_ppb = 1200
+  Sensors.ph_milli = 7450
+  Pumps.blocked = :acid
+  jam = `acid 50 aborted(pump_fault("blocked")), pulse_aborted`
+  var doser = new_doser()
+  expect doser.dose(targets).summary() == jam
+
+  for chlorine in ["300 finished(max_pulse)", "100 finished(target)"] {
+    expect doser.dose(targets).summary() == "chlorine {chlorine}, {jam}"
+  }
 }
 
 test "the pulses so far are reported when the sensors fail" {
