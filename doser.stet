@@ -3,6 +3,7 @@
 // A panic would close the doser, and lose what it knows of the last hour.
 must not panic
 
+import tasks
 import ./src/ledger { Caps, Dose, Ledger }
 import ./src/pulses { Plan, Pulse, PulseLog, Pumps }
 import ./src/sensors { Canceled, Reading, SensorProblem, Sensors, Trusted }
@@ -10,6 +11,9 @@ import ./src/sizing { Chemical, Levels, Ml, Pump }
 
 // A pump is only ever run by the one function that counts and logs the run.
 claim never uses Pumps.run except [pulses.give]
+
+// Nothing sleeps between a reading and its pulse, or between a run and its stop.
+claim never uses tasks.Tasks.sleep except [sensors.read_trusted]
 
 // What the doser has to know about one pool.
 pub data Settings {
@@ -138,6 +142,12 @@ export fn Doser.dose(edit self, targets: Levels) waits -> Report {
           now - stopped - (old @settings).mixing_delay >= Duration.from_ms(reading.age_ms)
         }
       }
+  }
+
+  // The clock isn't read after the sensors, so `now` above is from before they were asked. A later
+  // time would make a slow answer look newer than it is.
+  claim before Pumps.run {
+    after Clock.monotonic returned _ { Sensors.read called }
   }
 
   // That reading is physically possible, and the settings don't call it stale.

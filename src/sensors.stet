@@ -55,6 +55,10 @@ pub fn read_trusted(ledger: Ledger, max_age: Duration, timeout: Duration) -> Tru
   }
 
   claim if succeeds { last Clock.monotonic returned now and result.at == now }
+  claim if succeeds {
+    after Clock.monotonic returned _ { Sensors.read called }
+  }
+
   claim before Sensors.read { last Clock.monotonic returned now and ledger.had_mixed(now) }
 
   // It gives up on the sensors only for what they've just done.

@@ -48,6 +48,12 @@ test "lagging sensors are read again once they've caught up" {
   expect seconds_to_trust() == 780 and Sensors.read.calls.size == 2
 }
 
+test "a slow answer's age is counted from when it was asked for" {
+  Sensors.lag = 3s
+  Sensors.takes_ms = 8000
+  expect seconds_to_trust() == 611 and Sensors.read.calls.size == 2
+}
+
 test "sensors that froze just before the water mixed are given up on, after few reads" {
   Sensors.frozen_at = Clock.monotonic() + 10m - 1s
   expect seconds_to_trust() fails SensorProblem.stale_reading
