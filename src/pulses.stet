@@ -93,17 +93,29 @@ pub fn give(edit ledger: Ledger, plan: Plan, grace: Duration) -> Pulse {
     PulseLog.record.calls.map(call => call.args.pulse) == [result]
   }
 
+  // The pump is off before the log is written, so a slow log can't keep it running.
+  claim if succeeds {
+    after Pumps.stop returned _ { PulseLog.record called }
+  }
+
   claim result.chemical == plan.chemical and result.ml == plan.size.ml
   claim (result.outcome is :finished(_)) == (Pumps.run returned :done)
   claim if result.outcome is :finished(limit) { limit == plan.size.limit }
+  claim if result.outcome is :aborted(reason) {
+    last Pumps.run returned answer and match reason {
+      :pump_fault(why) => answer is :fault(said) and said == why
+      :timed_out | :canceled => answer is :timed_out | :canceled
+      :callback_failed => answer is :malformed
+    }
+  }
 
-  // The ledger counts it in full, up to a time when the pump had stopped.
+  // The ledger counts it in full, up to a time that the clock showed once the pump had stopped.
   claim ledger.last_end is some(end)
     and ledger.history
       == old ledger.history
         + [Dose { chemical: plan.chemical, ml: plan.size.ml, start: plan.at, end }]
   claim after Pumps.stop returned _ {
-    last Clock.monotonic returned now and ledger.last_end is some(end) and end >= now
+    last Clock.monotonic returned now and ledger.last_end == max(plan.at, now)
   }
 
   claim ledger.caps == old ledger.caps and ledger.mixing_delay == old ledger.mixing_delay
