@@ -12,6 +12,9 @@ import ./src/sizing { Chemical, Levels, Ml, Pump }
 // A pump is only ever run by the one function that counts and logs the run.
 claim never uses Pumps.run except [pulses.give]
 
+// The rules about readings are claims of `dose`, so no other export may give a pulse.
+claim never uses pulses.give except [Doser.dose]
+
 // Nothing sleeps between a reading and its pulse, or between a run and its stop.
 claim never uses tasks.Tasks.sleep except [sensors.read_trusted]
 
@@ -83,6 +86,8 @@ pub type Doser {
   claim every method {
     @settings == old @settings and @ledger.unknown_until == old @ledger.unknown_until
   }
+  // No method, even one that's added later, may forget a dose or change its times.
+  claim every method { only_adds_to(old @ledger.history, @ledger.history) }
 
 // Call this when both pumps are off.
 export fn Doser.new(settings: Settings, past_hour: PastHour) -> Doser {
@@ -108,6 +113,11 @@ export fn Doser.dose(edit self, targets: Levels) waits -> Report {
   // made, each from a time that the clock had already shown.
   claim volumes(@ledger.history) == volumes(old @ledger.history) + runs_made()
   claim before pulses.give(_, plan) { last Clock.monotonic returned now and plan.at == now }
+
+  // The next cycle's wait counts from no earlier than this one's last stop.
+  claim after Pumps.stop returned _ {
+    any Clock.monotonic returned stopped { @ledger.last_end is some(end) and end >= stopped }
+  }
 
   // **The size.** The volume that the pump is given doesn't overshoot from the latest reading.
   claim before Pumps.run(chemical, ml, time) {
@@ -213,6 +223,7 @@ export fn Doser.dose(edit self, targets: Levels) waits -> Report {
   var log = List<Pulse>()
   loop {
     invariant volumes(@ledger.history) == volumes(old @ledger.history) + runs_made()
+    invariant only_adds_to(old @ledger.history, @ledger.history)
     invariant log.map(pulse => (pulse.chemical, pulse.ml)) == runs_made()
     invariant PulseLog.record.calls.map(call => call.args.pulse) == log
     invariant every pulse in log { pulse.outcome is :finished(_) }
@@ -266,6 +277,10 @@ spec fn whose_turn(first: Chemical) -> Chemical {
 }
 
 spec fn volumes(doses: [Dose]) -> [(Chemical, Ml)] { doses.map(dose => (dose.chemical, dose.ml)) }
+
+spec fn only_adds_to(earlier: [Dose], later: [Dose]) -> Bool {
+  earlier.size <= later.size and later[..earlier.size] == earlier
+}
 
 // The exact volume that would bring a reading to its target. It's negative if that's been passed.
 spec fn needed_microliters(
