@@ -1,0 +1,298 @@
+// Compares the doser with a plain model of SPEC.md and NOTES.md, on generated settings. Both get
+// the same answers, and have to make the same calls in the same milliseconds. That covers what the
+// claims can't see, such as how long each wait lasts. The model calls none of the library's code.
+
+import random
+import sim
+import tasks
+import /doser { Doser, Settings }
+import /src/pulses { Pulse, PulseLog, Pumps }
+import /src/sensors { Reading, Sensors }
+import /src/sizing { Chemical, Levels, Ml, Pump }
+
+// How a callback answers one call.
+data Reply { takes: Duration, is_fault: Bool }
+data Sample { reply: Reply, reading: Reading }
+
+// What happens before and during one cycle. Each list of answers is gone through again and again.
+data Cycle {
+  restarts: Bool,
+  idle: Duration,
+  canceled_after: Duration,
+  targets: Levels,
+  samples: List<Sample>,
+  // These times are on top of a pump's run time.
+  pump_replies: List<Reply>,
+}
+
+// No rule says what happens if an answer comes just as its time runs out, so there are no such
+// ties. Answers take an even number of seconds, timeouts an odd one, and a cancel is 1 ms late.
+fn any_settings(edit rng: random.Rng) -> Settings {
+  Settings {
+    chlorine: any_pump(edit rng),
+    acid: any_pump(edit rng),
+    mixing_delay: pick(edit rng, [2s, 1m, 10m, 30m, 1h, 2h]),
+    max_reading_age: pick(edit rng, [0s, 2s, 5m, 5m, 90m]),
+    callback_timeout: pick(edit rng, [3s, 5s, 601s]),
+    max_pulses: pick(edit rng, [1, 2, 3, 20, 70]),
+  }
+}
+
+fn any_pump(edit rng: random.Rng) -> Pump {
+  Pump {
+    ml_per_minute: pick(edit rng, [5, 30, 60]),
+    resolution_ml: pick(edit rng, [1, 7, 10]),
+    ml_per_unit: pick(edit rng, [10, 333, 1000]),
+    max_pulse_ml: pick(edit rng, [10, 25, 300]),
+    hourly_cap_ml: pick(edit rng, [0, 10, 45, 400, 10_000]),
+  }
+}
+
+fn any_cycle(edit rng: random.Rng, settings: Settings) -> Cycle {
+  Cycle {
+    restarts: rng.below(8) == 0,
+    idle: pick(edit rng, [0s, 0s, 1m, 30m, 1h, 1h + 1s]),
+    canceled_after: if rng.below(4) == 0 { 1s * rng.below(1500) + 1ms } else { 10_000h },
+    targets: Levels { chlorine_ppb: 2000 + rng.below(3), ph_milli: 7400 + rng.below(3) },
+    samples: List.filled_by(1 + rng.below(4), _ => any_sample(edit rng, settings)),
+    pump_replies: List.filled_by(1 + rng.below(4), _ => any_reply(edit rng, settings)),
+  }
+}
+
+fn any_sample(edit rng: random.Rng, settings: Settings) -> Sample {
+  oldest = settings.max_reading_age
+  age = if rng.below(20) == 0 { oldest + 1s } else { min(pick(edit rng, [0s, 2s, 1m, 2h]), oldest) }
+  reading = Reading {
+    chlorine_ppb: pick(edit rng, [0, 1000, 1950, 1990, 2000, 100_000]),
+    ph_milli: pick(edit rng, [0, 7400, 7410, 7450, 8000, 14_000]),
+    age_ms: age.ms(),
+  }
+
+  Sample { reply: any_reply(edit rng, settings), reading }
+}
+
+fn any_reply(edit rng: random.Rng, settings: Settings) -> Reply {
+  timeout = settings.callback_timeout
+  takes = if rng.below(20) == 0 { timeout + 1s } else { pick(edit rng, [0s, 0s, 2s, timeout - 1s]) }
+  Reply { takes, is_fault: rng.below(20) == 0 }
+}
+
+fn pick<T: Copy + Owned>(edit rng: random.Rng, choices: [T]) -> T {
+  choices[rng.below(choices.size)]
+}
+
+// The controller, which answers as a cycle says, and notes each call with its time.
+shared type Controller {
+  cycle: Cycle? = none,
+  began: MonotonicTime = MonotonicTime.distant_past(),
+  reads: Int = 0,
+  runs: Int = 0,
+  calls: List<Text> = [],
+}
+
+fn Controller.note(edit self, call: Str) { @calls.push("{Clock.monotonic() - @began}: {call}") }
+
+Controller is Sensors {
+  fn read(edit self) -> Sensors.read {
+    cycle = @cycle else panic("no cycle is under way")
+    Sample { reply, reading } = cycle.samples[@reads % cycle.samples.size]
+    @reads += 1
+    @note("read")
+    Sim.delay(reply.takes.ms())
+    if reply.is_fault { :fault("no flow") } else { :reading(reading) }
+  }
+}
+
+Controller is Pumps {
+  fn run(edit self, chemical: Chemical, ml: Ml, time: Duration) -> Pumps.run {
+    cycle = @cycle else panic("no cycle is under way")
+    reply = cycle.pump_replies[@runs % cycle.pump_replies.size]
+    @runs += 1
+    @note("run {chemical} {ml} for {time}")
+    Sim.delay((time + reply.takes).ms())
+    if reply.is_fault { :fault("jammed") } else { :done }
+  }
+
+  fn stop(edit self, chemical: Chemical) { @note("stop {chemical}") }
+}
+
+Controller is PulseLog {
+  fn record(edit self, pulse: Pulse) {
+    @note(
+      "log {pulse.chemical} {pulse.ml} {pulse.outcome}, begun {Clock.now() - pulse.started} ago"
+    )
+  }
+}
+
+with Sensors, Pumps, PulseLog = Controller {}
+
+data Given { chemical: Chemical, ml: Int, stopped: Duration }
+data Step { ml: Int, limit: Text }
+
+// Its times count from the start of the test.
+type Model {
+  settings: Settings,
+  now: Duration = 0s,
+  cancel_at: Duration = 0s,
+  given: List<Given> = [],
+  turn: Chemical = :acid,
+  reads: Int = 0,
+  runs: Int = 0,
+  calls: List<Text> = [],
+}
+
+type Ended { why: Text }
+
+fn Model.note(edit self, call: Str) { @calls.push("{@now}: {call}") }
+
+fn Model.pump(self, chemical: Chemical) -> Pump {
+  if chemical is :acid { @settings.acid } else { @settings.chlorine }
+}
+
+// A restart is as if both caps had just been given.
+fn Model.restart(edit self) {
+  @given = Chemical.all.map(chemical => {
+    Given { chemical, ml: @pump(chemical).hourly_cap_ml, stopped: @now }
+  })
+
+  @turn = :acid
+}
+
+// Returns false if the cycle is canceled first.
+fn Model.wait(edit self, time: Duration) -> Bool {
+  @now = min(@now + time, @cancel_at)
+  @now < @cancel_at
+}
+
+fn Model.read(edit self, cycle: Cycle) -> Reading {
+  mixed = @given.last().map(dose => dose.stopped + @settings.mixing_delay) else -1000h
+  if not @wait(max(mixed - @now, 0s)) { fail Ended { why: "canceled" } }
+
+  loop {
+    Sample { reply, reading } = cycle.samples[@reads % cycle.samples.size]
+    age = 1ms * reading.age_ms
+    shows_mixed_water = @now - age >= mixed
+    @reads += 1
+    @note("read")
+    if not @wait(min(reply.takes, @settings.callback_timeout)) { fail Ended { why: "canceled" } }
+    if reply.takes > @settings.callback_timeout { fail Ended { why: "sensors_failed(no_answer)" } }
+    if reply.is_fault { fail Ended { why: `sensors_failed(fault("no flow"))` } }
+    if age > @settings.max_reading_age { fail Ended { why: "sensors_failed(stale_reading)" } }
+    if shows_mixed_water { return reading }
+    if not @wait(age) { fail Ended { why: "canceled" } }
+  }
+}
+
+// Adds a step at a time, until the next would break a limit.
+fn Model.size(self, chemical: Chemical, short_by: Int, asked_at: Duration) -> Step {
+  pump = @pump(chemical)
+  used = @given
+    .filter(dose => dose.chemical == chemical and dose.stopped >= asked_at - 1h)
+    .sum(dose => dose.ml)
+
+  var ml = 0
+  loop {
+    next = ml + pump.resolution_ml
+    if next * 1000 > short_by * pump.ml_per_unit { return Step { ml, limit: "target" } }
+    if used + next > pump.hourly_cap_ml { return Step { ml, limit: "hourly_cap" } }
+    if next > pump.max_pulse_ml { return Step { ml, limit: "max_pulse" } }
+    ml = next
+  }
+}
+
+// Returns whether the pulse finished.
+fn Model.give(edit self, cycle: Cycle, chemical: Chemical, step: Step) -> Bool {
+  reply = cycle.pump_replies[@runs % cycle.pump_replies.size]
+  time = 1s * (step.ml * 60 / @pump(chemical).ml_per_minute)
+  started = @now
+  @runs += 1
+  @note("run {chemical} {step.ml} for {time}")
+  outcome = if not @wait(time + min(reply.takes, @settings.callback_timeout)) {
+    "aborted(canceled)"
+  } else if reply.takes > @settings.callback_timeout {
+    "aborted(timed_out)"
+  } else if reply.is_fault {
+    `aborted(pump_fault("jammed"))`
+  } else {
+    "finished({step.limit})"
+  }
+
+  @note("stop {chemical}")
+  @note("log {chemical} {step.ml} {outcome}, begun {@now - started} ago")
+  @given.push(Given { chemical, ml: step.ml, stopped: @now })
+  @turn = if chemical is :acid { :chlorine } else { :acid }
+  outcome.starts_with("finished")
+}
+
+// Returns the cycle's ending.
+fn Model.dose(edit self, cycle: Cycle) -> Text {
+  @cancel_at = @now + cycle.canceled_after
+  var pulses = 0
+  loop {
+    reading = @read(cycle) catch e { return e.why }
+    asked_at = @now - cycle.samples[(@reads - 1) % cycle.samples.size].reply.takes
+    acid = @size(:acid, reading.ph_milli - cycle.targets.ph_milli, asked_at)
+    chlorine = @size(:chlorine, cycle.targets.chlorine_ppb - reading.chlorine_ppb, asked_at)
+    if acid.ml == 0 and chlorine.ml == 0 {
+      is_fine = acid.limit == "target" and chlorine.limit == "target"
+      return if is_fine { "nothing_needed" } else { "hourly_cap" }
+    }
+
+    if pulses == @settings.max_pulses { return "pulse_limit" }
+    pulses += 1
+    is_finished = if chlorine.ml == 0 or (acid.ml > 0 and @turn is :acid) {
+      @give(cycle, :acid, acid)
+    } else {
+      @give(cycle, :chlorine, chlorine)
+    }
+
+    if not is_finished { return "pulse_aborted" }
+  }
+}
+
+// Runs the cycles that a seed gives on both the doser and the model, and returns the calls.
+fn compare(seed: Int) -> List<Text> {
+  sim.set_max_delay(0ms)
+  var rng = random.new(seed)
+  settings = any_settings(edit rng)
+  var doser = Doser(settings, :nothing_dosed), model = Model { settings }
+  Sensors.began = Clock.monotonic()
+  Sensors.reads = 0
+  Sensors.runs = 0
+  Sensors.calls = []
+
+  for _ in 0..8 {
+    cycle = any_cycle(edit rng, settings)
+    if cycle.restarts {
+      doser = Doser(settings, :unknown)
+      model.restart()
+    }
+
+    _ = tasks.sleep(cycle.idle)
+    model.now += cycle.idle
+
+    Sensors.cycle = cycle
+    report = tasks.limit_waits(cycle.canceled_after, () => doser.dose(cycle.targets))
+    Sensors.note("end {report.ending}")
+    ending = model.dose(cycle)
+    model.note("end {ending}")
+    expect Sensors.calls == model.calls
+  }
+
+  model.calls
+}
+
+test "the doser makes the model's calls, at the model's times" (seed: Int) { _ = compare(seed) }
+
+// A fake has to give valid answers, so the Rust tests have the endings that need invalid ones.
+test "the generated cycles reach the endings and outcomes that a fake can cause" {
+  var calls = List<Text>()
+  for seed in 0..200 { calls.append(compare(seed)) }
+  for wanted in [
+    "end nothing_needed", "end hourly_cap", "end pulse_limit", "end pulse_aborted", "end canceled",
+    "(no_answer)", "(fault(", "(stale_reading)", "finished(target)", "finished(hourly_cap)",
+    "finished(max_pulse)", "aborted(canceled)", "aborted(timed_out)", "aborted(pump_fault(",
+  ] {
+    expect calls.count(call => call.contains(wanted)) >= 5
+  }
+}
