@@ -2,10 +2,11 @@
 
 use controller::{settings, Pool, MIXING_DELAY, TARGETS};
 use std::{
-    cell::RefCell,
+    cell::{Cell, RefCell},
     future::{pending, poll_fn, Future},
     panic::{catch_unwind, AssertUnwindSafe},
     pin::pin,
+    rc::Rc,
     task::Poll,
     time::{Duration, Instant},
 };
@@ -14,28 +15,57 @@ use stet_doser::{
     *,
 };
 
-#[derive(Clone, Copy)]
+#[derive(Clone, Copy, Debug, PartialEq)]
 enum Trouble {
+    Nothing,
     Fault,
     Hang,
     RunError,
     RunPanic,
     StopError,
+    StopPanic,
     LogError,
+    LogPanic,
+    ReadHang,
+    ReadError,
+    ReadPanic,
 }
 
-/// Pumps and a log that have some trouble, and note each call that they get.
+/// Pumps and a log that have some troubles, and note each call that they get. The sensors call for
+/// 50 ml of acid until a pump has run, and only then have their troubles.
+#[derive(Default)]
 struct Rig {
-    trouble: Trouble,
+    troubles: Vec<Trouble>,
     calls: RefCell<Vec<String>>,
+    reads: Cell<u32>,
+    /// Each call of `run` holds a clone of this for as long as its future lives.
+    running: Rc<()>,
 }
 
 impl Rig {
     fn new(trouble: Trouble) -> Rig {
+        Rig::with_all(&[trouble])
+    }
+
+    fn with_all(troubles: &[Trouble]) -> Rig {
         Rig {
-            trouble,
-            calls: RefCell::default(),
+            troubles: troubles.to_vec(),
+            ..Rig::default()
         }
+    }
+
+    fn has(&self, trouble: Trouble) -> bool {
+        self.troubles.contains(&trouble)
+    }
+
+    fn may_fail(&self, error: Trouble, panic: Trouble) -> Result<(), BoxError> {
+        if self.has(panic) {
+            panic!("a bug in the controller");
+        }
+        if self.has(error) {
+            return Err("no bus".into());
+        }
+        Ok(())
     }
 
     fn note(&self, call: String) {
@@ -47,40 +77,65 @@ impl Rig {
     }
 
     async fn dose(&self, doser: &mut Doser) -> Result<Report, CallError> {
-        doser
-            .dose(&TARGETS, &mut &*self, self, &Pool::new(2000, 7450))
-            .await
+        doser.dose(&TARGETS, &mut &*self, self, self).await
+    }
+
+    /// Starts a cycle, and drops its future at the first wait at which `is_time` holds.
+    fn drop_cycle_when(&self, doser: &mut Doser, is_time: impl Fn() -> bool) {
+        let mut cycle = pin!(self.dose(doser));
+        block_on(poll_fn(|context| {
+            assert!(cycle.as_mut().poll(context).is_pending());
+            if is_time() {
+                Poll::Ready(())
+            } else {
+                Poll::Pending
+            }
+        }))
+    }
+}
+
+impl Sensors for Rig {
+    async fn read(&self) -> Result<SensorsRead, BoxError> {
+        self.reads.set(self.reads.get() + 1);
+        if self.calls().is_empty() {
+            return Pool::new(2000, 7450).read().await;
+        }
+        if self.has(Trouble::ReadHang) {
+            pending::<()>().await;
+        }
+        self.may_fail(Trouble::ReadError, Trouble::ReadPanic)?;
+        Pool::new(2000, 7400).read().await
     }
 }
 
 impl Pumps for Rig {
     async fn run(&self, chemical: Chemical, ml: i64, _: Micros) -> Result<PumpsRun, BoxError> {
         self.note(format!("run {chemical:?} {ml}"));
-        match self.trouble {
-            Trouble::Fault => Ok(PumpsRun::Fault("jammed".into())),
-            Trouble::Hang => pending().await,
-            Trouble::RunError => Err("no bus".into()),
-            Trouble::RunPanic => panic!("a bug in the controller"),
-            Trouble::StopError | Trouble::LogError => Ok(PumpsRun::Done),
+        let _running = self.running.clone();
+        if self.has(Trouble::Hang) {
+            pending::<()>().await;
         }
+        self.may_fail(Trouble::RunError, Trouble::RunPanic)?;
+        if self.has(Trouble::Fault) {
+            return Ok(PumpsRun::Fault("jammed".into()));
+        }
+        Ok(PumpsRun::Done)
     }
 
     fn stop(&self, chemical: Chemical) -> Result<(), BoxError> {
-        self.note(format!("stop {chemical:?}"));
-        match self.trouble {
-            Trouble::StopError => Err("no relay".into()),
-            _ => Ok(()),
+        // A run that outlived its stop could switch the pump on again.
+        if Rc::strong_count(&self.running) > 1 {
+            self.note("still running".into());
         }
+        self.note(format!("stop {chemical:?}"));
+        self.may_fail(Trouble::StopError, Trouble::StopPanic)
     }
 }
 
 impl PulseLog for &Rig {
     fn record(&mut self, pulse: Pulse) -> Result<(), BoxError> {
         self.note(format!("log {} {:?}", pulse.ml, pulse.outcome));
-        match self.trouble {
-            Trouble::LogError => Err("disk full".into()),
-            _ => Ok(()),
-        }
+        self.may_fail(Trouble::LogError, Trouble::LogPanic)
     }
 }
 
@@ -106,10 +161,12 @@ fn a_pump_hangs() {
         callback_timeout: Duration::from_secs(2).into(),
         ..settings()
     });
+    let began = Instant::now();
     assert_eq!(
         block_on(rig.dose(&mut doser)).unwrap().ending,
         Ending::PulseAborted
     );
+    assert!(began.elapsed() >= Duration::from_secs(2));
     assert_eq!(
         rig.calls(),
         "run Acid 50, stop Acid, log 50 Aborted(TimedOut)"
@@ -174,4 +231,86 @@ fn a_callback_panics() {
         rig.calls(),
         "run Acid 50, stop Acid, log 50 Aborted(CallbackFailed)"
     );
+}
+
+#[test]
+fn a_stop_or_a_log_that_fails_adds_to_other_troubles_and_the_run_is_still_logged_once() {
+    use Trouble::*;
+    for (run, outcome) in [
+        (Nothing, "Finished(Target)"),
+        (Fault, r#"Aborted(PumpFault("jammed"))"#),
+        (Hang, "Aborted(Canceled)"),
+        (RunError, "Aborted(CallbackFailed)"),
+        (RunPanic, "Aborted(CallbackFailed)"),
+    ] {
+        for stop in [Nothing, StopError, StopPanic] {
+            for log in [Nothing, LogError, LogPanic] {
+                let (rig, mut doser) = (Rig::with_all(&[run, stop, log]), new_doser(settings()));
+                if run == Hang {
+                    rig.drop_cycle_when(&mut doser, || !rig.calls().is_empty());
+                } else {
+                    let _ = catch_unwind(AssertUnwindSafe(|| block_on(rig.dose(&mut doser))));
+                }
+
+                let calls = match (run, stop) {
+                    (_, Nothing) => format!("run Acid 50, stop Acid, log 50 {outcome}"),
+                    // A stop that follows a failed run is already a cleanup, so it isn't repeated.
+                    (RunError | RunPanic, _) => format!("run Acid 50, stop Acid, log 50 {outcome}"),
+                    _ => "run Acid 50, stop Acid, stop Acid, log 50 Aborted(CallbackFailed)".into(),
+                };
+                assert_eq!(rig.calls(), calls, "{:?}", rig.troubles);
+            }
+        }
+    }
+}
+
+const ONE_FINISHED_PULSE: &str = "run Acid 50, stop Acid, log 50 Finished(Target)";
+
+#[test]
+fn the_sensors_hang_after_a_pulse() {
+    let rig = Rig::new(Trouble::ReadHang);
+    let mut doser = new_doser(Settings {
+        callback_timeout: Duration::from_secs(2).into(),
+        ..settings()
+    });
+    let began = Instant::now();
+    let report = block_on(rig.dose(&mut doser)).unwrap();
+    assert!(began.elapsed() >= MIXING_DELAY + Duration::from_secs(2));
+    assert_eq!(
+        report.ending,
+        Ending::SensorsFailed(SensorProblem::NoAnswer)
+    );
+    assert_eq!(report.pulses.len(), 1);
+    assert_eq!(rig.calls(), ONE_FINISHED_PULSE);
+}
+
+#[test]
+fn the_sensors_return_an_error_or_panic_after_a_pulse() {
+    let rig = Rig::new(Trouble::ReadError);
+    assert!(block_on(rig.dose(&mut new_doser(settings()))).is_err());
+    assert_eq!(rig.calls(), ONE_FINISHED_PULSE);
+
+    let (rig, mut doser) = (Rig::new(Trouble::ReadPanic), new_doser(settings()));
+    assert!(catch_unwind(AssertUnwindSafe(|| block_on(rig.dose(&mut doser)))).is_err());
+    assert_eq!(rig.calls(), ONE_FINISHED_PULSE);
+}
+
+#[test]
+fn the_future_is_dropped_between_pulses_and_the_doser_remembers() {
+    // After one read it's dropped as the pulse mixes, and after two as the sensors hang.
+    for reads in [1, 2] {
+        let mut settings = settings();
+        settings.acid.hourly_cap_ml = 70;
+        settings.mixing_delay = Duration::from_secs(1).into();
+        let (rig, mut doser) = (Rig::new(Trouble::ReadHang), new_doser(settings));
+        let began = Instant::now();
+        rig.drop_cycle_when(&mut doser, || {
+            rig.calls().contains("log") && rig.reads.get() >= reads
+        });
+        assert_eq!(rig.calls(), ONE_FINISHED_PULSE);
+
+        let report = block_on(Rig::new(Trouble::Fault).dose(&mut doser)).unwrap();
+        assert_eq!(report.pulses[0].ml, 20);
+        assert!(began.elapsed() >= Duration::from_secs(1));
+    }
 }
