@@ -1,6 +1,7 @@
 //! Whole cycles, on the real clock.
 
 use controller::{settings, Pool, MIXING_DELAY, SENSOR_LAG, TARGETS};
+use std::{sync::Barrier, thread};
 use stet_doser::{
     stet::{block_on, BoxError, Micros},
     *,
@@ -151,4 +152,53 @@ fn a_doser_that_has_just_restarted_gives_nothing() {
     let report = block_on(doser.dose(&TARGETS, &mut Log::default(), &pool, &pool)).unwrap();
     assert_eq!(report.ending, Ending::HourlyCap);
     assert!(pool.runs().is_empty());
+}
+
+#[test]
+fn pools_that_are_dosed_at_the_same_time_each_keep_to_their_own_cap() {
+    let start = &Barrier::new(4);
+    thread::scope(|scope| {
+        for cap in [0, 250, 600, 1000] {
+            scope.spawn(move || {
+                let mut settings = settings();
+                settings.chlorine.hourly_cap_ml = cap;
+                let mut doser = Doser::new(&settings, PastHour::NothingDosed).unwrap();
+                let (pool, sensors) = (Pool::new(0, 7400), stuck_at(0, 7400, 0));
+                start.wait();
+
+                let report = block_on(doser.dose(&TARGETS, &mut Log::default(), &pool, &sensors));
+                assert_eq!(report.unwrap().ending, Ending::HourlyCap);
+                assert_eq!(pool.runs().iter().map(|run| run.ml).sum::<i64>(), cap);
+            });
+        }
+    });
+}
+
+/// Pumps that are done as soon as they're asked.
+struct InstantPumps;
+
+impl Pumps for InstantPumps {
+    async fn run(&self, _: Chemical, _: i64, _: Micros) -> Result<PumpsRun, BoxError> {
+        Ok(PumpsRun::Done)
+    }
+
+    fn stop(&self, _: Chemical) -> Result<(), BoxError> {
+        Ok(())
+    }
+}
+
+#[test]
+fn thousands_of_pulses_in_one_hour_all_count_against_the_cap() {
+    let mut settings = settings();
+    settings.mixing_delay = Micros(1);
+    settings.max_pulses = i64::MAX;
+    settings.chlorine.max_pulse_ml = 10;
+    settings.chlorine.hourly_cap_ml = 50_000;
+    let mut doser = Doser::new(&settings, PastHour::NothingDosed).unwrap();
+    let (sensors, mut log) = (stuck_at(0, 7400, 0), Log::default());
+
+    let report = block_on(doser.dose(&TARGETS, &mut log, &InstantPumps, &sensors)).unwrap();
+    assert_eq!(report.ending, Ending::HourlyCap);
+    assert_eq!(report.pulses.len(), 5000);
+    assert_eq!(report.pulses, log.0);
 }
