@@ -16,9 +16,11 @@
 
 ## Other rules
 - An aborted pulse counts in full against the cap, is followed by a full mixing delay, and ends its cycle.
+- If `Pumps::stop` returns an error or panics, it's called once more, and the pulse is logged as `Aborted(CallbackFailed)` whatever the pump said. It isn't repeated if `Pumps::run` had already failed in that way.
+- If one more step would break several limits, the pulse names the first of `Target`, `HourlyCap` and `MaxPulse`.
 - A pulse counts against its cap until more than an hour after its pump was stopped.
 - A cycle doesn't wait for a cap to free up. It goes on with the other chemical, and then ends with `HourlyCap`.
-- If both chemicals are needed they take turns, also from one cycle to the next, and acid goes first.
+- If both chemicals are needed they take turns, also from one cycle to the next, and acid goes first. An aborted pulse uses up its turn, so a jammed pump doesn't keep the other chemical out.
 - Nothing lowers chlorine or raises pH, so water that's past a target ends a cycle with `NothingNeeded`.
 - A cycle's last finished pulse is also slept through and followed by a reading, so the ending describes mixed water.
 - A reading from before the water had mixed is retried after a sleep as long as its age. A fault, a timeout, an impossible reading or one older than `max_reading_age` ends the cycle with no retry.

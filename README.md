@@ -55,14 +55,27 @@ async fn cycle(doser: &mut Doser, log: &mut impl PulseLog, pool: &(impl Pumps + 
 These hold for any settings, and whatever the sensors and pumps answer.
 - **The cap.** The volumes that a doser asks a pump for in any rolling hour add up to no more than its cap, across all its cycles. With `PastHour::Unknown`, it asks for nothing in its first hour.
 - **The size.** A pulse is a positive multiple of the pump's resolution. It's no more than `max_pulse_ml`, or than the latest reading needs to reach its target. One more step would break the limit that's logged with it.
-- **The wait.** No pulse starts until the mixing delay has passed since either pump was last stopped.
-- **The reading.** A pulse is sized from a reading that, going by its age, was taken after that delay.
-- **The log and the pump.** In a cycle that returns, every run is followed by a stop, and is once in the report and once in the log. It's logged as finished exactly when the pump said that it was done.
-- A cycle ends with `NothingNeeded` only if no step of either pump fits, and with `HourlyCap` only if a cap is holding back a chemical that's needed. The library never panics.
+- **The wait.** No pulse starts until the mixing delay has passed since either pump was last stopped, in this cycle or an earlier one.
+- **The reading.** A pulse is sized from the latest reading. Going by its age, and counting back from when it was asked for, that reading was taken after the delay. Its age is no more than `max_reading_age`.
+- **The log and the pump.** In a cycle that returns, every run is followed by a stop, and is then once in the log and once in the report. It's logged as finished exactly when the pump said that it was done, and a fault is logged in the pump's own words.
+- **The turns.** Acid goes first, and each run passes the turn to the other chemical, even if it's aborted or the cycle ends. A chemical is passed over in its turn only if no step of it is needed, or its cap has no room for one.
+- **The ending.** A cycle gives at most `max_pulses`, and the reason that it gives for ending is true:
+
+  | Ending | Only if |
+  |-|-|
+  | `NothingNeeded` | No step of either chemical is needed, by a reading that a pulse could be sized from |
+  | `HourlyCap` | By such a reading a step is needed, and each chemical that's needed has no room under its cap |
+  | `PulseLimit` | By such a reading a step is needed and has room, and the cycle has given exactly `max_pulses` |
+  | `PulseAborted` | Its last pulse was aborted. An aborted pulse always ends a cycle this way |
+  | `SensorsFailed` | The latest read had the problem that's named. Telling `NoAnswer` from `Canceled` is only tested |
+- The library never panics.
 
 ## What's checked or only tested
-Each reading is checked against its physical range as it arrives, and so are the settings and targets.
+**Checked as it runs.** Each reading is checked against its physical range as it arrives, and so are the settings and targets. Given that check, it's proved that no pulse is sized from an impossible reading.
 
-Stopping and logging after a dropped future, or a callback's error or panic, are only tested (hosts/rust/tests). So are the timeouts, the order of the chemicals, and that a cycle ends and gets to its targets.
+**Only tested:**
+- **How long each wait lasts.** It's proved that the code which reads the sensors, and the code which runs a pump, are each given `callback_timeout`. That they give up just then is only tested, and so is sleeping no longer than the water needs. tests/model.tests compares every call and its time with a plain model, on generated settings.
+- **Stopping and logging after a dropped future,** or a callback's error or panic, and that a doser still knows its hour after a drop (hosts/rust/tests).
+- That a cycle ends and gets to its targets, that it says `Canceled` only if it was, whether an unanswered run is logged as timed out or as canceled, and a pulse's `started` time.
 
-The library has to trust the controller. A pump that runs on past its volume isn't counted, so give it a cutoff of its own. If `ml_per_unit` is too high, or a reading's age is too low, the pool can overshoot its targets, though the caps still hold. The same goes for a probe that's stuck at a plausible value.
+**Taken on trust.** A pump that runs on past its volume isn't counted, so give it a cutoff of its own. A timeout can only stop a pump while the cycle's future is being polled, so a callback mustn't block its thread. If `ml_per_unit` is too high, or a reading's age is too low, the pool can overshoot its targets, though the caps still hold. The same goes for a probe that's stuck at a plausible value.

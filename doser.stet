@@ -213,7 +213,7 @@ export fn Doser.dose(edit self, targets: Levels) waits -> Report {
   claim (result.ending is :pulse_aborted)
     == (result.pulses.last() is some(pulse) and pulse.outcome is :aborted(_))
 
-  // The sensors are blamed only for what they did, and never for a cancel.
+  // The sensors are blamed only for their latest answer, and a cancel is passed on as one.
   claim if result.ending is :sensors_failed(problem) {
     sensors.is_latest_problem(problem, @settings.max_reading_age)
   }
