@@ -5,9 +5,10 @@ use std::{
     cell::{Cell, RefCell},
     future::{pending, poll_fn, Future},
     panic::{catch_unwind, AssertUnwindSafe},
-    pin::pin,
+    pin::{pin, Pin},
     rc::Rc,
     task::Poll,
+    thread,
     time::{Duration, Instant},
 };
 use stet_doser::{
@@ -29,6 +30,8 @@ enum Trouble {
     ReadHang,
     ReadError,
     ReadPanic,
+    /// `read` and `run` each leave their answer for the cycle's next poll.
+    Yield,
 }
 
 /// Pumps and a log that have some troubles, and note each call that they get. The sensors call for
@@ -68,6 +71,19 @@ impl Rig {
         Ok(())
     }
 
+    async fn may_yield(&self) {
+        let mut is_ready = !self.has(Trouble::Yield);
+        poll_fn(|context| {
+            if is_ready {
+                return Poll::Ready(());
+            }
+            is_ready = true;
+            context.waker().wake_by_ref();
+            Poll::Pending
+        })
+        .await
+    }
+
     fn note(&self, call: String) {
         self.calls.borrow_mut().push(call);
     }
@@ -82,21 +98,37 @@ impl Rig {
 
     /// Starts a cycle, and drops its future at the first wait at which `is_time` holds.
     fn drop_cycle_when(&self, doser: &mut Doser, is_time: impl Fn() -> bool) {
-        let mut cycle = pin!(self.dose(doser));
-        block_on(poll_fn(|context| {
-            assert!(cycle.as_mut().poll(context).is_pending());
-            if is_time() {
-                Poll::Ready(())
-            } else {
-                Poll::Pending
-            }
-        }))
+        poll_until(pin!(self.dose(doser)), is_time)
     }
+
+    /// Runs a cycle that isn't polled for a while, from the first wait at which `is_time` holds.
+    fn pause_cycle_when(&self, is_time: impl Fn() -> bool) -> Report {
+        let mut doser = new_doser(Settings {
+            callback_timeout: Duration::from_secs(2).into(),
+            ..settings()
+        });
+        let mut cycle = pin!(self.dose(&mut doser));
+        poll_until(cycle.as_mut(), is_time);
+        thread::sleep(Duration::from_millis(2100));
+        block_on(cycle).unwrap()
+    }
+}
+
+fn poll_until(mut cycle: Pin<&mut impl Future>, is_time: impl Fn() -> bool) {
+    block_on(poll_fn(|context| {
+        assert!(cycle.as_mut().poll(context).is_pending());
+        if is_time() {
+            Poll::Ready(())
+        } else {
+            Poll::Pending
+        }
+    }))
 }
 
 impl Sensors for Rig {
     async fn read(&self) -> Result<SensorsRead, BoxError> {
         self.reads.set(self.reads.get() + 1);
+        self.may_yield().await;
         if self.calls().is_empty() {
             return Pool::new(2000, 7450).read().await;
         }
@@ -112,6 +144,7 @@ impl Pumps for Rig {
     async fn run(&self, chemical: Chemical, ml: i64, _: Micros) -> Result<PumpsRun, BoxError> {
         self.note(format!("run {chemical:?} {ml}"));
         let _running = self.running.clone();
+        self.may_yield().await;
         if self.has(Trouble::Hang) {
             pending::<()>().await;
         }
@@ -313,4 +346,26 @@ fn the_future_is_dropped_between_pulses_and_the_doser_remembers() {
         assert_eq!(report.pulses[0].ml, 20);
         assert!(began.elapsed() >= Duration::from_secs(1));
     }
+}
+
+#[test]
+fn no_pulse_is_sized_from_a_reading_that_was_left_waiting_past_its_timeout() {
+    let rig = Rig::new(Trouble::Yield);
+    let report = rig.pause_cycle_when(|| rig.reads.get() == 1);
+    assert_eq!(rig.calls(), "");
+    assert_eq!(
+        report.ending,
+        Ending::SensorsFailed(SensorProblem::NoAnswer)
+    );
+}
+
+#[test]
+fn a_pump_that_was_left_on_past_its_timeout_is_logged_as_timed_out() {
+    let rig = Rig::new(Trouble::Yield);
+    let report = rig.pause_cycle_when(|| !rig.calls().is_empty());
+    assert_eq!(
+        rig.calls(),
+        "run Acid 50, stop Acid, log 50 Aborted(TimedOut)"
+    );
+    assert_eq!(report.ending, Ending::PulseAborted);
 }
