@@ -19,6 +19,8 @@ data Cycle {
   restarts: Bool,
   idle: Duration,
   canceled_after: Duration,
+  // Whether its callbacks block the thread, so that their answers come however late they are.
+  blocks: Bool,
   targets: Levels,
   samples: List<Sample>,
   // These times are on top of a pump's run time.
@@ -49,10 +51,13 @@ fn any_pump(edit rng: random.Rng) -> Pump {
 }
 
 fn any_cycle(edit rng: random.Rng, settings: Settings) -> Cycle {
+  is_canceled = rng.below(4) == 0
   Cycle {
     restarts: rng.below(8) == 0,
     idle: pick(edit rng, [0s, 0s, 1m, 30m, 1h, 1h + 1s]),
-    canceled_after: if rng.below(4) == 0 { 1s * rng.below(1500) + 1ms } else { 10_000h },
+    canceled_after: if is_canceled { 1s * rng.below(1500) + 1ms } else { 10_000h },
+    // A future can't be dropped while a callback blocks it.
+    blocks: not is_canceled and rng.below(3) == 0,
     targets: Levels { chlorine_ppb: 2000 + rng.below(3), ph_milli: 7400 + rng.below(3) },
     samples: List.filled_by(1 + rng.below(4), _ => any_sample(edit rng, settings)),
     pump_replies: List.filled_by(1 + rng.below(4), _ => any_reply(edit rng, settings)),
@@ -126,6 +131,21 @@ Controller is PulseLog {
 
 with Sensors, Pumps, PulseLog = Controller {}
 
+// Passes each call on to the controller, and lets no timeout interrupt it.
+type Blocking {}
+
+Blocking is Sensors {
+  fn read(self) -> Sensors.read { tasks.uncanceled(10_000h, () => Sensors.read()) }
+}
+
+Blocking is Pumps {
+  fn run(self, chemical: Chemical, ml: Ml, time: Duration) -> Pumps.run {
+    tasks.uncanceled(10_000h, () => Pumps.run(chemical, ml, time))
+  }
+
+  forward stop
+}
+
 data Given { chemical: Chemical, ml: Int, stopped: Duration }
 data Step { ml: Int, limit: Text }
 
@@ -164,6 +184,12 @@ fn Model.wait(edit self, time: Duration) -> Bool {
   @now < @cancel_at
 }
 
+// How long a reply is waited for. One that blocks can't be given up on, but it's still too late to
+// count as anything but a fault.
+fn Model.patience(self, cycle: Cycle, reply: Reply) -> Duration {
+  if cycle.blocks { reply.takes } else { min(reply.takes, @settings.callback_timeout) }
+}
+
 fn Model.read(edit self, cycle: Cycle) -> Reading {
   mixed = @given.last().map(dose => dose.stopped + @settings.mixing_delay) else -1000h
   if not @wait(max(mixed - @now, 0s)) { fail Ended { why: "canceled" } }
@@ -174,9 +200,13 @@ fn Model.read(edit self, cycle: Cycle) -> Reading {
     shows_mixed_water = @now - age >= mixed
     @reads += 1
     @note("read")
-    if not @wait(min(reply.takes, @settings.callback_timeout)) { fail Ended { why: "canceled" } }
+    waited = @patience(cycle, reply)
+    if not @wait(waited) { fail Ended { why: "canceled" } }
+    if reply.is_fault and waited == reply.takes {
+      fail Ended { why: `sensors_failed(fault("no flow"))` }
+    }
+
     if reply.takes > @settings.callback_timeout { fail Ended { why: "sensors_failed(no_answer)" } }
-    if reply.is_fault { fail Ended { why: `sensors_failed(fault("no flow"))` } }
     if age > @settings.max_reading_age { fail Ended { why: "sensors_failed(stale_reading)" } }
     if shows_mixed_water { return reading }
     if not @wait(age) { fail Ended { why: "canceled" } }
@@ -207,12 +237,13 @@ fn Model.give(edit self, cycle: Cycle, chemical: Chemical, step: Step) -> Bool {
   started = @now
   @runs += 1
   @note("run {chemical} {step.ml} for {time}")
-  outcome = if not @wait(time + min(reply.takes, @settings.callback_timeout)) {
+  waited = @patience(cycle, reply)
+  outcome = if not @wait(time + waited) {
     "aborted(canceled)"
+  } else if reply.is_fault and waited == reply.takes {
+    `aborted(pump_fault("jammed"))`
   } else if reply.takes > @settings.callback_timeout {
     "aborted(timed_out)"
-  } else if reply.is_fault {
-    `aborted(pump_fault("jammed"))`
   } else {
     "finished({step.limit})"
   }
@@ -272,7 +303,12 @@ fn compare(seed: Int) -> List<Text> {
     model.now += cycle.idle
 
     Sensors.cycle = cycle
-    report = tasks.limit_waits(cycle.canceled_after, () => doser.dose(cycle.targets))
+    report = if cycle.blocks {
+      with Sensors, Pumps = Blocking {} { doser.dose(cycle.targets) }
+    } else {
+      tasks.limit_waits(cycle.canceled_after, () => doser.dose(cycle.targets))
+    }
+
     Sensors.note("end {report.ending}")
     ending = model.dose(cycle)
     model.note("end {ending}")
