@@ -24,6 +24,7 @@
 - Nothing lowers chlorine or raises pH, so water that's past a target ends a cycle with `NothingNeeded`.
 - A cycle's last finished pulse is also slept through and followed by a reading, so the ending describes mixed water.
 - A reading from before the water had mixed is retried after a sleep as long as its age. A fault, a timeout, an impossible reading or one older than `max_reading_age` ends the cycle with no retry.
+- An answer that's seen after its timeout, because a callback blocked or the cycle wasn't polled, counts as a timeout. A late fault or impossible reading is still reported as one.
 - Readings and targets go from 0 to 100 ppm and from pH 0 to 14. Volumes are whole milliliters, up to 1,000,000,000.
 - Settings last as long as their doser, and targets are given for each cycle.
 - Waits and caps use the monotonic clock. Only a pulse's `started` is wall-clock time.

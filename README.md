@@ -56,8 +56,8 @@ These hold for any settings, and whatever the sensors and pumps answer.
 - **The cap.** The volumes that a doser asks a pump for in any rolling hour add up to no more than its cap, across all its cycles. With `PastHour::Unknown`, it asks for nothing in its first hour.
 - **The size.** A pulse is a positive multiple of the pump's resolution. It's no more than `max_pulse_ml`, or than the latest reading needs to reach its target. One more step would break the limit that's logged with it.
 - **The wait.** No pulse starts until the mixing delay has passed since either pump was last stopped, in this cycle or an earlier one.
-- **The reading.** A pulse is sized from the latest reading. Going by its age, and counting back from when it was asked for, that reading was taken after the delay. Its age is no more than `max_reading_age`.
-- **The log and the pump.** In a cycle that returns, every run is followed by a stop, and is then once in the log and once in the report. It's logged as finished exactly when the pump said that it was done, and a fault is logged in the pump's own words.
+- **The reading.** A pulse is sized from the latest reading. Going by its age, and counting back from when it was asked for, that reading was taken after the delay. Its age is no more than `max_reading_age`, and it arrived within `callback_timeout` of being asked for.
+- **The log and the pump.** In a cycle that returns, every run is followed by a stop, and is then once in the log and once in the report. It's logged as finished exactly when the pump said that it was done, within its run time plus `callback_timeout`, and a fault is logged in the pump's own words.
 - **The turns.** Acid goes first, and each run passes the turn to the other chemical, even if it's aborted or the cycle ends. A chemical is passed over in its turn only if no step of it is needed, or its cap has no room for one.
 - **The ending.** A cycle gives at most `max_pulses`, and the reason that it gives for ending is true:
 

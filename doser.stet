@@ -15,6 +15,9 @@ claim never uses Pumps.run except [pulses.give]
 // The rules about readings are claims of `dose`, so no other export may give a pulse.
 claim never uses pulses.give except [Doser.dose]
 
+// The claims take the time of a reading from the call of this function.
+claim never uses Sensors.read except [sensors.read]
+
 // Nothing sleeps between a reading and its pulse, or between a run and its stop.
 claim never uses tasks.Tasks.sleep except [sensors.read_trusted]
 
@@ -112,7 +115,7 @@ export fn Doser.dose(edit self, targets: Levels) waits -> Report {
   // **The cap** and **the wait** are claims of the ledger, which gets exactly the runs that are
   // made, each from a time that the clock had already shown.
   claim volumes(@ledger.history) == volumes(old @ledger.history) + runs_made()
-  claim before pulses.give(_, plan) { last Clock.monotonic returned now and plan.at == now }
+  claim before pulses.give(_, plan) { last sensors.read(asked) returned _ and plan.at == asked }
 
   // The next cycle's wait counts from no earlier than this one's last stop.
   claim after Pumps.stop returned _ {
@@ -145,20 +148,21 @@ export fn Doser.dose(edit self, targets: Levels) waits -> Report {
   // been time for the water to mix, and then to reach the sensors.
   claim before Pumps.run {
     last Sensors.read returned :reading(reading)
-      and last Clock.monotonic returned now
-      and (old @ledger).had_mixed(now, Duration.from_ms(reading.age_ms))
+      and last sensors.read(asked) returned _
+      and (old @ledger).had_mixed(asked, Duration.from_ms(reading.age_ms))
       and after Pumps.stop returned _ {
         any Clock.monotonic returned stopped {
-          now - stopped - (old @settings).mixing_delay >= Duration.from_ms(reading.age_ms)
+          asked - stopped - (old @settings).mixing_delay >= Duration.from_ms(reading.age_ms)
         }
       }
   }
 
-  // The clock isn't read after the sensors, so `now` above is from before they were asked. A later
-  // time would make a slow answer look newer than it is.
-  claim before Pumps.run {
-    after Clock.monotonic returned _ { Sensors.read called }
-  }
+  // `asked` is from before the sensors were. A later time would make a slow answer look newer than
+  // it is.
+  claim before sensors.read(asked) { last Clock.monotonic returned now and asked == now }
+
+  // The reading hasn't been left to grow old, whether or not a timeout could fire.
+  claim before Pumps.run { sensors.came_within((old @settings).callback_timeout) }
 
   // That reading is physically possible, and the settings don't call it stale.
   claim before Pumps.run {
@@ -200,10 +204,11 @@ export fn Doser.dose(edit self, targets: Levels) waits -> Report {
   // cycle gives up on a step that's needed only for a limit that it has really reached.
   claim if result.ending is :nothing_needed | :hourly_cap | :pulse_limit {
     last Sensors.read returned :reading(reading)
-      and last Clock.monotonic returned now
-      and @ledger.had_mixed(now, Duration.from_ms(reading.age_ms))
+      and last sensors.read(asked) returned _
+      and sensors.came_within(@settings.callback_timeout)
+      and @ledger.had_mixed(asked, Duration.from_ms(reading.age_ms))
       and Duration.from_ms(reading.age_ms) <= @settings.max_reading_age
-      and result.ending == @ending_for(reading, targets, now)
+      and result.ending == @ending_for(reading, targets, asked)
   }
 
   claim if result.ending is :pulse_limit { result.pulses.size == @settings.max_pulses }
@@ -215,7 +220,7 @@ export fn Doser.dose(edit self, targets: Levels) waits -> Report {
 
   // The sensors are blamed only for their latest answer, and a cancel is passed on as one.
   claim if result.ending is :sensors_failed(problem) {
-    sensors.is_latest_problem(problem, @settings.max_reading_age)
+    sensors.is_latest_problem(problem, @settings.max_reading_age, @settings.callback_timeout)
   }
 
   claim (result.ending is :canceled) == (sensors.read_trusted failed Canceled(_))

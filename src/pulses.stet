@@ -40,7 +40,7 @@ pub type Outcome =
 pub type AbortReason =
   // The pump reported this fault.
   | pump_fault(Text)
-  // The pump hadn't finished `callback_timeout` after it should have.
+  // The pump's answer hadn't come `callback_timeout` after it should have finished.
   | timed_out
   // The cycle was canceled, as it is when its future is dropped.
   | canceled
@@ -99,12 +99,17 @@ pub fn give(edit ledger: Ledger, plan: Plan, grace: Duration) -> Pulse {
   }
 
   claim result.chemical == plan.chemical and result.ml == plan.size.ml
-  claim (result.outcome is :finished(_)) == (Pumps.run returned :done)
+
+  // It's finished if the pump said so in time, by the clock's readings on either side of the run.
+  claim before Pumps.run { Clock.monotonic.calls.size == 1 }
+  claim (result.outcome is :finished(_))
+    == (Pumps.run returned :done and took_at_most(plan.time + grace))
   claim if result.outcome is :finished(limit) { limit == plan.size.limit }
   claim if result.outcome is :aborted(reason) {
     last Pumps.run returned answer and match reason {
       :pump_fault(why) => answer is :fault(said) and said == why
-      :timed_out | :canceled => answer is :timed_out | :canceled
+      :timed_out => answer is :timed_out | :canceled | :done
+      :canceled => answer is :timed_out | :canceled
       :callback_failed => answer is :malformed
     }
   }
@@ -123,8 +128,12 @@ pub fn give(edit ledger: Ledger, plan: Plan, grace: Duration) -> Pulse {
 
   Plan { chemical, size, time, at } = plan
   run = OpenRun(chemical, size.ml)
+  began = Clock.monotonic()
   answer = tasks.limit_waits(time + grace, () => Pumps.run(chemical, size.ml, time))
   pulse = run.close(match answer {
+    // An answer gets past the time limit if the callback blocks, or the cycle isn't polled. The
+    // pump may have been on for all of that time.
+    :done if Clock.monotonic() - began > time + grace => :aborted(:timed_out)
     :done => :finished(size.limit)
     :fault(why) => :aborted(:pump_fault(why))
     :timed_out | :canceled => :aborted(if tasks.is_canceled() { :canceled } else { :timed_out })
@@ -133,4 +142,11 @@ pub fn give(edit ledger: Ledger, plan: Plan, grace: Duration) -> Pulse {
 
   ledger.record(Dose { chemical, ml: size.ml, start: at, end: max(at, Clock.monotonic()) })
   pulse
+}
+
+// Whether the clock's first two readings are no further apart than this.
+spec fn took_at_most(limit: Duration) -> Bool {
+  Clock.monotonic.calls[0].result is some(began)
+    and Clock.monotonic.calls[1].result is some(ended)
+    and ended - began <= limit
 }

@@ -54,15 +54,12 @@ pub fn read_trusted(ledger: Ledger, max_age: Duration, timeout: Duration) -> Tru
       and ledger.had_mixed(result.at, Duration.from_ms(reading.age_ms))
   }
 
-  claim if succeeds { last Clock.monotonic returned now and result.at == now }
-  claim if succeeds {
-    after Clock.monotonic returned _ { Sensors.read called }
-  }
-
+  claim if succeeds { last read(asked) returned _ and result.at == asked }
+  claim if succeeds { came_within(timeout) }
   claim before Sensors.read { last Clock.monotonic returned now and ledger.had_mixed(now) }
 
   // It gives up on the sensors only for what they've just done.
-  claim if fails SensorProblem(problem) { is_latest_problem(problem, max_age) }
+  claim if fails SensorProblem(problem) { is_latest_problem(problem, max_age, timeout) }
 
   loop {
     // The time is taken first, since a slow answer would otherwise look newer than it is.
@@ -72,7 +69,7 @@ pub fn read_trusted(ledger: Ledger, max_age: Duration, timeout: Duration) -> Tru
       continue
     }
 
-    Reading { chlorine_ppb, ph_milli, age_ms } = read(timeout)
+    Reading { chlorine_ppb, ph_milli, age_ms } = read(now, timeout)
     age = Duration.from_ms(age_ms)
     if age > max_age { fail SensorProblem.stale_reading }
     if ledger.had_mixed(now, age) {
@@ -84,18 +81,40 @@ pub fn read_trusted(ledger: Ledger, max_age: Duration, timeout: Duration) -> Tru
   }
 }
 
+// Whether the clock showed, once the sensors had answered, that the latest read was within its
+// time.
+pub spec fn came_within(timeout: Duration) -> Bool {
+  last read(asked) returned _
+    and after Sensors.read returned _ {
+      any Clock.monotonic returned now { now - asked <= timeout }
+    }
+}
+
 // Whether the sensors' latest answer had this problem.
-pub spec fn is_latest_problem(problem: SensorProblem, max_age: Duration) -> Bool {
+pub spec fn is_latest_problem(
+  problem: SensorProblem,
+  max_age: Duration,
+  timeout: Duration,
+) -> Bool {
   last Sensors.read returned answer and match problem {
     :fault(why) => answer is :fault(said) and said == why
     :impossible_reading => answer is :malformed
     :stale_reading => answer is :reading(reading) and Duration.from_ms(reading.age_ms) > max_age
     :no_answer => answer is :timed_out | :canceled
+      or (answer is :reading(_)
+        and last Clock.monotonic returned now
+        and any read(asked) failed _ { now - asked > timeout })
   }
 }
 
-fn read(timeout: Duration) -> Reading {
+// Asks the sensors for a reading. The clock has just shown `asked`.
+fn read(asked: MonotonicTime, timeout: Duration) -> Reading {
+  claim Sensors.read.calls.size == 1
+
   match tasks.limit_waits(timeout, () => Sensors.read()) {
+    // An answer gets past the time limit if the callback blocks, or the cycle isn't polled. It may
+    // then be far older than it says.
+    :reading(_) if Clock.monotonic() - asked > timeout => fail SensorProblem.no_answer
     :reading(reading) => reading
     :fault(why) => fail SensorProblem.fault(why)
     :malformed => fail SensorProblem.impossible_reading
