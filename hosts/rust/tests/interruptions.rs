@@ -25,6 +25,8 @@ enum Trouble {
     RunPanic,
     StopError,
     StopPanic,
+    /// Only the first `stop` returns an error.
+    StopGlitch,
     LogError,
     LogPanic,
     ReadHang,
@@ -41,6 +43,7 @@ struct Rig {
     troubles: Vec<Trouble>,
     calls: RefCell<Vec<String>>,
     reads: Cell<u32>,
+    is_pump_on: Cell<bool>,
     /// Each call of `run` holds a clone of this for as long as its future lives.
     running: Rc<()>,
 }
@@ -143,6 +146,7 @@ impl Sensors for Rig {
 impl Pumps for Rig {
     async fn run(&self, chemical: Chemical, ml: i64, _: Micros) -> Result<PumpsRun, BoxError> {
         self.note(format!("run {chemical:?} {ml}"));
+        self.is_pump_on.set(true);
         let _running = self.running.clone();
         self.may_yield().await;
         if self.has(Trouble::Hang) {
@@ -160,8 +164,14 @@ impl Pumps for Rig {
         if Rc::strong_count(&self.running) > 1 {
             self.note("still running".into());
         }
+        let is_first = !self.calls().contains("stop");
         self.note(format!("stop {chemical:?}"));
-        self.may_fail(Trouble::StopError, Trouble::StopPanic)
+        if is_first && self.has(Trouble::StopGlitch) {
+            return Err("bus busy".into());
+        }
+        self.may_fail(Trouble::StopError, Trouble::StopPanic)?;
+        self.is_pump_on.set(false);
+        Ok(())
     }
 }
 
@@ -264,6 +274,13 @@ fn a_callback_panics() {
         rig.calls(),
         "run Acid 50, stop Acid, log 50 Aborted(CallbackFailed)"
     );
+}
+
+#[test]
+fn a_glitch_that_fails_both_a_run_and_its_stop_does_not_leave_the_pump_on() {
+    let rig = Rig::with_all(&[Trouble::RunError, Trouble::StopGlitch]);
+    assert!(block_on(rig.dose(&mut new_doser(settings()))).is_err());
+    assert!(!rig.is_pump_on.get(), "{}", rig.calls());
 }
 
 #[test]
