@@ -293,7 +293,7 @@ fn a_stop_or_a_log_that_fails_adds_to_other_troubles_and_the_run_is_still_logged
         (RunError, "Aborted(CallbackFailed)"),
         (RunPanic, "Aborted(CallbackFailed)"),
     ] {
-        for stop in [Nothing, StopError, StopPanic] {
+        for stop in [Nothing, StopGlitch, StopError, StopPanic] {
             for log in [Nothing, LogError, LogPanic] {
                 let (rig, mut doser) = (Rig::with_all(&[run, stop, log]), new_doser(settings()));
                 if run == Hang {
@@ -302,13 +302,21 @@ fn a_stop_or_a_log_that_fails_adds_to_other_troubles_and_the_run_is_still_logged
                     let _ = catch_unwind(AssertUnwindSafe(|| block_on(rig.dose(&mut doser))));
                 }
 
-                let calls = match (run, stop) {
-                    (_, Nothing) => format!("run Acid 50, stop Acid, log 50 {outcome}"),
-                    // A stop that follows a failed run is already a cleanup, so it isn't repeated.
-                    (RunError | RunPanic, _) => format!("run Acid 50, stop Acid, log 50 {outcome}"),
+                let calls = match stop {
+                    Nothing => format!("run Acid 50, stop Acid, log 50 {outcome}"),
                     _ => "run Acid 50, stop Acid, stop Acid, log 50 Aborted(CallbackFailed)".into(),
                 };
                 assert_eq!(rig.calls(), calls, "{:?}", rig.troubles);
+
+                // The pump stays on only if it can't be stopped at all.
+                let is_stuck = matches!(stop, StopError | StopPanic);
+                assert_eq!(rig.is_pump_on.get(), is_stuck, "{:?}", rig.troubles);
+
+                // A doser that may have missed the pulse can't be used to exceed the cap.
+                if stop != Nothing || log != Nothing || matches!(run, RunError | RunPanic) {
+                    let next = block_on(Rig::new(Nothing).dose(&mut doser));
+                    assert_eq!(next.unwrap_err().kind, stet::ErrorKind::HandleClosed);
+                }
             }
         }
     }
