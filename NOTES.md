@@ -16,7 +16,7 @@
 
 ## Other rules
 - An aborted pulse counts in full against the cap, is followed by a full mixing delay, and ends its cycle.
-- If `Pumps::stop` returns an error or panics, it's called once more, and the pulse is logged as `Aborted(CallbackFailed)` whatever the pump said. It isn't repeated if `Pumps::run` had already failed in that way.
+- If `Pumps::run` or `Pumps::stop` returns an error or panics, `Pumps::stop` is called twice in all. The pulse is logged as `Aborted(CallbackFailed)` whatever the pump said, and the doser is closed.
 - If one more step would break several limits, the pulse names the first of `Target`, `HourlyCap` and `MaxPulse`.
 - A pulse counts against its cap until more than an hour after its pump was stopped.
 - A cycle doesn't wait for a cap to free up. It goes on with the other chemical, and then ends with `HourlyCap`.

@@ -11,7 +11,8 @@ pub port Pumps {
   run(chemical: Chemical, ml: Ml, time: Duration) within forever -> done | fault(Text)
 
   // Switches a pump off before it returns, and cancels any command that's still on its way there.
-  // It's called after every run, so it has to be harmless when the pump is already off.
+  // It's called after every run, and twice if it or `run` returns an error or panics, so it has to
+  // be harmless when the pump is already off.
   stop(chemical: Chemical)
 }
 
@@ -49,7 +50,12 @@ pub type AbortReason =
 
 // A pump run that has begun. Every path has to end it with `close`. If the controller's own error
 // tears the call down first, no path runs, and the fields' cleanups do the job instead.
-unique type OpenRun { unlogged: Unlogged, running: Running } must finish
+unique type OpenRun {
+  unlogged: Unlogged,
+  running: Running,
+  // A stop that fails once the call is torn down isn't started again, so this is its second try.
+  spare: Running,
+} must finish
 
 unique type Running { chemical: Chemical } cleanup Pumps.stop(chemical)
 
@@ -59,12 +65,13 @@ unique type Unlogged { chemical: Chemical, ml: Ml, started: Moment }
 fn OpenRun.new(chemical: Chemical, ml: Ml) -> OpenRun {
   // Cleanups run newest first, and the pump should be off before the log is written.
   unlogged = Unlogged { chemical, ml, started: Clock.now() }
-  OpenRun { unlogged, running: Running { chemical } }
+  OpenRun { unlogged, running: Running { chemical }, spare: Running { chemical } }
 }
 
 fn OpenRun.close(take self, take outcome: Outcome) -> Pulse {
-  OpenRun { unlogged, running } = take self
-  _ = take running  // This stops the pump.
+  OpenRun { unlogged, running, spare } = take self
+  spare.cancel_cleanup()
+  _ = take running  // This stops the pump. If that fails, it's started once more.
 
   pulse = Pulse { chemical: unlogged.chemical, ml: unlogged.ml, started: unlogged.started, outcome }
   unlogged.cancel_cleanup()

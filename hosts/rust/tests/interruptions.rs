@@ -247,7 +247,7 @@ fn a_callback_returns_an_error_which_closes_the_doser() {
     for (trouble, calls) in [
         (
             Trouble::RunError,
-            "run Acid 50, stop Acid, log 50 Aborted(CallbackFailed)",
+            "run Acid 50, stop Acid, stop Acid, log 50 Aborted(CallbackFailed)",
         ),
         (
             Trouble::LogError,
@@ -272,7 +272,7 @@ fn a_callback_panics() {
     assert!(catch_unwind(AssertUnwindSafe(|| block_on(rig.dose(&mut doser)))).is_err());
     assert_eq!(
         rig.calls(),
-        "run Acid 50, stop Acid, log 50 Aborted(CallbackFailed)"
+        "run Acid 50, stop Acid, stop Acid, log 50 Aborted(CallbackFailed)"
     );
 }
 
@@ -302,9 +302,11 @@ fn a_stop_or_a_log_that_fails_adds_to_other_troubles_and_the_run_is_still_logged
                     let _ = catch_unwind(AssertUnwindSafe(|| block_on(rig.dose(&mut doser))));
                 }
 
-                let calls = match stop {
-                    Nothing => format!("run Acid 50, stop Acid, log 50 {outcome}"),
-                    _ => "run Acid 50, stop Acid, stop Acid, log 50 Aborted(CallbackFailed)".into(),
+                let has_pump_failed = stop != Nothing || matches!(run, RunError | RunPanic);
+                let calls = if has_pump_failed {
+                    "run Acid 50, stop Acid, stop Acid, log 50 Aborted(CallbackFailed)".into()
+                } else {
+                    format!("run Acid 50, stop Acid, log 50 {outcome}")
                 };
                 assert_eq!(rig.calls(), calls, "{:?}", rig.troubles);
 
@@ -313,7 +315,7 @@ fn a_stop_or_a_log_that_fails_adds_to_other_troubles_and_the_run_is_still_logged
                 assert_eq!(rig.is_pump_on.get(), is_stuck, "{:?}", rig.troubles);
 
                 // A doser that may have missed the pulse can't be used to exceed the cap.
-                if stop != Nothing || log != Nothing || matches!(run, RunError | RunPanic) {
+                if has_pump_failed || log != Nothing {
                     let next = block_on(Rig::new(Nothing).dose(&mut doser));
                     assert_eq!(next.unwrap_err().kind, stet::ErrorKind::HandleClosed);
                 }
