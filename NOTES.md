@@ -1,10 +1,12 @@
 # Notes
 
 ## Open questions
+- **Should dosing stop when the readings don't move?** Only the cap limits what a probe that's stuck at a plausible value asks for. With README.md's settings, one that's stuck at 1.5 ppm gets 23 liters of chlorine in a day, which is 46 ppm. The alternative is a daily cap, or a lockout after some volume has had no effect.
+- **Are two tries enough to stop a pump?** `Pumps::stop` can only report trouble by an error, which closes the doser, so nothing tries a third time. The alternative is to let it answer `Fault`, and keep trying until the pump is off.
 - **Is an hour without dosing acceptable after a restart?** The spec doesn't say what survives one. The library saves nothing, so with `PastHour::Unknown` it takes both caps to be used up. A controller that restarts more often than hourly never doses.
 - **Is the sensors' lag part of the mixing delay?** The spec gives only the one delay. Here each reading states its own age, which is waited on top of it. A controller whose mixing delay already covers the lag can report an age of 0.
 - **Are the extra settings right?** The spec's list isn't enough to size a pulse or to end a cycle, so there are also `ml_per_unit`, `max_pulse_ml`, `max_reading_age`, `callback_timeout` and `max_pulses`.
-- **Can a pump run on when its callback hangs?** The cap counts what was asked for. A pump with no cutoff of its own could run for `callback_timeout` longer before it's stopped, and that isn't counted.
+- **Can a pump run on when its callback hangs?** The cap counts what was asked for. A pump with no cutoff of its own could run for `callback_timeout` longer before it's stopped, and that isn't counted. With README.md's settings, four such pulses give 1,033 ml against a cap of 1,000. It runs longer still if the cycle isn't being polled. The alternative is to hold back `callback_timeout` of pumping from the cap for each pulse.
 
 ## Rules that must always hold
 1. **The cap.** In any rolling hour, the pool gets no more of a chemical than its cap, whatever the sensors say.
@@ -12,7 +14,7 @@
 3. **The wait.** No pulse starts until the previous pulse's mixing delay has passed, whichever chemical that was.
 4. **The reading.** A pulse is sized only from a reading that's physically possible, and of water that the previous pulse has had time to reach.
 5. **The log.** Every pump run that's started is logged once, as finished or aborted.
-6. **The pump.** A pump is switched off after every run, however the run ended.
+6. **The pump.** A pump is told to stop after every run, however the run ended, and told again if that fails.
 
 ## Other rules
 - An aborted pulse counts in full against the cap, is followed by a full mixing delay, and ends its cycle.
@@ -25,6 +27,7 @@
 - A cycle's last finished pulse is also slept through and followed by a reading, so the ending describes mixed water.
 - A reading from before the water had mixed is retried after a sleep as long as its age. A fault, a timeout, an impossible reading or one older than `max_reading_age` ends the cycle with no retry.
 - An answer that's seen after its timeout, because a callback blocked or the cycle wasn't polled, counts as a timeout. A late fault or impossible reading is still reported as one.
+- `max_reading_age` limits the age that a reading states. The time that its answer took, up to `callback_timeout`, isn't added to that.
 - Readings and targets go from 0 to 100 ppm and from pH 0 to 14. Volumes are whole milliliters, up to 1,000,000,000.
 - Settings last as long as their doser, and targets are given for each cycle.
 - Waits and caps use the monotonic clock. Only a pulse's `started` is wall-clock time.

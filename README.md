@@ -49,7 +49,8 @@ async fn cycle(doser: &mut Doser, log: &mut impl PulseLog, pool: &(impl Pumps + 
 
 - **Keep one `Doser` for each pool,** and run a cycle as often as you like. It's what remembers the last hour. A new one that's told `PastHour::Unknown` gives nothing for an hour, so a restart can't exceed a cap.
 - **To cancel a cycle, drop its future.** The pump is stopped, the pulse is logged as aborted, and the doser can be used again.
-- **Report hardware trouble as `Fault(why)`.** An `Err` or a panic from a callback also stops the pump and logs the pulse, but it can close the doser, and you then need a new one.
+- **Report hardware trouble as `Fault(why)`.** An `Err` or a panic from a callback also stops the pump and logs the pulse, but it can close the doser. You then need a new one, with `PastHour::Unknown`.
+- **If `Pumps::stop` fails twice, the pump may still be on.** The library doesn't try again, so have that callback raise an alarm or cut the power.
 
 ## What's proved
 These hold for any settings, and whatever the sensors and pumps answer.
@@ -67,15 +68,15 @@ These hold for any settings, and whatever the sensors and pumps answer.
   | `HourlyCap` | By such a reading a step is needed, and each chemical that's needed has no room under its cap |
   | `PulseLimit` | By such a reading a step is needed and has room, and the cycle has given exactly `max_pulses` |
   | `PulseAborted` | Its last pulse was aborted. An aborted pulse always ends a cycle this way |
-  | `SensorsFailed` | The latest read had the problem that's named. Telling `NoAnswer` from `Canceled` is only tested |
+  | `SensorsFailed` | The latest read had the problem that's named. Telling `NoAnswer` from `Canceled` is only tested, and so is never calling a possible reading impossible |
 - The library never panics.
 
 ## What's checked or only tested
 **Checked as it runs.** Each reading is checked against its physical range as it arrives, and so are the settings and targets. Given that check, it's proved that no pulse is sized from an impossible reading.
 
 **Only tested:**
-- **How long each wait lasts.** It's proved that the code which reads the sensors, and the code which runs a pump, are each given `callback_timeout`. That they give up just then is only tested, and so is sleeping no longer than the water needs. tests/model.tests compares every call and its time with a plain model, on generated settings.
+- **How long each wait lasts.** It's proved that the code which reads the sensors, and the code which runs a pump, are each given `callback_timeout`. That they give up just then is only tested, and so is the length of each sleep. A reading of water that hadn't mixed is retried after a sleep as long as its age, which can be longer than the water needs. tests/model.tests compares every call and its time with a plain model, on generated settings.
 - **Stopping and logging after a dropped future,** or a callback's error or panic, and that a doser still knows its hour after a drop (hosts/rust/tests).
 - That a cycle ends and gets to its targets, that it says `Canceled` only if it was, whether an unanswered run is logged as timed out or as canceled, and a pulse's `started` time.
 
-**Taken on trust.** A pump that runs on past its volume isn't counted, so give it a cutoff of its own. A timeout can only stop a pump while the cycle's future is being polled, so a callback mustn't block its thread. If `ml_per_unit` is too high, or a reading's age is too low, the pool can overshoot its targets, though the caps still hold. The same goes for a probe that's stuck at a plausible value.
+**Taken on trust.** A pump that runs on past its volume isn't counted, so give it a cutoff of its own. A timeout can only stop a pump while the cycle's future is being polled, so a callback mustn't block its thread. If `ml_per_unit` is too high, or `mixing_delay` or a reading's age is too low, the pool can overshoot its targets, though the caps still hold. A probe that's stuck at a plausible value isn't noticed, and can get the pool nearly its whole cap every hour.
