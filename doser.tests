@@ -29,6 +29,8 @@ const targets = Levels { chlorine_ppb: 2000, ph_milli: 7400 }
 // What the pool saw of a pump's run. It has no end until the pump is switched off.
 data Run { chemical: Chemical, ml: Int, start: MonotonicTime, end: MonotonicTime? = none }
 
+fn Run.time_on(self) -> Duration { (@end else panic("a pump was left on")) - @start }
+
 // A pool in which a run shows nothing for the whole mixing delay, and then all of its effect. The
 // sensors are `lag` behind that. If they're stuck, they show the first levels forever.
 shared type FakePool {
@@ -225,6 +227,19 @@ test "a pump that hangs is stopped callback_timeout after it should have finishe
   var doser = new_doser()
   expect doser.dose(targets).summary() == "acid 50 aborted(timed_out), pulse_aborted"
   expect Pumps.runs[0].end == Pumps.runs[0].start + 1m + 5s
+}
+
+test "a pump with no cutoff stays within its cap if its runs hang or end late" {
+  sim.set_max_delay(0ms)
+  Sensors.chlorine_ppb = 0
+  Sensors.is_stuck = true
+  Pumps.pump_late_by = each(4s, 24h)
+  var doser = new_doser()
+  for _ in 0..4 { _ = doser.dose(targets) }
+
+  // All four runs are within one hour, and a milliliter takes 600 ms.
+  expect Pumps.runs.size == 4
+  expect Pumps.runs.sum(run => run.time_on().ms()) <= 1000 * 600
 }
 
 test "after a restart, nothing is given for an hour" {
