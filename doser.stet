@@ -117,6 +117,9 @@ export fn Doser.dose(edit self, targets: Levels) waits -> Report {
   claim volumes(@ledger.history) == volumes(old @ledger.history) + runs_made()
   claim before pulses.give(_, plan) { last sensors.read(asked) returned _ and plan.at == asked }
 
+  // What it counts for a run is no less than the pool can get from it.
+  claim covers_runs(@settings, @ledger.history[(old @ledger.history).size..])
+
   // The next cycle's wait counts from no earlier than this one's last stop.
   claim after Pumps.stop returned _ {
     any Clock.monotonic returned stopped { @ledger.last_end is some(end) and end >= stopped }
@@ -228,6 +231,7 @@ export fn Doser.dose(edit self, targets: Levels) waits -> Report {
   var log = List<Pulse>()
   loop {
     invariant volumes(@ledger.history) == volumes(old @ledger.history) + runs_made()
+    invariant covers_runs(@settings, @ledger.history[(old @ledger.history).size..])
     invariant only_adds_to(old @ledger.history, @ledger.history)
     invariant log.map(pulse => (pulse.chemical, pulse.ml)) == runs_made()
     invariant PulseLog.record.calls.map(call => call.args.pulse) == log
@@ -270,6 +274,19 @@ export fn Doser.dose(edit self, targets: Levels) waits -> Report {
 
 spec fn runs_made() -> [(Chemical, Ml)] {
   Pumps.run.calls.map(call => (call.args.chemical, call.args.ml))
+}
+
+// Whether each run has a dose that's at least what its pump can give. One with no cutoff can be on
+// for its run time and then all of `callback_timeout`.
+spec fn covers_runs(settings: Settings, doses: [Dose]) -> Bool {
+  doses.size == Pumps.run.calls.size and every i in 0..doses.size {
+    run = Pumps.run.calls[i].args
+    pump = settings.pump(run.chemical)
+    micros_on = run.time.micros() + settings.callback_timeout.micros()
+    doses[i].chemical == run.chemical
+      and doses[i].ml >= run.ml
+      and (pump.has_cutoff or doses[i].ml * 60_000_000 >= micros_on * pump.ml_per_minute)
+  }
 }
 
 // The chemical that wasn't the latest to be run, or `first` if the cycle hasn't run any.

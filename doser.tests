@@ -1,3 +1,4 @@
+import random
 import sim
 import tasks
 import ./src/sensors { Reading }
@@ -10,6 +11,7 @@ const settings = Settings {
     ml_per_unit: 500,
     max_pulse_ml: 300,
     hourly_cap_ml: 1000,
+    has_cutoff: true,
   },
   acid: Pump {
     ml_per_minute: 50,
@@ -17,11 +19,17 @@ const settings = Settings {
     ml_per_unit: 1000,
     max_pulse_ml: 150,
     hourly_cap_ml: 400,
+    has_cutoff: true,
   },
   mixing_delay: 10m,
   max_reading_age: 30m,
   callback_timeout: 5s,
   max_pulses: 20,
+}
+
+const chlorine_on_relay = Settings {
+  ..settings,
+  chlorine: Pump { ..settings.chlorine, has_cutoff: false },
 }
 
 const targets = Levels { chlorine_ppb: 2000, ph_milli: 7400 }
@@ -234,7 +242,7 @@ test "a pump with no cutoff stays within its cap if its runs hang or end late" {
   Sensors.chlorine_ppb = 0
   Sensors.is_stuck = true
   Pumps.pump_late_by = each(4s, 24h)
-  var doser = new_doser()
+  var doser = new_doser(chlorine_on_relay)
   for _ in 0..4 { _ = doser.dose(targets) }
 
   // All four runs are within one hour, and a milliliter takes 600 ms.
@@ -306,6 +314,58 @@ test "no run of events harms the pool" (events: Events, is_stuck: Bool, low: u8,
 
   expect_no_harm()
   if not is_stuck { expect_no_overshoot() }
+}
+
+// A pump with no cutoff, whose cap is enough for a step that's on for its whole timeout.
+fn any_relay_pump(edit rng: random.Rng, timeout: Duration) -> Pump {
+  ml_per_minute = 1 + rng.below(10.pow(1 + rng.below(6)))
+  resolution_ml = 1 + rng.below(10)
+  least_cap = resolution_ml + (timeout.micros() * ml_per_minute).ceil_div(60_000_000)
+  Pump {
+    ml_per_minute,
+    resolution_ml,
+    ml_per_unit: 1000,
+    max_pulse_ml: resolution_ml + rng.below(300),
+    hourly_cap_ml: least_cap * (1 + rng.below(4)) + rng.below(50),
+    has_cutoff: false,
+  }
+}
+
+test "pumps with no cutoff are never on for longer in an hour than their caps allow" (seed: Int) {
+  sim.set_max_delay(0ms)  // The library can't limit how late it's woken.
+  Sensors.chlorine_ppb = 0
+  Sensors.ph_milli = 9000
+  Sensors.is_stuck = true
+  var rng = random.new(seed)
+  timeout = 1us * (1 + rng.below(10.pow(3 + rng.below(6))))
+  chosen = Settings {
+    ..settings,
+    chlorine: any_relay_pump(edit rng, timeout),
+    acid: any_relay_pump(edit rng, timeout),
+    mixing_delay: 1s * (1 + rng.below(600)),
+    callback_timeout: timeout,
+    max_pulses: 3,
+  }
+
+  var doser = new_doser(chosen)
+  for _ in 0..20 {
+    Pumps.pump_late_by = if rng.below(2) == 0 { 24h } else { timeout * rng.below(10) / 10 }
+    Pumps.jams = rng.below(2)
+    _ = doser.dose(targets)
+    _ = tasks.sleep(1m * rng.below(10))
+  }
+
+  runs = Pumps.runs
+  expect Chemical.all.all(chemical => runs.any(run => run.chemical == chemical))
+  for at, run in runs {
+    pump = if run.chemical is :chlorine { chosen.chlorine } else { chosen.acid }
+    micros_on = runs[at..]
+      .filter(
+        later => later.chemical == run.chemical and later.start <= run.start + run.time_on() + 1h
+      )
+      .sum(later => later.time_on().micros())
+    expect micros_on * pump.ml_per_minute <= pump.hourly_cap_ml * 60_000_000
+  }
 }
 
 test "lost calls and late answers don't harm the pool, and it gets to its targets afterward" {

@@ -34,6 +34,8 @@ pub data Pump {
   max_pulse_ml: PositiveMl,
   // The most that may be given in any rolling hour. With 0, the pump never runs.
   hourly_cap_ml: Ml,
+  // Whether it stops by itself at the volume that it's asked for. One on a plain relay doesn't.
+  has_cutoff: Bool,
 } where resolution_ml <= max_pulse_ml, "a pulse can't be smaller than the pump's resolution"
 
 // What kept a pulse from being any larger.

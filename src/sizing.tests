@@ -4,6 +4,7 @@ const pump = Pump {
   ml_per_unit: 400,
   max_pulse_ml: 305,
   hourly_cap_ml: 1000,
+  has_cutoff: true,
 }
 
 test "chlorine is short below its target, and acid above its target" {
@@ -48,6 +49,7 @@ test "the largest numbers don't overflow" {
     ml_per_unit: max_ml,
     max_pulse_ml: max_ml,
     hourly_cap_ml: max_ml,
+    has_cutoff: true,
   }
 
   expect huge.size_pulse(max_chlorine_ppb, max_ml).ml == max_ml

@@ -47,6 +47,7 @@ fn any_pump(edit rng: random.Rng) -> Pump {
     ml_per_unit: pick(edit rng, [10, 333, 1000]),
     max_pulse_ml: pick(edit rng, [10, 25, 300]),
     hourly_cap_ml: pick(edit rng, [0, 10, 45, 400, 10_000]),
+    has_cutoff: true,
   }
 }
 

@@ -30,6 +30,7 @@ pub fn settings() -> Settings {
             ml_per_unit: 500,
             max_pulse_ml: 300,
             hourly_cap_ml: 1000,
+            has_cutoff: true,
         },
         acid: Pump {
             ml_per_minute: 300_000,
@@ -37,6 +38,7 @@ pub fn settings() -> Settings {
             ml_per_unit: 1000,
             max_pulse_ml: 150,
             hourly_cap_ml: 400,
+            has_cutoff: true,
         },
         mixing_delay: MIXING_DELAY.into(),
         max_reading_age: Duration::from_secs(1).into(),
