@@ -6,10 +6,9 @@
 - **Is an hour without dosing acceptable after a restart?** The spec doesn't say what survives one. The library saves nothing, so with `PastHour::Unknown` it takes both caps to be used up. A controller that restarts more often than hourly never doses.
 - **Is the sensors' lag part of the mixing delay?** The spec gives only the one delay. Here each reading states its own age, which is waited on top of it. A controller whose mixing delay already covers the lag can report an age of 0.
 - **Are the extra settings right?** The spec's list isn't enough to size a pulse or to end a cycle, so there are also `ml_per_unit`, `max_pulse_ml`, `max_reading_age`, `callback_timeout` and `max_pulses`.
-- **Can a pump run on when its callback hangs?** The cap counts what was asked for. A pump with no cutoff of its own could run for `callback_timeout` longer before it's stopped, and that isn't counted. With README.md's settings, four such pulses give 1,033 ml against a cap of 1,000. It runs longer still if the cycle isn't being polled. The alternative is to hold back `callback_timeout` of pumping from the cap for each pulse.
 
 ## Rules that must always hold
-1. **The cap.** In any rolling hour, the pool gets no more of a chemical than its cap, whatever the sensors say.
+1. **The cap.** In any rolling hour, the pool gets no more of a chemical than its cap, whatever the sensors say, and even from a pump with no cutoff that stays on for its whole timeout on every pulse.
 2. **The size.** A pulse is never negative, is rounded down to the pump's resolution, and is never more than it takes to reach the target.
 3. **The wait.** No pulse starts until the previous pulse's mixing delay has passed, whichever chemical that was.
 4. **The reading.** A pulse is sized only from a reading that's physically possible, and of water that the previous pulse has had time to reach.
@@ -20,7 +19,9 @@
 - An aborted pulse counts in full against the cap, is followed by a full mixing delay, and ends its cycle.
 - If `Pumps::run` or `Pumps::stop` returns an error or panics, `Pumps::stop` is called twice in all. The pulse is logged as `Aborted(CallbackFailed)` whatever the pump said, and the doser is closed.
 - If one more step would break several limits, the pulse names the first of `Target`, `HourlyCap` and `MaxPulse`.
-- A pulse counts against its cap until more than an hour after its pump was stopped.
+- A pulse counts against its cap until more than an hour after its pump was stopped, and so does its margin.
+- The cap has room for a step only if the step and the pump's margin both fit. That goes for a pulse's limit, the turns and the ending alike.
+- Timers count whole milliseconds. For a pump with no cutoff, its run time plus `callback_timeout` is rounded down to one, so it can be timed out up to 1 ms early.
 - A cycle doesn't wait for a cap to free up. It goes on with the other chemical, and then ends with `HourlyCap`.
 - If both chemicals are needed they take turns, also from one cycle to the next, and acid goes first. An aborted pulse uses up its turn, so a jammed pump doesn't keep the other chemical out.
 - Nothing lowers chlorine or raises pH, so water that's past a target ends a cycle with `NothingNeeded`.

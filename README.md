@@ -31,8 +31,8 @@ use stet_doser::{stet::{CallError, Micros}, *};
 fn new_doser() -> Result<Doser, CallError> {
     let settings = Settings {
         // ml_per_unit is the volume that moves your pool by 1 ppm, or by 1 pH.
-        chlorine: Pump { ml_per_minute: 100, resolution_ml: 10, ml_per_unit: 500, max_pulse_ml: 300, hourly_cap_ml: 1000 },
-        acid: Pump { ml_per_minute: 50, resolution_ml: 5, ml_per_unit: 1000, max_pulse_ml: 150, hourly_cap_ml: 400 },
+        chlorine: Pump { ml_per_minute: 100, resolution_ml: 10, ml_per_unit: 500, max_pulse_ml: 300, hourly_cap_ml: 1000, has_cutoff: false },
+        acid: Pump { ml_per_minute: 50, resolution_ml: 5, ml_per_unit: 1000, max_pulse_ml: 150, hourly_cap_ml: 400, has_cutoff: false },
         mixing_delay: Micros::from_secs(600),
         max_reading_age: Micros::from_secs(300),
         callback_timeout: Micros::from_secs(5),
@@ -48,6 +48,7 @@ async fn cycle(doser: &mut Doser, log: &mut impl PulseLog, pool: &(impl Pumps + 
 ```
 
 - **Keep one `Doser` for each pool,** and run a cycle as often as you like. It's what remembers the last hour. A new one that's told `PastHour::Unknown` gives nothing for an hour, so a restart can't exceed a cap.
+- **Say whether each pump has a cutoff of its own.** One on a plain relay doesn't, and may be on for `callback_timeout` beyond its run time. Its *margin* is what it pumps in that time, rounded up to a milliliter: 9 ml of chlorine and 5 ml of acid above. Each of its pulses counts against the cap as its volume plus the margin, however it ends. The pump, the log and the report get the volume alone, and the margin doesn't count against the target or `max_pulse_ml`. A cap that's above 0 but below one step plus the margin is refused.
 - **To cancel a cycle, drop its future.** The pump is stopped, the pulse is logged as aborted, and the doser can be used again.
 - **Report hardware trouble as `Fault(why)`.** An `Err` or a panic from a callback also stops the pump and logs the pulse, but it can close the doser. You then need a new one, with `PastHour::Unknown`.
 - **If `Pumps::stop` fails twice, the pump may still be on.** The library doesn't try again, so have that callback raise an alarm or cut the power.

@@ -37,7 +37,11 @@ pub data Settings {
   where mixing_delay > 0s, "mixing_delay has to be more than 0",
     max_reading_age >= 0s, "max_reading_age can't be negative",
     callback_timeout > 0s, "callback_timeout has to be more than 0",
-    max_pulses >= 1, "max_pulses has to be at least 1"
+    max_pulses >= 1, "max_pulses has to be at least 1",
+    not chlorine.is_cap_too_small(callback_timeout),
+    "chlorine has no cutoff, so hourly_cap_ml has to be 0, or at least resolution_ml plus what it pumps in callback_timeout",
+    not acid.is_cap_too_small(callback_timeout),
+    "acid has no cutoff, so hourly_cap_ml has to be 0, or at least resolution_ml plus what it pumps in callback_timeout"
 
 fn Settings.pump(self, chemical: Chemical) -> Pump {
   // Other claims call this, so they wouldn't notice if it mixed the pumps up.
@@ -113,8 +117,8 @@ export fn Doser.new(settings: Settings, past_hour: PastHour) -> Doser {
 // reads again, until there's nothing more that it should or may give. It's safe to drop the future.
 export fn Doser.dose(edit self, targets: Levels) waits -> Report {
   // **The cap** and **the wait** are claims of the ledger, which gets exactly the runs that are
-  // made, each from a time that the clock had already shown.
-  claim volumes(@ledger.history) == volumes(old @ledger.history) + runs_made()
+  // made, each with its margin, and from a time that the clock had already shown.
+  claim volumes(@ledger.history) == volumes(old @ledger.history) + runs_with_margins(@settings)
   claim before pulses.give(_, plan) { last sensors.read(asked) returned _ and plan.at == asked }
 
   // What it counts for a run is no less than the pool can get from it.
@@ -142,7 +146,8 @@ export fn Doser.dose(edit self, targets: Levels) waits -> Report {
     last Sensors.read returned :reading(reading) and match plan.size.limit {
       :target =>
         larger * 1000 > needed_microliters((old self).settings, plan.chemical, reading, targets)
-      :hourly_cap => book.had_mixed(plan.at) and larger > book.room(plan.chemical, plan.at)
+      :hourly_cap => book.had_mixed(plan.at)
+        and larger + (old @settings).margin(plan.chemical) > book.room(plan.chemical, plan.at)
       :max_pulse => larger > pump.max_pulse_ml
     }
   }
@@ -200,7 +205,8 @@ export fn Doser.dose(edit self, targets: Levels) waits -> Report {
     last Sensors.read returned :reading(reading)
       and (plan.chemical == turn
         or not (old self).is_needed(turn, reading, targets)
-        or (book.had_mixed(plan.at) and book.room(turn, plan.at) < step))
+        or (book.had_mixed(plan.at)
+          and book.room(turn, plan.at) < step + (old @settings).margin(turn)))
   }
 
   // **The ending.** Unless something went wrong, it's the right one for the latest reading. So a
@@ -230,7 +236,8 @@ export fn Doser.dose(edit self, targets: Levels) waits -> Report {
 
   var log = List<Pulse>()
   loop {
-    invariant volumes(@ledger.history) == volumes(old @ledger.history) + runs_made()
+    invariant volumes(@ledger.history)
+      == volumes(old @ledger.history) + runs_with_margins(@settings)
     invariant covers_runs(@settings, @ledger.history[(old @ledger.history).size..])
     invariant only_adds_to(old @ledger.history, @ledger.history)
     invariant log.map(pulse => (pulse.chemical, pulse.ml)) == runs_made()
@@ -276,6 +283,16 @@ spec fn runs_made() -> [(Chemical, Ml)] {
   Pumps.run.calls.map(call => (call.args.chemical, call.args.ml))
 }
 
+spec fn Settings.margin(self, chemical: Chemical) -> Int {
+  @pump(chemical).margin(@callback_timeout)
+}
+
+spec fn runs_with_margins(settings: Settings) -> [(Chemical, Int)] {
+  Pumps.run.calls.map(
+    call => (call.args.chemical, call.args.ml + settings.margin(call.args.chemical))
+  )
+}
+
 // Whether each run has a dose that's at least what its pump can give. One with no cutoff can be on
 // for its run time and then all of `callback_timeout`.
 spec fn covers_runs(settings: Settings, doses: [Dose]) -> Bool {
@@ -298,7 +315,9 @@ spec fn whose_turn(first: Chemical) -> Chemical {
   }
 }
 
-spec fn volumes(doses: [Dose]) -> [(Chemical, Ml)] { doses.map(dose => (dose.chemical, dose.ml)) }
+spec fn volumes(doses: [Dose]) -> [(Chemical, Int)] {
+  doses.map(dose => (dose.chemical, Int(dose.ml)))
+}
 
 spec fn only_adds_to(earlier: [Dose], later: [Dose]) -> Bool {
   earlier.size <= later.size and later[..earlier.size] == earlier
@@ -350,7 +369,9 @@ spec fn Doser.needs_step(self, chemical: Chemical, levels: Levels, targets: Leve
 }
 
 spec fn Doser.has_room(self, chemical: Chemical, now: MonotonicTime) -> Bool {
-  @ledger.had_mixed(now) and @ledger.room(chemical, now) >= @settings.pump(chemical).resolution_ml
+  @ledger.had_mixed(now)
+    and @ledger.room(chemical, now)
+      >= @settings.pump(chemical).resolution_ml + @settings.margin(chemical)
 }
 
 type Decision = give(Plan) | end(Ending)
@@ -385,8 +406,10 @@ fn Doser.plan(self, chemical: Chemical, trusted: Trusted, targets: Levels) -> Pl
 
   pump = @settings.pump(chemical)
   shortfall = sizing.shortfall(chemical, trusted.levels, targets)
-  size = pump.size_pulse(shortfall, @ledger.room(chemical, trusted.at))
-  Plan { chemical, size, time: pump.run_time(size.ml), at: trusted.at }
+  margin = pump.margin(@settings.callback_timeout)
+  room = Int(max(@ledger.room(chemical, trusted.at) - margin, 0))
+  size = pump.size_pulse(shortfall, room)
+  Plan { chemical, size, margin, time: pump.run_time(size.ml), at: trusted.at }
 }
 
 fn other(chemical: Chemical) -> Chemical {

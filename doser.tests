@@ -250,6 +250,20 @@ test "a pump with no cutoff stays within its cap if its runs hang or end late" {
   expect Pumps.runs.sum(run => run.time_on().ms()) <= 1000 * 600
 }
 
+test "a pump with no cutoff isn't left on for the rest of its timeout's last millisecond" {
+  sim.set_max_delay(0ms)
+  Sensors.ph_milli = 9000
+  Pumps.pump_late_by = 24h
+
+  // The caps allow 5.44 ms and 14,571.43 ms of pumping.
+  (ml_per_minute, callback_timeout, hourly_cap_ml, time_on) =
+    each((639_139, 951us, 58, 5ms), (70, 6s, 17, 14_571ms))
+  acid = Pump { ..settings.acid, ml_per_minute, resolution_ml: 1, hourly_cap_ml, has_cutoff: false }
+  var doser = new_doser(Settings { ..settings, acid, callback_timeout })
+  expect doser.dose(targets).pulses[0].outcome == :aborted(:timed_out)
+  expect Pumps.runs[0].time_on() == time_on
+}
+
 test "after a restart, nothing is given for an hour" {
   sim.set_max_delay(0ms)
   Sensors.ph_milli = 7450

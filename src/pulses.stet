@@ -25,7 +25,8 @@ pub port PulseLog {
 // One run of a pump.
 pub data Pulse {
   chemical: Chemical,
-  // What the pump was asked for. All of it counts against the cap, even if the run was aborted.
+  // What the pump was asked for. All of it counts against the cap, even if the run was aborted, and
+  // so does the margin of a pump with no cutoff.
   ml: Ml,
   started: Moment,
   outcome: Outcome,
@@ -79,14 +80,21 @@ fn OpenRun.close(take self, take outcome: Outcome) -> Pulse {
   pulse
 }
 
-// A pulse that was decided on at the time `at`, and takes `time` to pump.
-pub data Plan { chemical: Chemical, size: PulseSize, time: Duration, at: MonotonicTime }
+// A pulse that was decided on at the time `at`, and takes `time` to pump. The pump may give up to
+// `margin` milliliters more than it's asked for.
+pub data Plan {
+  chemical: Chemical,
+  size: PulseSize,
+  margin: i128,
+  time: Duration,
+  at: MonotonicTime,
+} where margin >= 0
 
 // Gives a pulse that the ledger allows. The pump gets `grace` beyond its time to say that it's
 // done.
 pub fn give(edit ledger: Ledger, plan: Plan, grace: Duration) -> Pulse {
   proved require ledger.had_mixed(plan.at)
-  proved require plan.size.ml <= ledger.room(plan.chemical, plan.at)
+  proved require plan.size.ml + plan.margin <= ledger.room(plan.chemical, plan.at)
 
   // The pump is run once, as planned.
   claim Pumps.run.calls.size == 1
@@ -121,11 +129,13 @@ pub fn give(edit ledger: Ledger, plan: Plan, grace: Duration) -> Pulse {
     }
   }
 
-  // The ledger counts it in full, up to a time that the clock showed once the pump had stopped.
+  // The ledger counts it in full with its margin, up to a time that the clock showed once the pump
+  // had stopped.
   claim ledger.last_end is some(end)
     and ledger.history
-      == old ledger.history
-        + [Dose { chemical: plan.chemical, ml: plan.size.ml, start: plan.at, end }]
+      == old ledger.history + [
+        Dose { chemical: plan.chemical, ml: Int(plan.size.ml + plan.margin), start: plan.at, end },
+      ]
   claim after Pumps.stop returned _ {
     last Clock.monotonic returned now and ledger.last_end == max(plan.at, now)
   }
@@ -133,10 +143,13 @@ pub fn give(edit ledger: Ledger, plan: Plan, grace: Duration) -> Pulse {
   claim ledger.caps == old ledger.caps and ledger.mixing_delay == old ledger.mixing_delay
   claim ledger.unknown_until == old ledger.unknown_until
 
-  Plan { chemical, size, time, at } = plan
+  Plan { chemical, size, margin, time, at } = plan
+
+  // The timer rounds up to a whole millisecond, which a margin doesn't cover.
+  patience = if margin > 0 { (time + grace).round_down(1ms) } else { time + grace }
   run = OpenRun(chemical, size.ml)
   began = Clock.monotonic()
-  answer = tasks.limit_waits(time + grace, () => Pumps.run(chemical, size.ml, time))
+  answer = tasks.limit_waits(patience, () => Pumps.run(chemical, size.ml, time))
   pulse = run.close(match answer {
     // An answer gets past the time limit if the callback blocks, or the cycle isn't polled. The
     // pump may have been on for all of that time.
@@ -147,7 +160,13 @@ pub fn give(edit ledger: Ledger, plan: Plan, grace: Duration) -> Pulse {
     :malformed => :aborted(:callback_failed)
   })
 
-  ledger.record(Dose { chemical, ml: size.ml, start: at, end: max(at, Clock.monotonic()) })
+  ledger.record(Dose {
+    chemical,
+    ml: Int(size.ml + margin),
+    start: at,
+    end: max(at, Clock.monotonic()),
+  })
+
   pulse
 }
 

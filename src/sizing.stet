@@ -34,9 +34,29 @@ pub data Pump {
   max_pulse_ml: PositiveMl,
   // The most that may be given in any rolling hour. With 0, the pump never runs.
   hourly_cap_ml: Ml,
-  // Whether it stops by itself at the volume that it's asked for. One on a plain relay doesn't.
+  // Whether it stops by itself at the volume that it's asked for. One on a plain relay doesn't, so
+  // each of its pulses also counts a margin against the cap: what it pumps in `callback_timeout`.
   has_cutoff: Bool,
 } where resolution_ml <= max_pulse_ml, "a pulse can't be smaller than the pump's resolution"
+
+// Returns what a pulse counts against the cap on top of its volume, since the pump may be on for
+// `timeout` beyond its run time. That can be far more than any cap.
+pub fn Pump.margin(self, timeout: Duration) -> i128 {
+  // It's what a pump with no cutoff gives in that time, rounded up to a milliliter.
+  claim if @has_cutoff {
+    result == 0
+  } else {
+    (result - 1) * 60_000_000 < timeout.micros() * @ml_per_minute <= result * 60_000_000
+  }
+
+  if @has_cutoff { return 0 }
+  (i128(timeout.micros()) * @ml_per_minute + 59_999_999).floor_div(60_000_000)
+}
+
+// Whether its cap is above 0, but too small for a pump with no cutoff ever to run.
+pub fn Pump.is_cap_too_small(self, timeout: Duration) -> Bool {
+  not @has_cutoff and 0 < @hourly_cap_ml < @resolution_ml + @margin(timeout)
+}
 
 // What kept a pulse from being any larger.
 pub type Limit = target | hourly_cap | max_pulse

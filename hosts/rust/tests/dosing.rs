@@ -146,6 +146,34 @@ fn bad_settings_and_targets_are_refused() {
 }
 
 #[test]
+fn a_cap_with_no_room_for_a_step_and_its_margin_is_refused_with_the_reason() {
+    // At README.md's rates and timeout, the margins are 9 ml of chlorine and 5 ml of acid.
+    for (name, ml_per_minute, least_cap) in [("chlorine", 100, 10 + 9), ("acid", 50, 5 + 5)] {
+        for has_cutoff in [false, true] {
+            for cap in 0..=least_cap + 1 {
+                let mut settings = settings();
+                settings.callback_timeout = Micros::from_secs(5);
+                let pump = match name {
+                    "chlorine" => &mut settings.chlorine,
+                    _ => &mut settings.acid,
+                };
+                pump.ml_per_minute = ml_per_minute;
+                pump.hourly_cap_ml = cap;
+                pump.has_cutoff = has_cutoff;
+
+                let error = Doser::new(&settings, PastHour::NothingDosed).err();
+                let is_too_small = !has_cutoff && 0 < cap && cap < least_cap;
+                assert_eq!(error.is_some(), is_too_small, "{settings:?}");
+                if let Some(error) = error {
+                    let why = format!("{name} has no cutoff, so hourly_cap_ml has to be 0, or");
+                    assert!(error.to_string().contains(&why), "{error}");
+                }
+            }
+        }
+    }
+}
+
+#[test]
 fn a_doser_that_has_just_restarted_gives_nothing() {
     let pool = Pool::new(0, 9000);
     let mut doser = Doser::new(&settings(), PastHour::Unknown).unwrap();
