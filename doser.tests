@@ -2,7 +2,7 @@ import random
 import sim
 import tasks
 import ./src/sensors { Reading }
-import ./src/sizing { Ml }
+import ./src/sizing { Ml, max_ml }
 
 const settings = Settings {
   chlorine: Pump {
@@ -31,6 +31,8 @@ const chlorine_on_relay = Settings {
   ..settings,
   chlorine: Pump { ..settings.chlorine, has_cutoff: false },
 }
+
+const acid_on_relay = Settings { ..settings, acid: Pump { ..settings.acid, has_cutoff: false } }
 
 const targets = Levels { chlorine_ppb: 2000, ph_milli: 7400 }
 
@@ -248,6 +250,65 @@ test "a pump with no cutoff stays within its cap if its runs hang or end late" {
   // All four runs are within one hour, and a milliliter takes 600 ms.
   expect Pumps.runs.size == 4
   expect Pumps.runs.sum(run => run.time_on().ms()) <= 1000 * 600
+}
+
+test "a run that hangs counts with its margin, from one cycle to the next" {
+  Sensors.chlorine_ppb = 0
+  Sensors.is_stuck = true
+  Pumps.pump_late_by = 24h
+  var doser = new_doser(chlorine_on_relay)
+  for ml in [300, 300, 300, 60] {
+    expect doser.dose(targets).summary() == "chlorine {ml} aborted(timed_out), pulse_aborted"
+  }
+
+  expect doser.dose(targets).summary() == "hourly_cap"
+}
+
+test "a run that's on time counts with its margin too, and is asked for its volume alone" {
+  Sensors.chlorine_ppb = 0
+  Sensors.is_stuck = true
+  var doser = new_doser(chlorine_on_relay)
+  report = doser.dose(targets)
+  expect report.summary()
+    == "chlorine 300 finished(max_pulse), ".repeat(3)
+      + "chlorine 60 finished(hourly_cap), hourly_cap"
+  expect Pumps.run.calls[3].args.ml == 60 and Pumps.run.calls[3].args.time == 36s
+  expect PulseLog.record.calls.map(call => call.args.pulse) == report.pulses
+}
+
+test "one pump's margin isn't held back from the other" {
+  Sensors.chlorine_ppb = 0
+  Sensors.is_stuck = true
+  var doser = new_doser(acid_on_relay)
+  expect doser.dose(targets).summary()
+    == "chlorine 300 finished(max_pulse), ".repeat(3)
+      + "chlorine 100 finished(hourly_cap), hourly_cap"
+}
+
+test "the acid pump has a margin of its own" {
+  Sensors.ph_milli = 8000
+  Sensors.is_stuck = true
+  var doser = new_doser(acid_on_relay)
+  expect doser.dose(targets).summary()
+    == "acid 150 finished(max_pulse), ".repeat(2) + "acid 85 finished(hourly_cap), hourly_cap"
+}
+
+test "a cap of one step and its margin gives one step, and a cap of 0 gives nothing" {
+  Sensors.chlorine_ppb = 0
+  Sensors.is_stuck = true
+  (hourly_cap_ml, summary) =
+    each((19, "chlorine 10 finished(hourly_cap), hourly_cap"), (0, "hourly_cap"))
+  chlorine = Pump { ..chlorine_on_relay.chlorine, hourly_cap_ml }
+  var doser = new_doser(Settings { ..settings, chlorine })
+  expect doser.dose(targets).summary() == summary
+}
+
+test "a cap of 0 is allowed with the largest margin that there can be" {
+  Sensors.chlorine_ppb = 0
+  chlorine = Pump { ..chlorine_on_relay.chlorine, ml_per_minute: max_ml, hourly_cap_ml: 0 }
+  callback_timeout = Duration.from_ms(Int.max_value())
+  var doser = new_doser(Settings { ..settings, chlorine, callback_timeout })
+  expect doser.dose(targets).summary() == "hourly_cap"
 }
 
 test "a pump with no cutoff isn't left on for the rest of its timeout's last millisecond" {

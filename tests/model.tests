@@ -30,25 +30,33 @@ data Cycle {
 // No rule says what happens if an answer comes just as its time runs out, so there are no such
 // ties. Answers take an even number of seconds, timeouts an odd one, and a cancel is 1 ms late.
 fn any_settings(edit rng: random.Rng) -> Settings {
+  callback_timeout = pick(edit rng, [3s, 5s, 601s])
   Settings {
-    chlorine: any_pump(edit rng),
-    acid: any_pump(edit rng),
+    chlorine: any_pump(edit rng, callback_timeout),
+    acid: any_pump(edit rng, callback_timeout),
     mixing_delay: pick(edit rng, [2s, 1m, 10m, 30m, 1h, 2h]),
     max_reading_age: pick(edit rng, [0s, 2s, 5m, 5m, 90m]),
-    callback_timeout: pick(edit rng, [3s, 5s, 601s]),
+    callback_timeout,
     max_pulses: pick(edit rng, [1, 2, 3, 20, 70]),
   }
 }
 
-fn any_pump(edit rng: random.Rng) -> Pump {
-  Pump {
+fn any_pump(edit rng: random.Rng, timeout: Duration) -> Pump {
+  var pump = Pump {
     ml_per_minute: pick(edit rng, [5, 30, 60]),
     resolution_ml: pick(edit rng, [1, 7, 10]),
     ml_per_unit: pick(edit rng, [10, 333, 1000]),
     max_pulse_ml: pick(edit rng, [10, 25, 300]),
     hourly_cap_ml: pick(edit rng, [0, 10, 45, 400, 10_000]),
-    has_cutoff: true,
+    has_cutoff: rng.below(2) == 0,
   }
+
+  // A smaller cap would be refused, which the Rust tests check.
+  if not pump.has_cutoff and pump.hourly_cap_ml > 0 {
+    pump.hourly_cap_ml = max(pump.hourly_cap_ml, pump.resolution_ml + margin(pump, timeout))
+  }
+
+  pump
 }
 
 fn any_cycle(edit rng: random.Rng, settings: Settings) -> Cycle {
@@ -147,6 +155,14 @@ Blocking is Pumps {
   forward stop
 }
 
+// Adds a milliliter at a time, until that covers what a pump with no cutoff gives in its timeout.
+fn margin(pump: Pump, timeout: Duration) -> Int {
+  var ml = 0
+  while not pump.has_cutoff and 1m * ml < timeout * pump.ml_per_minute { ml += 1 }
+  ml
+}
+
+// `ml` is what counts against the cap.
 data Given { chemical: Chemical, ml: Int, stopped: Duration }
 data Step { ml: Int, limit: Text }
 
@@ -220,12 +236,13 @@ fn Model.size(self, chemical: Chemical, short_by: Int, asked_at: Duration) -> St
   used = @given
     .filter(dose => dose.chemical == chemical and dose.stopped >= asked_at - 1h)
     .sum(dose => dose.ml)
+  held_back = margin(pump, @settings.callback_timeout)
 
   var ml = 0
   loop {
     next = ml + pump.resolution_ml
     if next * 1000 > short_by * pump.ml_per_unit { return Step { ml, limit: "target" } }
-    if used + next > pump.hourly_cap_ml { return Step { ml, limit: "hourly_cap" } }
+    if used + next + held_back > pump.hourly_cap_ml { return Step { ml, limit: "hourly_cap" } }
     if next > pump.max_pulse_ml { return Step { ml, limit: "max_pulse" } }
     ml = next
   }
@@ -251,7 +268,8 @@ fn Model.give(edit self, cycle: Cycle, chemical: Chemical, step: Step) -> Bool {
 
   @note("stop {chemical}")
   @note("log {chemical} {step.ml} {outcome}, begun {@now - started} ago")
-  @given.push(Given { chemical, ml: step.ml, stopped: @now })
+  counted = step.ml + margin(@pump(chemical), @settings.callback_timeout)
+  @given.push(Given { chemical, ml: counted, stopped: @now })
   @turn = if chemical is :acid { :chlorine } else { :acid }
   outcome.starts_with("finished")
 }
