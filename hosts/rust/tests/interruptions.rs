@@ -9,7 +9,7 @@ use std::{
     rc::Rc,
     task::Poll,
     thread,
-    time::{Duration, Instant},
+    time::{Duration, Instant, SystemTime},
 };
 use stet_doser::{
     stet::{block_on, BoxError, CallError, Micros},
@@ -36,32 +36,51 @@ enum Trouble {
     Yield,
 }
 
-/// Pumps and a log that have some troubles, and note each call that they get. The sensors call for
-/// 50 ml of acid until a pump has run, and only then have their troubles.
+/// Chlorine in parts per billion, and pH in thousandths.
+type Water = (i64, i64);
+
+/// Each of these is 50 ml short of what it names.
+const NEEDS_ACID: Water = (2000, 7450);
+const NEEDS_CHLORINE: Water = (1900, 7400);
+const NEEDS_BOTH: Water = (1900, 7450);
+
+/// Pumps and a log that note each call that they get. The sensors show each of `waters` until a
+/// pump has run, and then the targets. Every trouble but `Yield` begins with the last water's run.
 #[derive(Default)]
 struct Rig {
+    waters: Vec<Water>,
     troubles: Vec<Trouble>,
     calls: RefCell<Vec<String>>,
     reads: Cell<u32>,
-    is_pump_on: Cell<bool>,
+    runs: Cell<usize>,
+    pumps_on: RefCell<Vec<Chemical>>,
+    /// When the sensors last answered, and when the latest run began.
+    read_at: Cell<Option<SystemTime>>,
+    run_at: Cell<Option<SystemTime>>,
+    logged: RefCell<Vec<Pulse>>,
     /// Each call of `run` holds a clone of this for as long as its future lives.
     running: Rc<()>,
 }
 
 impl Rig {
     fn new(trouble: Trouble) -> Rig {
-        Rig::with_all(&[trouble])
+        Rig::with_all(&[NEEDS_ACID], &[trouble])
     }
 
-    fn with_all(troubles: &[Trouble]) -> Rig {
+    fn with_all(waters: &[Water], troubles: &[Trouble]) -> Rig {
         Rig {
+            waters: waters.to_vec(),
             troubles: troubles.to_vec(),
             ..Rig::default()
         }
     }
 
+    fn has_begun_last_run(&self) -> bool {
+        self.runs.get() >= self.waters.len()
+    }
+
     fn has(&self, trouble: Trouble) -> bool {
-        self.troubles.contains(&trouble)
+        self.troubles.contains(&trouble) && (trouble == Trouble::Yield || self.has_begun_last_run())
     }
 
     fn may_fail(&self, error: Trouble, panic: Trouble) -> Result<(), BoxError> {
@@ -132,8 +151,9 @@ impl Sensors for Rig {
     async fn read(&self) -> Result<SensorsRead, BoxError> {
         self.reads.set(self.reads.get() + 1);
         self.may_yield().await;
-        if self.calls().is_empty() {
-            return Pool::new(2000, 7450).read().await;
+        if let Some(&(chlorine_ppb, ph_milli)) = self.waters.get(self.runs.get()) {
+            self.read_at.set(Some(SystemTime::now()));
+            return Pool::new(chlorine_ppb, ph_milli).read().await;
         }
         if self.has(Trouble::ReadHang) {
             pending::<()>().await;
@@ -146,7 +166,10 @@ impl Sensors for Rig {
 impl Pumps for Rig {
     async fn run(&self, chemical: Chemical, ml: i64, _: Micros) -> Result<PumpsRun, BoxError> {
         self.note(format!("run {chemical:?} {ml}"));
-        self.is_pump_on.set(true);
+        self.runs.set(self.runs.get() + 1);
+        self.pumps_on.borrow_mut().push(chemical);
+        self.run_at.set(Some(SystemTime::now()));
+        thread::sleep(Duration::from_millis(2)); // So a run's end can't pass for its start.
         let _running = self.running.clone();
         self.may_yield().await;
         if self.has(Trouble::Hang) {
@@ -164,20 +187,22 @@ impl Pumps for Rig {
         if Rc::strong_count(&self.running) > 1 {
             self.note("still running".into());
         }
-        let is_first = !self.calls().contains("stop");
+        let is_first = !self.calls.borrow().last().unwrap().starts_with("stop");
         self.note(format!("stop {chemical:?}"));
         if is_first && self.has(Trouble::StopGlitch) {
             return Err("bus busy".into());
         }
         self.may_fail(Trouble::StopError, Trouble::StopPanic)?;
-        self.is_pump_on.set(false);
+        self.pumps_on.borrow_mut().retain(|&on| on != chemical);
         Ok(())
     }
 }
 
 impl PulseLog for &Rig {
     fn record(&mut self, pulse: Pulse) -> Result<(), BoxError> {
-        self.note(format!("log {} {:?}", pulse.ml, pulse.outcome));
+        let (chemical, ml, outcome) = (pulse.chemical, pulse.ml, &pulse.outcome);
+        self.note(format!("log {chemical:?} {ml} {outcome:?}"));
+        self.logged.borrow_mut().push(pulse);
         self.may_fail(Trouble::LogError, Trouble::LogPanic)
     }
 }
@@ -193,7 +218,7 @@ fn a_pump_reports_a_fault() {
     assert_eq!(report.ending, Ending::PulseAborted);
     assert_eq!(
         rig.calls(),
-        r#"run Acid 50, stop Acid, log 50 Aborted(PumpFault("jammed"))"#
+        r#"run Acid 50, stop Acid, log Acid 50 Aborted(PumpFault("jammed"))"#
     );
 }
 
@@ -212,7 +237,7 @@ fn a_pump_hangs() {
     assert!(began.elapsed() >= Duration::from_secs(2));
     assert_eq!(
         rig.calls(),
-        "run Acid 50, stop Acid, log 50 Aborted(TimedOut)"
+        "run Acid 50, stop Acid, log Acid 50 Aborted(TimedOut)"
     );
 }
 
@@ -234,7 +259,7 @@ fn the_future_is_dropped_and_the_next_cycle_still_counts_the_pulse() {
     };
     assert_eq!(
         rig.calls(),
-        "run Acid 50, stop Acid, log 50 Aborted(Canceled)"
+        "run Acid 50, stop Acid, log Acid 50 Aborted(Canceled)"
     );
 
     let report = block_on(Rig::new(Trouble::Fault).dose(&mut doser)).unwrap();
@@ -247,16 +272,16 @@ fn a_callback_returns_an_error_which_closes_the_doser() {
     for (trouble, calls) in [
         (
             Trouble::RunError,
-            "run Acid 50, stop Acid, stop Acid, log 50 Aborted(CallbackFailed)",
+            "run Acid 50, stop Acid, stop Acid, log Acid 50 Aborted(CallbackFailed)",
         ),
         (
             Trouble::LogError,
-            "run Acid 50, stop Acid, log 50 Finished(Target)",
+            "run Acid 50, stop Acid, log Acid 50 Finished(Target)",
         ),
         // A stop that fails is tried once more.
         (
             Trouble::StopError,
-            "run Acid 50, stop Acid, stop Acid, log 50 Aborted(CallbackFailed)",
+            "run Acid 50, stop Acid, stop Acid, log Acid 50 Aborted(CallbackFailed)",
         ),
     ] {
         let (rig, mut doser) = (Rig::new(trouble), new_doser(settings()));
@@ -272,19 +297,67 @@ fn a_callback_panics() {
     assert!(catch_unwind(AssertUnwindSafe(|| block_on(rig.dose(&mut doser)))).is_err());
     assert_eq!(
         rig.calls(),
-        "run Acid 50, stop Acid, stop Acid, log 50 Aborted(CallbackFailed)"
+        "run Acid 50, stop Acid, stop Acid, log Acid 50 Aborted(CallbackFailed)"
     );
 }
 
 #[test]
 fn a_glitch_that_fails_both_a_run_and_its_stop_does_not_leave_the_pump_on() {
-    let rig = Rig::with_all(&[Trouble::RunError, Trouble::StopGlitch]);
-    assert!(block_on(rig.dose(&mut new_doser(settings()))).is_err());
-    assert!(!rig.is_pump_on.get(), "{}", rig.calls());
+    for (water, pump) in [(NEEDS_ACID, "Acid"), (NEEDS_CHLORINE, "Chlorine")] {
+        let rig = Rig::with_all(&[water], &[Trouble::RunError, Trouble::StopGlitch]);
+        assert!(block_on(rig.dose(&mut new_doser(settings()))).is_err());
+        assert_eq!(
+            rig.calls(),
+            format!(
+                "run {pump} 50, stop {pump}, stop {pump}, log {pump} 50 Aborted(CallbackFailed)"
+            )
+        );
+        assert!(rig.pumps_on.borrow().is_empty());
+    }
 }
 
 #[test]
-fn a_stop_or_a_log_that_fails_adds_to_other_troubles_and_the_run_is_still_logged_once() {
+fn a_failed_run_is_logged_with_its_own_chemical_and_start_and_not_the_previous_ones() {
+    use Chemical::*;
+    for (waters, first, second) in [
+        ([NEEDS_BOTH, NEEDS_CHLORINE], Acid, Chlorine),
+        ([NEEDS_CHLORINE, NEEDS_ACID], Chlorine, Acid),
+    ] {
+        let rig = Rig::with_all(&waters, &[Trouble::RunError]);
+        assert!(block_on(rig.dose(&mut new_doser(settings()))).is_err());
+
+        let logged = rig.logged.take();
+        assert_eq!(
+            Vec::from_iter(logged.iter().map(|p| (p.chemical, p.ml, p.outcome.clone()))),
+            [
+                (first, 50, Outcome::Finished(Limit::Target)),
+                (second, 50, Outcome::Aborted(AbortReason::CallbackFailed)),
+            ]
+        );
+
+        // The library's clock drops fractions of a microsecond.
+        let earliest = rig.read_at.get().unwrap() - Duration::from_micros(1);
+        let started = SystemTime::from(logged[1].started);
+        assert!((earliest..=rig.run_at.get().unwrap()).contains(&started));
+    }
+}
+
+#[test]
+fn however_a_run_of_either_pump_ends_that_pump_is_stopped_and_the_run_is_logged_once() {
+    expect_stopped_and_logged(&[NEEDS_ACID], "", Chemical::Acid);
+    expect_stopped_and_logged(&[NEEDS_CHLORINE], "", Chemical::Chlorine);
+}
+
+#[test]
+fn the_right_pump_is_stopped_and_logged_after_a_run_of_the_other() {
+    let acid = "run Acid 50, stop Acid, log Acid 50 Finished(Target), ";
+    expect_stopped_and_logged(&[NEEDS_BOTH, NEEDS_CHLORINE], acid, Chemical::Chlorine);
+    let chlorine = "run Chlorine 50, stop Chlorine, log Chlorine 50 Finished(Target), ";
+    expect_stopped_and_logged(&[NEEDS_CHLORINE, NEEDS_ACID], chlorine, Chemical::Acid);
+}
+
+/// Tries every mix of troubles on a run of `pump`, which comes after the `earlier` calls.
+fn expect_stopped_and_logged(waters: &[Water], earlier: &str, pump: Chemical) {
     use Trouble::*;
     for (run, outcome) in [
         (Nothing, "Finished(Target)"),
@@ -295,24 +368,27 @@ fn a_stop_or_a_log_that_fails_adds_to_other_troubles_and_the_run_is_still_logged
     ] {
         for stop in [Nothing, StopGlitch, StopError, StopPanic] {
             for log in [Nothing, LogError, LogPanic] {
-                let (rig, mut doser) = (Rig::with_all(&[run, stop, log]), new_doser(settings()));
+                let rig = Rig::with_all(waters, &[run, stop, log]);
+                let mut doser = new_doser(settings());
                 if run == Hang {
-                    rig.drop_cycle_when(&mut doser, || !rig.calls().is_empty());
+                    rig.drop_cycle_when(&mut doser, || rig.has_begun_last_run());
                 } else {
                     let _ = catch_unwind(AssertUnwindSafe(|| block_on(rig.dose(&mut doser))));
                 }
 
                 let has_pump_failed = stop != Nothing || matches!(run, RunError | RunPanic);
-                let calls = if has_pump_failed {
-                    "run Acid 50, stop Acid, stop Acid, log 50 Aborted(CallbackFailed)".into()
+                let ending = if has_pump_failed {
+                    format!("stop {pump:?}, stop {pump:?}, log {pump:?} 50 Aborted(CallbackFailed)")
                 } else {
-                    format!("run Acid 50, stop Acid, log 50 {outcome}")
+                    format!("stop {pump:?}, log {pump:?} 50 {outcome}")
                 };
+                let calls = format!("{earlier}run {pump:?} 50, {ending}");
                 assert_eq!(rig.calls(), calls, "{:?}", rig.troubles);
 
                 // The pump stays on only if it can't be stopped at all.
                 let is_stuck = matches!(stop, StopError | StopPanic);
-                assert_eq!(rig.is_pump_on.get(), is_stuck, "{:?}", rig.troubles);
+                let left_on = Vec::from_iter(is_stuck.then_some(pump));
+                assert_eq!(rig.pumps_on.take(), left_on, "{:?}", rig.troubles);
 
                 // A doser that may have missed the pulse can't be used to exceed the cap.
                 if has_pump_failed || log != Nothing {
@@ -324,7 +400,7 @@ fn a_stop_or_a_log_that_fails_adds_to_other_troubles_and_the_run_is_still_logged
     }
 }
 
-const ONE_FINISHED_PULSE: &str = "run Acid 50, stop Acid, log 50 Finished(Target)";
+const ONE_FINISHED_PULSE: &str = "run Acid 50, stop Acid, log Acid 50 Finished(Target)";
 
 #[test]
 fn the_sensors_hang_after_a_pulse() {
@@ -392,7 +468,7 @@ fn a_pump_that_was_left_on_past_its_timeout_is_logged_as_timed_out() {
     let report = rig.pause_cycle_when(|| !rig.calls().is_empty());
     assert_eq!(
         rig.calls(),
-        "run Acid 50, stop Acid, log 50 Aborted(TimedOut)"
+        "run Acid 50, stop Acid, log Acid 50 Aborted(TimedOut)"
     );
     assert_eq!(report.ending, Ending::PulseAborted);
 }
