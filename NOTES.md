@@ -1,19 +1,15 @@
 # Notes
 
 ## Open questions
-- **Should dosing stop when the readings don't move?** Only the cap limits what a probe that's stuck at a plausible value asks for. With README.md's settings, one that's stuck at 1.5 ppm gets 23 liters of chlorine in a day, which is 46 ppm. The alternative is a daily cap, or a lockout after some volume has had no effect.
-- **Are two tries enough to stop a pump?** `Pumps::stop` can only report trouble by an error, which closes the doser, so nothing tries a third time. The alternative is to let it answer `Fault`, and keep trying until the pump is off.
-- **Is an hour without dosing acceptable after a restart?** The spec doesn't say what survives one. The library saves nothing, so with `PastHour::Unknown` it takes both caps to be used up. A controller that restarts more often than hourly never doses.
-- **Is the sensors' lag part of the mixing delay?** The spec gives only the one delay. Here each reading states its own age, which is waited on top of it. A controller whose mixing delay already covers the lag can report an age of 0.
-- **Are the extra settings right?** The spec's list isn't enough to size a pulse or to end a cycle, so there are also `ml_per_unit`, `max_pulse_ml`, `max_reading_age`, `callback_timeout` and `max_pulses`.
+None.
 
 ## Rules that must always hold
 1. **The cap.** In any rolling hour, the pool gets no more of a chemical than its cap, whatever the sensors say, and even from a pump with no cutoff that stays on for its whole timeout on every pulse.
 2. **The size.** A pulse is never negative, is rounded down to the pump's resolution, and is never more than it takes to reach the target.
 3. **The wait.** No pulse starts until the previous pulse's mixing delay has passed, whichever chemical that was.
 4. **The reading.** A pulse is sized only from a reading that's physically possible, and of water that the previous pulse has had time to reach.
-5. **The log.** Every pump run that's started is logged once, as finished or aborted.
-6. **The pump.** A pump is told to stop after every run, however the run ended, and told again if that fails.
+5. **The log.** Every pump run that's started is logged once, under its own chemical, as finished or aborted.
+6. **The pump.** However a run of either pump ends, that same pump is told to stop, and told again if that fails.
 
 ## Other rules
 - An aborted pulse counts in full against the cap, is followed by a full mixing delay, and ends its cycle.

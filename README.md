@@ -21,7 +21,7 @@ Add `stet_doser = { path = "dist/rust" }` to your dependencies, and implement th
 | Callback | What it has to do |
 |-|-|
 | `Sensors::read` | Return the levels and their age, which includes the water's trip to the probes |
-| `Pumps::run` | Give the volume and no more, and return when that's over |
+| `Pumps::run` | Give the volume and no more, and return when that's over. A pump with no cutoff may stay on until `stop` |
 | `Pumps::stop` | Switch the pump off, and cancel any command that's still on its way |
 | `PulseLog::record` | Keep a pulse. It gets each one, even from a cycle that never returns its report |
 
@@ -47,15 +47,17 @@ async fn cycle(doser: &mut Doser, log: &mut impl PulseLog, pool: &(impl Pumps + 
 }
 ```
 
-- **Keep one `Doser` for each pool,** and run a cycle as often as you like. It's what remembers the last hour. A new one that's told `PastHour::Unknown` gives nothing for an hour, so a restart can't exceed a cap.
+- **Keep one `Doser` for each pool,** and run a cycle as often as you like. It's what remembers the last hour. A new one that's told `PastHour::Unknown` gives nothing for an hour, so a restart can't exceed a cap. A controller that restarts more often than hourly never doses.
+- **Size and bound a cycle with five more settings.** `ml_per_unit` and `max_pulse_ml` size a pulse, `max_reading_age` and `callback_timeout` say when to give up on a callback, and `max_pulses` ends a cycle whose readings never move.
+- **A reading's age is waited on top of the mixing delay.** If your delay already covers the sensors' lag, report an age of 0.
 - **Say whether each pump has a cutoff of its own.** One on a plain relay doesn't, and may be on for `callback_timeout` beyond its run time. Its *margin* is what it pumps in that time, rounded up to a milliliter: 9 ml of chlorine and 5 ml of acid above. Each of its pulses counts against the cap as its volume plus the margin, however it ends. The pump, the log and the report get the volume alone, and the margin doesn't count against the target or `max_pulse_ml`. A cap that's above 0 but below one step plus the margin is refused.
 - **To cancel a cycle, drop its future.** The pump is stopped, the pulse is logged as aborted, and the doser can be used again.
 - **Report hardware trouble as `Fault(why)`.** An `Err` or a panic from a callback also stops the pump and logs the pulse, but it can close the doser. You then need a new one, with `PastHour::Unknown`.
-- **If `Pumps::stop` fails twice, the pump may still be on.** The library doesn't try again, so have that callback raise an alarm or cut the power.
+- **If `Pumps::stop` fails twice, the pump may still be on.** The library doesn't try again, so it's then for your controller to cut the power.
 
 ## What's proved
-These hold for any settings, and whatever the sensors and pumps answer.
-- **The cap.** The volumes that a doser asks a pump for in any rolling hour add up to no more than its cap, across all its cycles. With `PastHour::Unknown`, it asks for nothing in its first hour.
+These hold for any settings, and whatever the sensors and pumps answer. A cap has room for a step only if the pump's margin fits too.
+- **The cap.** The volumes that a doser asks a pump for in any rolling hour add up to no more than its cap, across all its cycles. For a pump with no cutoff that includes each pulse's margin, and what's counted is at least what it pumps in its run time plus `callback_timeout`. That it's stopped by then is only tested. With `PastHour::Unknown`, it asks for nothing in its first hour.
 - **The size.** A pulse is a positive multiple of the pump's resolution. It's no more than `max_pulse_ml`, or than the latest reading needs to reach its target. One more step would break the limit that's logged with it.
 - **The wait.** No pulse starts until the mixing delay has passed since either pump was last stopped, in this cycle or an earlier one.
 - **The reading.** A pulse is sized from the latest reading. Going by its age, and counting back from when it was asked for, that reading was taken after the delay. Its age is no more than `max_reading_age`, and it arrived within `callback_timeout` of being asked for.
@@ -73,11 +75,15 @@ These hold for any settings, and whatever the sensors and pumps answer.
 - The library never panics.
 
 ## What's checked or only tested
-**Checked as it runs.** Each reading is checked against its physical range as it arrives, and so are the settings and targets. Given that check, it's proved that no pulse is sized from an impossible reading.
+**Checked as it runs.** Each reading is checked against its physical range as it arrives, and so are the settings and targets. That just the right settings are refused is only tested. Given that check, it's proved that no pulse is sized from an impossible reading.
 
 **Only tested:**
-- **How long each wait lasts.** It's proved that the code which reads the sensors, and the code which runs a pump, are each given `callback_timeout`. That they give up just then is only tested, and so is the length of each sleep. A reading of water that hadn't mixed is retried after a sleep as long as its age, which can be longer than the water needs. tests/model.tests compares every call and its time with a plain model, on generated settings.
-- **Stopping and logging after a dropped future,** or a callback's error or panic, and that a doser still knows its hour after a drop (hosts/rust/tests).
+- **How long each wait lasts.** It's proved that the code which reads the sensors, and the code which runs a pump, are each given `callback_timeout`. That they give up just then is only tested, and so is the length of each sleep. A reading of water that hadn't mixed is retried after a sleep as long as its age, which can be longer than the water needs. tests/model.tests compares every call and its time with a plain model, on generated settings. Another test adds up how long generated pumps with no cutoff are really on, and holds that to their caps.
+- **Stopping and logging after a dropped future,** or a callback's error or panic, for each pump under its own chemical, and that a doser still knows its hour after a drop (hosts/rust/tests).
 - That a cycle ends and gets to its targets, that it says `Canceled` only if it was, whether an unanswered run is logged as timed out or as canceled, and a pulse's `started` time.
 
-**Taken on trust.** A pump that runs on past its volume isn't counted, so give it a cutoff of its own. A timeout can only stop a pump while the cycle's future is being polled, so a callback mustn't block its thread. If `ml_per_unit` is too high, or `mixing_delay` or a reading's age is too low, the pool can overshoot its targets, though the caps still hold. A probe that's stuck at a plausible value isn't noticed, and can get the pool nearly its whole cap every hour.
+**Taken on trust.** A pump gives no more than its `ml_per_minute`, and one that's said to have a cutoff stops at its volume.
+
+**Time that the library can't limit isn't counted.** A pump with no cutoff can exceed its cap by what it pumps while a callback blocks the thread, the cycle's future isn't polled or is woken late, or `Pumps::stop` is slow or fails. So keep polling, don't block, and stop a pump promptly.
+
+**What the caps don't prevent.** A pump with no cutoff can pass its target, or `max_pulse_ml`, by its margin. If `ml_per_unit` is too high, or `mixing_delay` or a reading's age is too low, the pool can overshoot its targets, though the caps still hold. Dosing that has no effect doesn't yet stop, so a probe that's stuck at a plausible value can get the pool nearly its whole cap every hour, which is over 20 liters of chlorine a day with the settings above.

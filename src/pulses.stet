@@ -7,7 +7,8 @@ import ./sizing { Chemical, Limit, Ml, PulseSize }
 // The two dosing pumps.
 pub port Pumps {
   // Gives `ml` and no more, which takes `time` at the pump's rate, and returns once that's over.
-  // Returns `fault` with the reason if the pump couldn't finish.
+  // Returns `fault` with the reason if the pump couldn't finish. A pump with no cutoff may stay on
+  // until `stop`.
   run(chemical: Chemical, ml: Ml, time: Duration) within forever -> done | fault(Text)
 
   // Switches a pump off before it returns, and cancels any command that's still on its way there.
