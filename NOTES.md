@@ -17,7 +17,7 @@ None.
 - If one more step would break several limits, the pulse names the first of `Target`, `HourlyCap` and `MaxPulse`.
 - A pulse counts against its cap until more than an hour after its pump was stopped, and so does its margin.
 - The cap has room for a step only if the step and the pump's margin both fit. That goes for a pulse's limit, the turns and the ending alike.
-- Timers count whole milliseconds. For a pump with no cutoff, its run time plus `callback_timeout` is rounded down to one, so it can be timed out up to 1 ms early.
+- Timers count whole milliseconds. For a pump with no cutoff, its run time plus `callback_timeout` is rounded down to one, so it can be timed out up to 1 ms early. If that leaves no time, the pump isn't started, and the pulse is counted and logged as timed out.
 - A cycle doesn't wait for a cap to free up. It goes on with the other chemical, and then ends with `HourlyCap`.
 - If both chemicals are needed they take turns, also from one cycle to the next, and acid goes first. An aborted pulse uses up its turn, so a jammed pump doesn't keep the other chemical out.
 - Nothing lowers chlorine or raises pH, so water that's past a target ends a cycle with `NothingNeeded`.

@@ -325,6 +325,17 @@ test "a pump with no cutoff isn't left on for the rest of its timeout's last mil
   expect Pumps.runs[0].time_on() == time_on
 }
 
+test "a pump with no cutoff isn't started if it would have to be stopped within a millisecond" {
+  sim.set_max_delay(0ms)
+  Sensors.ph_milli = 9000
+
+  // One millisecond would be 14 ml.
+  acid = Pump { ..acid_on_relay.acid, ml_per_minute: 860_242, resolution_ml: 6, hourly_cap_ml: 11 }
+  var doser = new_doser(Settings { ..settings, acid, callback_timeout: 146us })
+  expect doser.dose(targets).summary() == "acid 6 aborted(timed_out), pulse_aborted"
+  expect Pumps.runs.is_empty()
+}
+
 test "after a restart, nothing is given for an hour" {
   sim.set_max_delay(0ms)
   Sensors.ph_milli = 7450
@@ -430,8 +441,13 @@ test "pumps with no cutoff are never on for longer in an hour than their caps al
     _ = tasks.sleep(1m * rng.below(10))
   }
 
+  // Both chemicals get pulses, and each of those starts its pump unless it's too short to time.
   runs = Pumps.runs
-  expect Chemical.all.all(chemical => runs.any(run => run.chemical == chemical))
+  asked = Pumps.run.calls.map(call => call.args)
+  expect Chemical.all.all(chemical => asked.any(run => run.chemical == chemical))
+  expect runs.map(run => (run.chemical, run.ml))
+    == asked.filter(run => run.time + timeout >= 1ms).map(run => (run.chemical, Int(run.ml)))
+
   for at, run in runs {
     pump = if run.chemical is :chlorine { chosen.chlorine } else { chosen.acid }
     micros_on = runs[at..]
