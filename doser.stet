@@ -58,7 +58,7 @@ pub data Report { pulses: List<Pulse>, ending: Ending }
 
 // Why a cycle ended.
 pub type Ending =
-  // Each level is past its target, or too close to it for the pump's smallest step.
+  // Each level is past its target, within its tolerance, or too close for the pump's smallest step.
   | nothing_needed
   // More is needed, but only of a chemical whose cap is used up for now.
   | hourly_cap
@@ -133,6 +133,7 @@ export fn Doser.dose(edit self, targets: Levels) waits -> Report {
   claim before Pumps.run(chemical, ml, time) {
     pump = (old self).settings.pump(chemical)
     last Sensors.read returned :reading(reading)
+      and (old self).is_needed(chemical, reading, targets)
       and 0 < ml <= pump.max_pulse_ml
       and ml % pump.resolution_ml == 0
       and ml * 1000 <= needed_microliters((old self).settings, chemical, reading, targets)
@@ -337,8 +338,14 @@ spec fn needed_microliters(
 }
 
 spec fn Doser.is_needed(self, chemical: Chemical, reading: Reading, targets: Levels) -> Bool {
-  needed_microliters(@settings, chemical, reading, targets)
-    >= @settings.pump(chemical).resolution_ml * 1000
+  is_past_tolerance = match chemical {
+    :chlorine => reading.chlorine_ppb < targets.chlorine_ppb - @settings.chlorine.tolerance
+    :acid => reading.ph_milli > targets.ph_milli + @settings.acid.tolerance
+  }
+
+  is_past_tolerance
+    and needed_microliters(@settings, chemical, reading, targets)
+      >= @settings.pump(chemical).resolution_ml * 1000
 }
 
 // Whether the smallest step of a chemical is both needed and within its cap.
@@ -365,7 +372,8 @@ spec fn Doser.ending_for(self, reading: Reading, targets: Levels, now: Monotonic
 
 spec fn Doser.needs_step(self, chemical: Chemical, levels: Levels, targets: Levels) -> Bool {
   pump = @settings.pump(chemical)
-  sizing.shortfall(chemical, levels, targets) * pump.ml_per_unit >= pump.resolution_ml * 1000
+  shortfall = sizing.shortfall(chemical, levels, targets)
+  shortfall > pump.tolerance and shortfall * pump.ml_per_unit >= pump.resolution_ml * 1000
 }
 
 spec fn Doser.has_room(self, chemical: Chemical, now: MonotonicTime) -> Bool {

@@ -12,6 +12,7 @@ const settings = Settings {
     max_pulse_ml: 300,
     hourly_cap_ml: 1000,
     has_cutoff: true,
+    tolerance: 0,
   },
   acid: Pump {
     ml_per_minute: 50,
@@ -20,6 +21,7 @@ const settings = Settings {
     max_pulse_ml: 150,
     hourly_cap_ml: 400,
     has_cutoff: true,
+    tolerance: 0,
   },
   mixing_delay: 10m,
   max_reading_age: 30m,
@@ -414,6 +416,7 @@ fn any_relay_pump(edit rng: random.Rng, timeout: Duration) -> Pump {
     max_pulse_ml: resolution_ml + rng.below(300),
     hourly_cap_ml: least_cap * (1 + rng.below(4)) + rng.below(50),
     has_cutoff: false,
+    tolerance: 0,
   }
 }
 

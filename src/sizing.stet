@@ -37,7 +37,12 @@ pub data Pump {
   // Whether it stops by itself at the volume that it's asked for. One on a plain relay doesn't, so
   // each of its pulses also counts a margin against the cap: what it pumps in `callback_timeout`.
   has_cutoff: Bool,
-} where resolution_ml <= max_pulse_ml, "a pulse can't be smaller than the pump's resolution"
+  // How far the water may be short of its target before the chemical is needed. It's in the units
+  // of its level, so 0.2 ppm is 200, and 0.05 pH is 50.
+  tolerance: Int,
+}
+  where resolution_ml <= max_pulse_ml, "a pulse can't be smaller than the pump's resolution",
+    tolerance >= 0, "tolerance can't be negative"
 
 // Returns what a pulse counts against the cap on top of its volume, since the pump may be on for
 // `timeout` beyond its run time. That can be far more than any cap.
@@ -72,6 +77,11 @@ pub fn shortfall(chemical: Chemical, measured: Levels, targets: Levels) -> i32 {
   }
 }
 
+// Whether a shortfall is both more than the tolerance, and enough for one step.
+pub fn Pump.is_needed(self, shortfall: i32) -> Bool {
+  shortfall > @tolerance and Int(shortfall) * @ml_per_unit >= @resolution_ml * 1000
+}
+
 // Sizes a pulse to make up a shortfall, when the hourly cap has `room` left. A size of 0 means
 // that there's no pulse to give.
 pub fn Pump.size_pulse(self, shortfall: i32, room: Ml) -> PulseSize {
@@ -81,15 +91,16 @@ pub fn Pump.size_pulse(self, shortfall: i32, room: Ml) -> PulseSize {
   // **The size.** It's a whole number of the pump's steps, and within all three limits.
   claim result.ml >= 0 and result.ml % @resolution_ml == 0
   claim fits_target and result.ml <= room and result.ml <= @max_pulse_ml
+  claim result.ml == 0 or @is_needed(shortfall)
 
   // One more step would break the limit that's named, so it's rounded down by less than a step.
   claim match result.limit {
-    :target => larger * 1000 > shortfall * @ml_per_unit
+    :target => larger * 1000 > shortfall * @ml_per_unit or not @is_needed(shortfall)
     :hourly_cap => larger > room
     :max_pulse => larger > @max_pulse_ml
   }
 
-  needed = max(Int(shortfall), 0) * @ml_per_unit / 1000
+  needed = if @is_needed(shortfall) { Int(shortfall) * @ml_per_unit / 1000 } else { 0 }
   steps = min(needed, min(room, @max_pulse_ml)) / @resolution_ml
   ml = steps * @resolution_ml
   limit: Limit = if needed < ml + @resolution_ml {

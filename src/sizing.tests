@@ -5,6 +5,7 @@ const pump = Pump {
   max_pulse_ml: 305,
   hourly_cap_ml: 1000,
   has_cutoff: true,
+  tolerance: 0,
 }
 
 test "chlorine is short below its target, and acid above its target" {
@@ -24,6 +25,12 @@ test "a pulse is rounded down to the pump's resolution" {
 test "water at or past its target gets nothing, even when the cap is used up" {
   expect pump.size_pulse(each(0, -1, -100_000), each(0, 1000))
     == PulseSize { ml: 0, limit: :target }
+}
+
+test "a chemical is needed only beyond its tolerance, and only if a step is" {
+  (tolerance, least_needed) = each((0, 25), (23, 25), (24, 25), (25, 26), (200, 201))
+  tolerant = Pump { ..pump, tolerance }
+  expect tolerant.is_needed(i32(least_needed)) and not tolerant.is_needed(i32(least_needed - 1))
 }
 
 test "a pulse is cut to the largest allowed, and to what the cap has left" {
@@ -50,6 +57,7 @@ test "the largest numbers don't overflow" {
     max_pulse_ml: max_ml,
     hourly_cap_ml: max_ml,
     has_cutoff: true,
+    tolerance: 0,
   }
 
   expect huge.size_pulse(max_chlorine_ppb, max_ml).ml == max_ml

@@ -49,6 +49,7 @@ fn any_pump(edit rng: random.Rng, timeout: Duration) -> Pump {
     max_pulse_ml: pick(edit rng, [10, 25, 300]),
     hourly_cap_ml: pick(edit rng, [0, 10, 45, 400, 10_000]),
     has_cutoff: rng.below(2) == 0,
+    tolerance: pick(edit rng, [0, 0, 10, 50, 1000]),
   }
 
   // A smaller cap would be refused, which the Rust tests check.
@@ -237,6 +238,8 @@ fn Model.size(self, chemical: Chemical, short_by: Int, asked_at: Duration) -> St
     .filter(dose => dose.chemical == chemical and dose.stopped >= asked_at - 1h)
     .sum(dose => dose.ml)
   held_back = margin(pump, @settings.callback_timeout)
+
+  if short_by <= pump.tolerance { return Step { ml: 0, limit: "target" } }
 
   var ml = 0
   loop {

@@ -31,6 +31,7 @@ pub fn settings() -> Settings {
             max_pulse_ml: 300,
             hourly_cap_ml: 1000,
             has_cutoff: true,
+            tolerance: 50,
         },
         acid: Pump {
             ml_per_minute: 300_000,
@@ -39,6 +40,7 @@ pub fn settings() -> Settings {
             max_pulse_ml: 150,
             hourly_cap_ml: 400,
             has_cutoff: true,
+            tolerance: 20,
         },
         mixing_delay: MIXING_DELAY.into(),
         max_reading_age: Duration::from_secs(1).into(),

@@ -174,6 +174,23 @@ fn a_cap_with_no_room_for_a_step_and_its_margin_is_refused_with_the_reason() {
 }
 
 #[test]
+fn a_negative_tolerance_is_refused_with_the_reason() {
+    for tolerance in [i64::MIN, -1, 0, i64::MAX] {
+        let (mut chlorine, mut acid) = (settings(), settings());
+        chlorine.chlorine.tolerance = tolerance;
+        acid.acid.tolerance = tolerance;
+        for settings in [chlorine, acid] {
+            let error = Doser::new(&settings, PastHour::NothingDosed).err();
+            assert_eq!(error.is_some(), tolerance < 0, "{settings:?}");
+            if let Some(error) = error {
+                let why = "tolerance can't be negative";
+                assert!(error.to_string().contains(why), "{error}");
+            }
+        }
+    }
+}
+
+#[test]
 fn a_doser_that_has_just_restarted_gives_nothing() {
     let pool = Pool::new(0, 9000);
     let mut doser = Doser::new(&settings(), PastHour::Unknown).unwrap();
