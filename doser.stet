@@ -5,6 +5,7 @@ must not panic
 
 import tasks
 import ./src/ledger { Caps, Dose, Ledger }
+import ./src/overfeed { Count, Counts }
 import ./src/pulses { Plan, Pulse, PulseLog, Pumps }
 import ./src/sensors { Canceled, Reading, SensorProblem, Sensors, Trusted }
 import ./src/sizing { Chemical, Levels, Ml, Pump }
@@ -53,8 +54,8 @@ fn Settings.pump(self, chemical: Chemical) -> Pump {
   }
 }
 
-// What one cycle did.
-pub data Report { pulses: List<Pulse>, ending: Ending }
+// What one cycle did, and the counts that it left.
+pub data Report { pulses: List<Pulse>, ending: Ending, counts: Counts }
 
 // Why a cycle ended.
 pub type Ending =
@@ -83,6 +84,7 @@ pub type PastHour =
 pub type Doser {
   settings: Settings,
   ledger: Ledger,
+  counts: Counts,
   // The chemical that goes next if both are needed. They take turns, so neither is starved.
   turn: Chemical = :acid,
 }
@@ -110,8 +112,12 @@ export fn Doser.new(settings: Settings, past_hour: PastHour) -> Doser {
     :unknown => Clock.monotonic()
   }
 
-  Doser { settings, ledger: Ledger(caps, settings.mixing_delay, unknown_until) }
+  counts = Counts { chlorine: overfeed.cleared, acid: overfeed.cleared }
+  Doser { settings, ledger: Ledger(caps, settings.mixing_delay, unknown_until), counts }
 }
+
+// Returns the counts as they are now, for a controller that has dropped a cycle and has no report.
+export fn Doser.counts(self) -> Counts { @counts }
 
 // Runs one dosing cycle. It reads the sensors, gives a pulse, sleeps through the mixing delay and
 // reads again, until there's nothing more that it should or may give. It's safe to drop the future.
@@ -263,20 +269,25 @@ export fn Doser.dose(edit self, targets: Levels) waits -> Report {
         Canceled(_) => :canceled
       }
 
-      return Report { pulses: log, ending }
+      return @report(log, ending)
     }
 
+    @judge(trusted, targets)
     plan = match @decide(trusted, targets) {
       :give(plan) => plan
-      :end(ending) => return Report { pulses: log, ending }
+      :end(ending) => return @report(log, ending)
     }
 
-    if log.size >= @settings.max_pulses { return Report { pulses: log, ending: :pulse_limit } }
+    if log.size >= @settings.max_pulses { return @report(log, :pulse_limit) }
 
     pulse = pulses.give(edit @ledger, plan, @settings.callback_timeout)
+    @counts.set(plan.chemical, Count {
+      ml: Int(@counts.of(plan.chemical).ml + plan.size.ml + plan.margin),
+    })
+
     @turn = other(plan.chemical)
     log.push(pulse)
-    if pulse.outcome is :aborted(_) { return Report { pulses: log, ending: :pulse_aborted } }
+    if pulse.outcome is :aborted(_) { return @report(log, :pulse_aborted) }
   }
 }
 
@@ -380,6 +391,24 @@ spec fn Doser.has_room(self, chemical: Chemical, now: MonotonicTime) -> Bool {
   @ledger.had_mixed(now)
     and @ledger.room(chemical, now)
       >= @settings.pump(chemical).resolution_ml + @settings.margin(chemical)
+}
+
+fn Doser.report(self, take log: List<Pulse>, take ending: Ending) -> Report {
+  Report { pulses: log, ending, counts: @counts }
+}
+
+// A trusted reading judges both chemicals, whether or not a pulse can follow it.
+fn Doser.judge(edit self, trusted: Trusted, targets: Levels) {
+  @counts = Counts {
+    chlorine: @judged(:chlorine, trusted, targets),
+    acid: @judged(:acid, trusted, targets),
+  }
+}
+
+fn Doser.judged(self, chemical: Chemical, trusted: Trusted, targets: Levels) -> Count {
+  pump = @settings.pump(chemical)
+  is_needed = pump.is_needed(sizing.shortfall(chemical, trusted.levels, targets))
+  @counts.of(chemical).judged(is_needed)
 }
 
 type Decision = give(Plan) | end(Ending)

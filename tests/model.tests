@@ -173,6 +173,8 @@ type Model {
   now: Duration = 0s,
   cancel_at: Duration = 0s,
   given: List<Given> = [],
+  // What has been given since a reading last didn't need its chemical.
+  unanswered: List<Given> = [],
   turn: Chemical = :acid,
   reads: Int = 0,
   runs: Int = 0,
@@ -193,6 +195,7 @@ fn Model.restart(edit self) {
     Given { chemical, ml: @pump(chemical).hourly_cap_ml, stopped: @now }
   })
 
+  @unanswered = []
   @turn = :acid
 }
 
@@ -228,6 +231,18 @@ fn Model.read(edit self, cycle: Cycle) -> Reading {
     if age > @settings.max_reading_age { fail Ended { why: "sensors_failed(stale_reading)" } }
     if shows_mixed_water { return reading }
     if not @wait(age) { fail Ended { why: "canceled" } }
+  }
+}
+
+fn Model.count(self, chemical: Chemical) -> Int {
+  @unanswered.filter(dose => dose.chemical == chemical).sum(dose => dose.ml)
+}
+
+// Takes in what a trusted reading says about one chemical.
+fn Model.judge(edit self, chemical: Chemical, short_by: Int) {
+  pump = @pump(chemical)
+  if short_by <= pump.tolerance or short_by * pump.ml_per_unit < pump.resolution_ml * 1000 {
+    @unanswered.retain(dose => dose.chemical != chemical)
   }
 }
 
@@ -272,7 +287,9 @@ fn Model.give(edit self, cycle: Cycle, chemical: Chemical, step: Step) -> Bool {
   @note("stop {chemical}")
   @note("log {chemical} {step.ml} {outcome}, begun {@now - started} ago")
   counted = step.ml + margin(@pump(chemical), @settings.callback_timeout)
-  @given.push(Given { chemical, ml: counted, stopped: @now })
+  dose = Given { chemical, ml: counted, stopped: @now }
+  @given.push(dose)
+  @unanswered.push(dose)
   @turn = if chemical is :acid { :chlorine } else { :acid }
   outcome.starts_with("finished")
 }
@@ -284,8 +301,12 @@ fn Model.dose(edit self, cycle: Cycle) -> Text {
   loop {
     reading = @read(cycle) catch e { return e.why }
     asked_at = @now - cycle.samples[(@reads - 1) % cycle.samples.size].reply.takes
-    acid = @size(:acid, reading.ph_milli - cycle.targets.ph_milli, asked_at)
-    chlorine = @size(:chlorine, cycle.targets.chlorine_ppb - reading.chlorine_ppb, asked_at)
+    ph_over = reading.ph_milli - cycle.targets.ph_milli
+    chlorine_under = cycle.targets.chlorine_ppb - reading.chlorine_ppb
+    @judge(:acid, ph_over)
+    @judge(:chlorine, chlorine_under)
+    acid = @size(:acid, ph_over, asked_at)
+    chlorine = @size(:chlorine, chlorine_under, asked_at)
     if acid.ml == 0 and chlorine.ml == 0 {
       is_fine = acid.limit == "target" and chlorine.limit == "target"
       return if is_fine { "nothing_needed" } else { "hourly_cap" }
@@ -335,6 +356,9 @@ fn compare(seed: Int) -> List<Text> {
     ending = model.dose(cycle)
     model.note("end {ending}")
     expect Sensors.calls == model.calls
+    expect report.counts == doser.counts()
+    expect report.counts.chlorine.ml == model.count(:chlorine)
+    expect report.counts.acid.ml == model.count(:acid)
   }
 
   model.calls

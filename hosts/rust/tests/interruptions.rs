@@ -261,6 +261,7 @@ fn the_future_is_dropped_and_the_next_cycle_still_counts_the_pulse() {
         rig.calls(),
         "run Acid 50, stop Acid, log Acid 50 Aborted(Canceled)"
     );
+    assert_eq!(doser.counts().unwrap().acid.ml, 50);
 
     let report = block_on(Rig::new(Trouble::Fault).dose(&mut doser)).unwrap();
     assert_eq!(report.pulses[0].ml, 20);
@@ -444,6 +445,7 @@ fn the_future_is_dropped_between_pulses_and_the_doser_remembers() {
             rig.calls().contains("log") && rig.reads.get() >= reads
         });
         assert_eq!(rig.calls(), ONE_FINISHED_PULSE);
+        assert_eq!(doser.counts().unwrap().acid.ml, 50);
 
         let report = block_on(Rig::new(Trouble::Fault).dose(&mut doser)).unwrap();
         assert_eq!(report.pulses[0].ml, 20);
