@@ -42,7 +42,11 @@ pub data Settings {
     not chlorine.is_cap_too_small(callback_timeout),
     "chlorine has no cutoff, so hourly_cap_ml has to be 0, or at least resolution_ml plus what it pumps in callback_timeout",
     not acid.is_cap_too_small(callback_timeout),
-    "acid has no cutoff, so hourly_cap_ml has to be 0, or at least resolution_ml plus what it pumps in callback_timeout"
+    "acid has no cutoff, so hourly_cap_ml has to be 0, or at least resolution_ml plus what it pumps in callback_timeout",
+    chlorine.overfeed_limit_ml >= chlorine.least_counted(callback_timeout),
+    "chlorine's overfeed_limit_ml has to be at least resolution_ml, plus what it pumps in callback_timeout if it has no cutoff",
+    acid.overfeed_limit_ml >= acid.least_counted(callback_timeout),
+    "acid's overfeed_limit_ml has to be at least resolution_ml, plus what it pumps in callback_timeout if it has no cutoff"
 
 fn Settings.pump(self, chemical: Chemical) -> Pump {
   // Other claims call this, so they wouldn't notice if it mixed the pumps up.
@@ -63,6 +67,8 @@ pub type Ending =
   | nothing_needed
   // More is needed, but only of a chemical whose cap is used up for now.
   | hourly_cap
+  // A chemical is locked out, and the other isn't needed, is capped or is locked out too.
+  | locked_out
   // More is needed, but the cycle has given `max_pulses`.
   | pulse_limit
   // The last pulse was aborted, and its outcome says why.
@@ -153,6 +159,8 @@ export fn Doser.dose(edit self, targets: Levels) waits -> Report {
     last Sensors.read returned :reading(reading) and match plan.size.limit {
       :target =>
         larger * 1000 > needed_microliters((old self).settings, plan.chemical, reading, targets)
+      :overfeed => last Doser.judged(chemical: plan.chemical) returned count
+        and count.ml + larger + (old @settings).margin(plan.chemical) > pump.overfeed_limit_ml
       :hourly_cap => book.had_mixed(plan.at)
         and larger + (old @settings).margin(plan.chemical) > book.room(plan.chemical, plan.at)
       :max_pulse => larger > pump.max_pulse_ml
@@ -204,7 +212,7 @@ export fn Doser.dose(edit self, targets: Levels) waits -> Report {
   claim result.pulses.size <= @settings.max_pulses
 
   // **The turns.** Every run passes the turn on, however it ends. A chemical is passed over in its
-  // turn only if no step of it is needed, or its cap has no room for one.
+  // turn only if it isn't needed, it's locked out, or its cap has no room for a step.
   claim @turn == whose_turn(old @turn)
   claim before pulses.give(book, plan) {
     turn = whose_turn(old @turn)
@@ -212,13 +220,14 @@ export fn Doser.dose(edit self, targets: Levels) waits -> Report {
     last Sensors.read returned :reading(reading)
       and (plan.chemical == turn
         or not (old self).is_needed(turn, reading, targets)
+        or (last Doser.judged(chemical: turn) returned count and count.is_locked_out)
         or (book.had_mixed(plan.at)
           and book.room(turn, plan.at) < step + (old @settings).margin(turn)))
   }
 
   // **The ending.** Unless something went wrong, it's the right one for the latest reading. So a
   // cycle gives up on a step that's needed only for a limit that it has really reached.
-  claim if result.ending is :nothing_needed | :hourly_cap | :pulse_limit {
+  claim if result.ending is :nothing_needed | :hourly_cap | :locked_out | :pulse_limit {
     last Sensors.read returned :reading(reading)
       and last sensors.read(asked) returned _
       and sensors.came_within(@settings.callback_timeout)
@@ -281,10 +290,8 @@ export fn Doser.dose(edit self, targets: Levels) waits -> Report {
     if log.size >= @settings.max_pulses { return @report(log, :pulse_limit) }
 
     pulse = pulses.give(edit @ledger, plan, @settings.callback_timeout)
-    @counts.set(plan.chemical, Count {
-      ml: Int(@counts.of(plan.chemical).ml + plan.size.ml + plan.margin),
-    })
-
+    count = @counts.of(plan.chemical)
+    @counts.set(plan.chemical, Count { ..count, ml: Int(count.ml + plan.size.ml + plan.margin) })
     @turn = other(plan.chemical)
     log.push(pulse)
     if pulse.outcome is :aborted(_) { return @report(log, :pulse_aborted) }
@@ -359,7 +366,7 @@ spec fn Doser.is_needed(self, chemical: Chemical, reading: Reading, targets: Lev
       >= @settings.pump(chemical).resolution_ml * 1000
 }
 
-// Whether the smallest step of a chemical is both needed and within its cap.
+// Whether the smallest step of a chemical is needed, within its cap and not locked out.
 spec fn Doser.is_due(
   self,
   chemical: Chemical,
@@ -367,13 +374,15 @@ spec fn Doser.is_due(
   targets: Levels,
   now: MonotonicTime,
 ) -> Bool {
-  @is_needed(chemical, reading, targets) and @has_room(chemical, now)
+  @is_needed(chemical, reading, targets) and @may_give(chemical, now)
 }
 
 // What a cycle has to say if it ends on this reading.
 spec fn Doser.ending_for(self, reading: Reading, targets: Levels, now: MonotonicTime) -> Ending {
   if @is_due(:chlorine, reading, targets, now) or @is_due(:acid, reading, targets, now) {
     :pulse_limit
+  } else if @counts.chlorine.is_locked_out or @counts.acid.is_locked_out {
+    :locked_out
   } else if @is_needed(:chlorine, reading, targets) or @is_needed(:acid, reading, targets) {
     :hourly_cap
   } else {
@@ -387,8 +396,9 @@ spec fn Doser.needs_step(self, chemical: Chemical, levels: Levels, targets: Leve
   shortfall > pump.tolerance and shortfall * pump.ml_per_unit >= pump.resolution_ml * 1000
 }
 
-spec fn Doser.has_room(self, chemical: Chemical, now: MonotonicTime) -> Bool {
-  @ledger.had_mixed(now)
+spec fn Doser.may_give(self, chemical: Chemical, now: MonotonicTime) -> Bool {
+  not @counts.of(chemical).is_locked_out
+    and @ledger.had_mixed(now)
     and @ledger.room(chemical, now)
       >= @settings.pump(chemical).resolution_ml + @settings.margin(chemical)
 }
@@ -408,7 +418,8 @@ fn Doser.judge(edit self, trusted: Trusted, targets: Levels) {
 fn Doser.judged(self, chemical: Chemical, trusted: Trusted, targets: Levels) -> Count {
   pump = @settings.pump(chemical)
   is_needed = pump.is_needed(sizing.shortfall(chemical, trusted.levels, targets))
-  @counts.of(chemical).judged(is_needed)
+  @counts.of(chemical)
+    .judged(is_needed, pump.least_counted(@settings.callback_timeout), pump.overfeed_limit_ml)
 }
 
 type Decision = give(Plan) | end(Ending)
@@ -416,17 +427,33 @@ type Decision = give(Plan) | end(Ending)
 fn Doser.decide(self, trusted: Trusted, targets: Levels) -> Decision {
   proved require @ledger.had_mixed(trusted.at)
 
+  // The reading has been judged, so a chemical that's needed has room for a step or is locked out.
+  proved require every chemical: Chemical {
+    count = @counts.of(chemical)
+    pump = @settings.pump(chemical)
+    not @needs_step(chemical, trusted.levels, targets)
+      or count.is_locked_out
+      or count.ml + pump.resolution_ml + @settings.margin(chemical) <= pump.overfeed_limit_ml
+  }
+
   spec needs_chlorine = @needs_step(:chlorine, trusted.levels, targets)
   spec needs_acid = @needs_step(:acid, trusted.levels, targets)
-  spec can_chlorine = needs_chlorine and @has_room(:chlorine, trusted.at)
-  spec can_acid = needs_acid and @has_room(:acid, trusted.at)
+  spec can_chlorine = needs_chlorine and @may_give(:chlorine, trusted.at)
+  spec can_acid = needs_acid and @may_give(:acid, trusted.at)
 
   // It gives a pulse whenever one is both needed and allowed.
   claim match result {
     :give(plan) => if plan.chemical is :chlorine { can_chlorine } else { can_acid }
     :end(ending) => not can_chlorine
       and not can_acid
-      and ending == if needs_chlorine or needs_acid { :hourly_cap } else { :nothing_needed }
+      and ending
+        == if @counts.has_lockout() {
+          :locked_out
+        } else if needs_chlorine or needs_acid {
+          :hourly_cap
+        } else {
+          :nothing_needed
+        }
   }
 
   first = @plan(@turn, trusted, targets)
@@ -434,6 +461,7 @@ fn Doser.decide(self, trusted: Trusted, targets: Levels) -> Decision {
   second = @plan(other(@turn), trusted, targets)
   if second.size.ml > 0 { return :give(second) }
 
+  if @counts.has_lockout() { return :end(:locked_out) }
   is_capped = first.size.limit is :hourly_cap or second.size.limit is :hourly_cap
   :end(if is_capped { :hourly_cap } else { :nothing_needed })
 }
@@ -445,7 +473,8 @@ fn Doser.plan(self, chemical: Chemical, trusted: Trusted, targets: Levels) -> Pl
   shortfall = sizing.shortfall(chemical, trusted.levels, targets)
   margin = pump.margin(@settings.callback_timeout)
   room = Int(max(@ledger.room(chemical, trusted.at) - margin, 0))
-  size = pump.size_pulse(shortfall, room)
+  overfeed_room = Int(max(@counts.of(chemical).room(pump.overfeed_limit_ml) - margin, 0))
+  size = pump.size_pulse(shortfall, overfeed_room, room)
   Plan { chemical, size, margin, time: pump.run_time(size.ml), at: trusted.at }
 }
 

@@ -4,6 +4,7 @@ import tasks
 import ./src/sensors { Reading }
 import ./src/sizing { Ml, max_ml }
 
+// No overfeed limit is reached here, so that the caps are. tests/lockout.tests has the lockout.
 const settings = Settings {
   chlorine: Pump {
     ml_per_minute: 100,
@@ -13,6 +14,7 @@ const settings = Settings {
     hourly_cap_ml: 1000,
     has_cutoff: true,
     tolerance: 0,
+    overfeed_limit_ml: Int.max_value(),
   },
   acid: Pump {
     ml_per_minute: 50,
@@ -22,6 +24,7 @@ const settings = Settings {
     hourly_cap_ml: 400,
     has_cutoff: true,
     tolerance: 0,
+    overfeed_limit_ml: Int.max_value(),
   },
   mixing_delay: 10m,
   max_reading_age: 30m,
@@ -305,10 +308,11 @@ test "a cap of one step and its margin gives one step, and a cap of 0 gives noth
   expect doser.dose(targets).summary() == summary
 }
 
-test "a cap of 0 is allowed with the largest margin that there can be" {
+test "a cap of 0 is allowed with the largest margin that an overfeed limit can cover" {
   Sensors.chlorine_ppb = 0
   chlorine = Pump { ..chlorine_on_relay.chlorine, ml_per_minute: max_ml, hourly_cap_ml: 0 }
-  callback_timeout = Duration.from_ms(Int.max_value())
+  callback_timeout = 1us * 553_402_322_211_286_547
+  expect Int.max_value() - chlorine.least_counted(callback_timeout) == 13
   var doser = new_doser(Settings { ..settings, chlorine, callback_timeout })
   expect doser.dose(targets).summary() == "hourly_cap"
 }
@@ -417,6 +421,7 @@ fn any_relay_pump(edit rng: random.Rng, timeout: Duration) -> Pump {
     hourly_cap_ml: least_cap * (1 + rng.below(4)) + rng.below(50),
     has_cutoff: false,
     tolerance: 0,
+    overfeed_limit_ml: Int.max_value(),
   }
 }
 

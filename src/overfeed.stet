@@ -1,4 +1,5 @@
-// Counts what each chemical has given since the sensors last showed that it wasn't needed.
+// Counts what each chemical has given since the sensors last showed that it wasn't needed, and
+// locks it out when that reaches its limit.
 
 import ./sizing { Chemical }
 
@@ -6,13 +7,22 @@ import ./sizing { Chemical }
 pub data Count {
   // The volumes and margins of its pulses, since a trusted reading last didn't need it.
   ml: Int,
+  // If it's locked out, it gets no pulse and keeps its count, whatever the sensors show.
+  is_locked_out: Bool,
 } where ml >= 0, "a count can't be negative"
 
-pub const cleared = Count { ml: 0 }
+pub const cleared = Count { ml: 0, is_locked_out: false }
 
-// Returns the count after a trusted reading.
-pub fn Count.judged(self, is_needed: Bool) -> Count {
-  if is_needed { self } else { cleared }
+// Returns how much more may be counted, margins included.
+pub fn Count.room(self, limit: Int) -> Int {
+  if @is_locked_out or @ml >= limit { 0 } else { limit - @ml }
+}
+
+// Returns the count after a trusted reading. `least` is what the smallest pulse would add to it.
+pub fn Count.judged(self, is_needed: Bool, least: i128, limit: Int) -> Count {
+  if @is_locked_out { return self }
+  if not is_needed { return cleared }
+  Count { ml: @ml, is_locked_out: @room(limit) < least }
 }
 
 pub data Counts { chlorine: Count, acid: Count }
@@ -33,3 +43,5 @@ pub fn Counts.set(edit self, chemical: Chemical, count: Count) {
     :acid => @acid = count
   }
 }
+
+pub fn Counts.has_lockout(self) -> Bool { @chlorine.is_locked_out or @acid.is_locked_out }

@@ -26,8 +26,8 @@ pub port PulseLog {
 // One run of a pump.
 pub data Pulse {
   chemical: Chemical,
-  // What the pump was asked for. All of it counts against the cap, even if the run was aborted, and
-  // so does the margin of a pump with no cutoff.
+  // What the pump was asked for. All of it counts against the cap and the overfeed limit, even if
+  // the run was aborted, and so does the margin of a pump with no cutoff.
   ml: Ml,
   started: Moment,
   outcome: Outcome,

@@ -40,12 +40,15 @@ pub data Pump {
   // How far the water may be short of its target before the chemical is needed. It's in the units
   // of its level, so 0.2 ppm is 200, and 0.05 pH is 50.
   tolerance: Int,
+  // The most that may be given, margins included, until a reading shows that it isn't needed. If
+  // more is needed than that, the chemical is locked out.
+  overfeed_limit_ml: Int,
 }
   where resolution_ml <= max_pulse_ml, "a pulse can't be smaller than the pump's resolution",
     tolerance >= 0, "tolerance can't be negative"
 
-// Returns what a pulse counts against the cap on top of its volume, since the pump may be on for
-// `timeout` beyond its run time. That can be far more than any cap.
+// Returns what a pulse counts against the cap and the overfeed limit on top of its volume, since
+// the pump may be on for `timeout` beyond its run time. That can be far more than either.
 pub fn Pump.margin(self, timeout: Duration) -> i128 {
   // It's what a pump with no cutoff gives in that time, rounded up to a milliliter.
   claim if @has_cutoff {
@@ -58,13 +61,16 @@ pub fn Pump.margin(self, timeout: Duration) -> i128 {
   (i128(timeout.micros()) * @ml_per_minute + 59_999_999).floor_div(60_000_000)
 }
 
+// Returns what its smallest pulse counts as.
+pub fn Pump.least_counted(self, timeout: Duration) -> i128 { @resolution_ml + @margin(timeout) }
+
 // Whether its cap is above 0, but too small for a pump with no cutoff ever to run.
 pub fn Pump.is_cap_too_small(self, timeout: Duration) -> Bool {
-  not @has_cutoff and 0 < @hourly_cap_ml < @resolution_ml + @margin(timeout)
+  not @has_cutoff and 0 < @hourly_cap_ml < @least_counted(timeout)
 }
 
 // What kept a pulse from being any larger.
-pub type Limit = target | hourly_cap | max_pulse
+pub type Limit = target | overfeed | hourly_cap | max_pulse
 
 pub data PulseSize { ml: Ml, limit: Limit }
 
@@ -82,29 +88,37 @@ pub fn Pump.is_needed(self, shortfall: i32) -> Bool {
   shortfall > @tolerance and Int(shortfall) * @ml_per_unit >= @resolution_ml * 1000
 }
 
-// Sizes a pulse to make up a shortfall, when the hourly cap has `room` left. A size of 0 means
-// that there's no pulse to give.
-pub fn Pump.size_pulse(self, shortfall: i32, room: Ml) -> PulseSize {
+// Sizes a pulse to make up a shortfall, when the overfeed limit has `overfeed_room` left, and the
+// hourly cap has `room`. A size of 0 means that there's no pulse to give.
+pub fn Pump.size_pulse(self, shortfall: i32, overfeed_room: Int, room: Ml) -> PulseSize {
+  proved require overfeed_room >= 0
+
   spec fits_target = result.ml * 1000 <= max(shortfall, 0) * @ml_per_unit
   spec larger = result.ml + @resolution_ml
 
-  // **The size.** It's a whole number of the pump's steps, and within all three limits.
+  // **The size.** It's a whole number of the pump's steps, and within all four limits.
   claim result.ml >= 0 and result.ml % @resolution_ml == 0
-  claim fits_target and result.ml <= room and result.ml <= @max_pulse_ml
+  claim fits_target
+    and result.ml <= overfeed_room
+    and result.ml <= room
+    and result.ml <= @max_pulse_ml
   claim result.ml == 0 or @is_needed(shortfall)
 
   // One more step would break the limit that's named, so it's rounded down by less than a step.
   claim match result.limit {
     :target => larger * 1000 > shortfall * @ml_per_unit or not @is_needed(shortfall)
+    :overfeed => larger > overfeed_room
     :hourly_cap => larger > room
     :max_pulse => larger > @max_pulse_ml
   }
 
   needed = if @is_needed(shortfall) { Int(shortfall) * @ml_per_unit / 1000 } else { 0 }
-  steps = min(needed, min(room, @max_pulse_ml)) / @resolution_ml
+  steps = min(min(needed, overfeed_room), min(room, @max_pulse_ml)) / @resolution_ml
   ml = steps * @resolution_ml
   limit: Limit = if needed < ml + @resolution_ml {
     :target
+  } else if overfeed_room < ml + @resolution_ml {
+    :overfeed
   } else if room < ml + @resolution_ml {
     :hourly_cap
   } else {

@@ -6,6 +6,7 @@ const pump = Pump {
   hourly_cap_ml: 1000,
   has_cutoff: true,
   tolerance: 0,
+  overfeed_limit_ml: 5000,
 }
 
 test "chlorine is short below its target, and acid above its target" {
@@ -17,13 +18,13 @@ test "chlorine is short below its target, and acid above its target" {
 }
 
 test "a pulse is rounded down to the pump's resolution" {
-  expect pump.size_pulse(500, 1000) == PulseSize { ml: 200, limit: :target }
-  expect pump.size_pulse(499, 1000) == PulseSize { ml: 190, limit: :target }
-  expect pump.size_pulse(24, 1000) == PulseSize { ml: 0, limit: :target }
+  expect pump.size_pulse(500, 5000, 1000) == PulseSize { ml: 200, limit: :target }
+  expect pump.size_pulse(499, 5000, 1000) == PulseSize { ml: 190, limit: :target }
+  expect pump.size_pulse(24, 5000, 1000) == PulseSize { ml: 0, limit: :target }
 }
 
 test "water at or past its target gets nothing, even when the cap is used up" {
-  expect pump.size_pulse(each(0, -1, -100_000), each(0, 1000))
+  expect pump.size_pulse(each(0, -1, -100_000), each(0, 5000), each(0, 1000))
     == PulseSize { ml: 0, limit: :target }
 }
 
@@ -34,14 +35,19 @@ test "a chemical is needed only beyond its tolerance, and only if a step is" {
 }
 
 test "a pulse is cut to the largest allowed, and to what the cap has left" {
-  expect pump.size_pulse(2000, 1000) == PulseSize { ml: 300, limit: :max_pulse }
-  expect pump.size_pulse(2000, 129) == PulseSize { ml: 120, limit: :hourly_cap }
-  expect pump.size_pulse(2000, 9) == PulseSize { ml: 0, limit: :hourly_cap }
+  expect pump.size_pulse(2000, 5000, 1000) == PulseSize { ml: 300, limit: :max_pulse }
+  expect pump.size_pulse(2000, 5000, 129) == PulseSize { ml: 120, limit: :hourly_cap }
+  expect pump.size_pulse(2000, 5000, 9) == PulseSize { ml: 0, limit: :hourly_cap }
 }
 
-test "in a tie, the target is named first and then the cap" {
-  expect pump.size_pulse(750, 300) == PulseSize { ml: 300, limit: :target }
-  expect pump.size_pulse(2000, 300) == PulseSize { ml: 300, limit: :hourly_cap }
+test "a pulse is cut to what the overfeed limit has left" {
+  expect pump.size_pulse(2000, 129, 1000) == PulseSize { ml: 120, limit: :overfeed }
+}
+
+test "in a tie, the target is named first, then the overfeed limit, and then the cap" {
+  expect pump.size_pulse(750, each(300, 5000), 300) == PulseSize { ml: 300, limit: :target }
+  expect pump.size_pulse(2000, each(300, 309), 300) == PulseSize { ml: 300, limit: :overfeed }
+  expect pump.size_pulse(2000, 5000, 300) == PulseSize { ml: 300, limit: :hourly_cap }
 }
 
 test "the run time follows from the rate, and is rounded down" {
@@ -58,8 +64,9 @@ test "the largest numbers don't overflow" {
     hourly_cap_ml: max_ml,
     has_cutoff: true,
     tolerance: 0,
+    overfeed_limit_ml: 5000,
   }
 
-  expect huge.size_pulse(max_chlorine_ppb, max_ml).ml == max_ml
+  expect huge.size_pulse(max_chlorine_ppb, Int.max_value(), max_ml).ml == max_ml
   expect huge.run_time(max_ml).seconds() == 60 * max_ml
 }

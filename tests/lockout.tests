@@ -17,6 +17,7 @@ const settings = Settings {
     hourly_cap_ml: 1000,
     has_cutoff: true,
     tolerance: 200,
+    overfeed_limit_ml: 700,
   },
   acid: Pump {
     ml_per_minute: 50,
@@ -26,6 +27,7 @@ const settings = Settings {
     hourly_cap_ml: 400,
     has_cutoff: true,
     tolerance: 50,
+    overfeed_limit_ml: 350,
   },
   mixing_delay: 10m,
   max_reading_age: 5m,
@@ -71,7 +73,9 @@ fn Report.summary(self) -> Text {
   (lines + ["{@ending}"]).join(", ") + "; {@counts.chlorine.summary()} and {@counts.acid.summary()}"
 }
 
-fn Count.summary(self) -> Text { "{@ml}" }
+fn Count.summary(self) -> Text {
+  if @is_locked_out { "{@ml} locked" } else { "{@ml}" }
+}
 
 // Runs a cycle in which the sensors show these readings. Returns its pulses, its ending, and the
 // counts of chlorine and acid.
@@ -123,4 +127,65 @@ test "a pulse that's canceled counts in full, with its margin" {
   var doser = new_doser(chlorine_on_relay)
   report = tasks.limit_waits(1s, () => doser.dose(targets))
   expect report.summary() == "chlorine 300 aborted(canceled), pulse_aborted; 309 and 0"
+}
+
+const up_to_limit = "chlorine 300 finished(max_pulse), chlorine 300 finished(max_pulse), chlorine 100 finished(overfeed)"
+
+test "chlorine that has no effect is locked out, and neither time nor a good reading unlocks it" {
+  var doser = new_doser()
+  expect cycle(edit doser, [water(0)]) == "{up_to_limit}, locked_out; 700 locked and 0"
+  _ = tasks.sleep(2h)
+  expect cycle(edit doser, [water(2000)]) == "locked_out; 700 locked and 0"
+  expect cycle(edit doser, [water(0)]) == "locked_out; 700 locked and 0"
+}
+
+test "a chemical isn't locked out if the last of its limit was enough" {
+  var doser = new_doser()
+  expect cycle(edit doser, [water(0), water(0), water(0), water(1800)])
+    == "{up_to_limit}, nothing_needed; 0 and 0"
+}
+
+test "the margins have to fit in the limit too" {
+  var doser = new_doser(chlorine_on_relay)
+  expect cycle(edit doser, [water(0)])
+    == "chlorine 300 finished(max_pulse), ".repeat(2)
+      + "chlorine 70 finished(overfeed), locked_out; 697 locked and 0"
+}
+
+test "a limit of one step and its margin gives one step" {
+  chlorine = Pump { ..chlorine_on_relay.chlorine, overfeed_limit_ml: 19 }
+  var doser = new_doser(Settings { ..settings, chlorine })
+  expect cycle(edit doser, [water(0)])
+    == "chlorine 10 finished(overfeed), locked_out; 19 locked and 0"
+}
+
+test "aborted pulses use up the limit, and the next reading locks their chemical out" {
+  Pumps.is_jammed = true
+  var doser = new_doser()
+  for (ml, count) in [(150, 150), (150, 300), (50, 350)] {
+    expect cycle(edit doser, [water(2000, 8000)])
+      == "acid {ml} aborted(pump_fault(\"jammed\")), pulse_aborted; 0 and {count}"
+  }
+
+  expect cycle(edit doser, [water(2000, 8000)]) == "locked_out; 0 and 350 locked"
+}
+
+test "a chemical is locked out even if its cap or max_pulses would allow no pulse" {
+  chlorine = Pump { ..settings.chlorine, hourly_cap_ml: each(700, 1000) }
+  var doser = new_doser(Settings { ..settings, chlorine, max_pulses: 3 })
+  expect cycle(edit doser, [water(0)]) == "{up_to_limit}, locked_out; 700 locked and 0"
+}
+
+test "a chemical is locked out in the other's turn, and the other can still cause pulse_limit" {
+  var doser = new_doser(Settings { ..settings, max_pulses: 3 })
+  expect cycle(edit doser, [water(0), water(0), water(0), water(0, 8000)])
+    == "{up_to_limit}, pulse_limit; 700 locked and 0"
+  expect cycle(edit doser, [water(0, 8000)])
+    == "acid 150 finished(max_pulse), ".repeat(2)
+      + "acid 50 finished(overfeed), locked_out; 700 locked and 350 locked"
+}
+
+test "a lockout is reported in place of the other chemical's cap" {
+  var doser = new_doser(Settings { ..settings, acid: Pump { ..settings.acid, hourly_cap_ml: 0 } })
+  expect cycle(edit doser, [water(0, 8000)]) == "{up_to_limit}, locked_out; 700 locked and 0"
 }

@@ -50,11 +50,14 @@ fn any_pump(edit rng: random.Rng, timeout: Duration) -> Pump {
     hourly_cap_ml: pick(edit rng, [0, 10, 45, 400, 10_000]),
     has_cutoff: rng.below(2) == 0,
     tolerance: pick(edit rng, [0, 0, 10, 50, 1000]),
+    overfeed_limit_ml: pick(edit rng, [0, 45, 400, 700, 10_000, 1_000_000]),
   }
 
-  // A smaller cap would be refused, which the Rust tests check.
+  // A smaller limit or cap would be refused, which the Rust tests check.
+  least = pump.resolution_ml + margin(pump, timeout)
+  pump.overfeed_limit_ml = max(pump.overfeed_limit_ml, least)
   if not pump.has_cutoff and pump.hourly_cap_ml > 0 {
-    pump.hourly_cap_ml = max(pump.hourly_cap_ml, pump.resolution_ml + margin(pump, timeout))
+    pump.hourly_cap_ml = max(pump.hourly_cap_ml, least)
   }
 
   pump
@@ -175,6 +178,7 @@ type Model {
   given: List<Given> = [],
   // What has been given since a reading last didn't need its chemical.
   unanswered: List<Given> = [],
+  locked: List<Chemical> = [],
   turn: Chemical = :acid,
   reads: Int = 0,
   runs: Int = 0,
@@ -196,6 +200,7 @@ fn Model.restart(edit self) {
   })
 
   @unanswered = []
+  @locked = []
   @turn = :acid
 }
 
@@ -240,9 +245,13 @@ fn Model.count(self, chemical: Chemical) -> Int {
 
 // Takes in what a trusted reading says about one chemical.
 fn Model.judge(edit self, chemical: Chemical, short_by: Int) {
+  if @locked.has(chemical) { return }
   pump = @pump(chemical)
+  least = pump.resolution_ml + margin(pump, @settings.callback_timeout)
   if short_by <= pump.tolerance or short_by * pump.ml_per_unit < pump.resolution_ml * 1000 {
     @unanswered.retain(dose => dose.chemical != chemical)
+  } else if @count(chemical) > pump.overfeed_limit_ml - least {
+    @locked.push(chemical)
   }
 }
 
@@ -253,13 +262,16 @@ fn Model.size(self, chemical: Chemical, short_by: Int, asked_at: Duration) -> St
     .filter(dose => dose.chemical == chemical and dose.stopped >= asked_at - 1h)
     .sum(dose => dose.ml)
   held_back = margin(pump, @settings.callback_timeout)
+  counted = @count(chemical)
 
+  if @locked.has(chemical) { return Step { ml: 0, limit: "locked" } }
   if short_by <= pump.tolerance { return Step { ml: 0, limit: "target" } }
 
   var ml = 0
   loop {
     next = ml + pump.resolution_ml
     if next * 1000 > short_by * pump.ml_per_unit { return Step { ml, limit: "target" } }
+    if counted + next + held_back > pump.overfeed_limit_ml { return Step { ml, limit: "overfeed" } }
     if used + next + held_back > pump.hourly_cap_ml { return Step { ml, limit: "hourly_cap" } }
     if next > pump.max_pulse_ml { return Step { ml, limit: "max_pulse" } }
     ml = next
@@ -308,6 +320,7 @@ fn Model.dose(edit self, cycle: Cycle) -> Text {
     acid = @size(:acid, ph_over, asked_at)
     chlorine = @size(:chlorine, chlorine_under, asked_at)
     if acid.ml == 0 and chlorine.ml == 0 {
+      if not @locked.is_empty() { return "locked_out" }
       is_fine = acid.limit == "target" and chlorine.limit == "target"
       return if is_fine { "nothing_needed" } else { "hourly_cap" }
     }
@@ -357,8 +370,12 @@ fn compare(seed: Int) -> List<Text> {
     model.note("end {ending}")
     expect Sensors.calls == model.calls
     expect report.counts == doser.counts()
-    expect report.counts.chlorine.ml == model.count(:chlorine)
-    expect report.counts.acid.ml == model.count(:acid)
+    for (chemical, count) in [
+      (Chemical.chlorine, report.counts.chlorine),
+      (Chemical.acid, report.counts.acid),
+    ] {
+      expect count.ml == model.count(chemical) and count.is_locked_out == model.locked.has(chemical)
+    }
   }
 
   model.calls
@@ -374,6 +391,7 @@ test "the generated cycles reach the endings and outcomes that a fake can cause"
     "end nothing_needed", "end hourly_cap", "end pulse_limit", "end pulse_aborted", "end canceled",
     "(no_answer)", "(fault(", "(stale_reading)", "finished(target)", "finished(hourly_cap)",
     "finished(max_pulse)", "aborted(canceled)", "aborted(timed_out)", "aborted(pump_fault(",
+    "end locked_out", "finished(overfeed)",
   ] {
     expect calls.count(call => call.contains(wanted)) >= 5
   }

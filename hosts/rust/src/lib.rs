@@ -32,6 +32,7 @@ pub fn settings() -> Settings {
             hourly_cap_ml: 1000,
             has_cutoff: true,
             tolerance: 50,
+            overfeed_limit_ml: 1500,
         },
         acid: Pump {
             ml_per_minute: 300_000,
@@ -41,6 +42,7 @@ pub fn settings() -> Settings {
             hourly_cap_ml: 400,
             has_cutoff: true,
             tolerance: 20,
+            overfeed_limit_ml: 600,
         },
         mixing_delay: MIXING_DELAY.into(),
         max_reading_age: Duration::from_secs(1).into(),

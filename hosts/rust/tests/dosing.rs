@@ -174,6 +174,49 @@ fn a_cap_with_no_room_for_a_step_and_its_margin_is_refused_with_the_reason() {
 }
 
 #[test]
+fn an_overfeed_limit_with_no_room_for_a_step_and_its_margin_is_refused_with_the_reason() {
+    for (name, ml_per_minute, step, margin) in [("chlorine", 100, 10, 9), ("acid", 50, 5, 5)] {
+        for (has_cutoff, cap) in [(false, 0), (false, 400), (true, 0), (true, 400)] {
+            for limit in (-1..=20).chain([i64::MIN, i64::MAX]) {
+                let mut settings = settings();
+                settings.callback_timeout = Micros::from_secs(5);
+                let pump = match name {
+                    "chlorine" => &mut settings.chlorine,
+                    _ => &mut settings.acid,
+                };
+                pump.ml_per_minute = ml_per_minute;
+                pump.hourly_cap_ml = cap;
+                pump.has_cutoff = has_cutoff;
+                pump.overfeed_limit_ml = limit;
+
+                let error = Doser::new(&settings, PastHour::NothingDosed).err();
+                let least = if has_cutoff { step } else { step + margin };
+                assert_eq!(error.is_some(), limit < least, "{settings:?}");
+                if let Some(error) = error {
+                    let why = format!("{name}'s overfeed_limit_ml has to be at least");
+                    assert!(error.to_string().contains(&why), "{error}");
+                }
+            }
+        }
+    }
+}
+
+#[test]
+fn a_margin_that_no_overfeed_limit_can_cover_is_refused() {
+    let mut settings = settings();
+    settings.callback_timeout = Micros(1_000_000_000_000_000_000);
+    settings.chlorine = Pump {
+        ml_per_minute: 1_000_000_000,
+        hourly_cap_ml: 0,
+        has_cutoff: false,
+        overfeed_limit_ml: i64::MAX,
+        ..settings.chlorine
+    };
+    let error = Doser::new(&settings, PastHour::NothingDosed).unwrap_err();
+    assert!(error.to_string().contains("overfeed_limit_ml"), "{error}");
+}
+
+#[test]
 fn a_negative_tolerance_is_refused_with_the_reason() {
     for tolerance in [i64::MIN, -1, 0, i64::MAX] {
         let (mut chlorine, mut acid) = (settings(), settings());
@@ -239,6 +282,7 @@ fn thousands_of_pulses_in_one_hour_all_count_against_the_cap() {
     settings.max_pulses = i64::MAX;
     settings.chlorine.max_pulse_ml = 10;
     settings.chlorine.hourly_cap_ml = 50_000;
+    settings.chlorine.overfeed_limit_ml = i64::MAX;
     let mut doser = Doser::new(&settings, PastHour::NothingDosed).unwrap();
     let (sensors, mut log) = (stuck_at(0, 7400, 0), Log::default());
 
