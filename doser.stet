@@ -125,6 +125,10 @@ export fn Doser.new(settings: Settings, past_hour: PastHour) -> Doser {
 // Returns the counts as they are now, for a controller that has dropped a cycle and has no report.
 export fn Doser.counts(self) -> Counts { @counts }
 
+// Unlocks a chemical and sets its count to 0. Call this once a person has looked at its probe and
+// its drum. The last hour's pulses still count against the cap, and still have to mix.
+export fn Doser.reset(edit self, chemical: Chemical) { @counts.set(chemical, overfeed.cleared) }
+
 // Runs one dosing cycle. It reads the sensors, gives a pulse, sleeps through the mixing delay and
 // reads again, until there's nothing more that it should or may give. It's safe to drop the future.
 export fn Doser.dose(edit self, targets: Levels) waits -> Report {

@@ -385,7 +385,7 @@ fn expect_no_overshoot() {
   expect Pumps.ph_milli - Pumps.total(:acid, MonotonicTime.distant_future()) >= 7400
 }
 
-type Event = cycle | cancel_after(u8) | idle(u8) | lag(u8) | jam | restart
+type Event = cycle | cancel_after(u8) | idle(u8) | lag(u8) | jam | restart | reset(Chemical)
 type Events = List<Event> where it.size <= 20
 
 test "no run of events harms the pool" (events: Events, is_stuck: Bool, low: u8, high: u8) {
@@ -401,6 +401,7 @@ test "no run of events harms the pool" (events: Events, is_stuck: Bool, low: u8,
       :lag(n) => Sensors.lag = 10s * n
       :jam => Pumps.jams += 1
       :restart => doser = Doser(settings, :unknown)
+      :reset(chemical) => doser.reset(chemical)
     }
   }
 

@@ -189,3 +189,31 @@ test "a lockout is reported in place of the other chemical's cap" {
   var doser = new_doser(Settings { ..settings, acid: Pump { ..settings.acid, hourly_cap_ml: 0 } })
   expect cycle(edit doser, [water(0, 8000)]) == "{up_to_limit}, locked_out; 700 locked and 0"
 }
+
+test "a reset unlocks a chemical, and leaves its hourly cap as it was" {
+  var doser = new_doser()
+  expect cycle(edit doser, [water(0)]) == "{up_to_limit}, locked_out; 700 locked and 0"
+  doser.reset(:chlorine)
+  expect cycle(edit doser, [water(0)]) == "chlorine 300 finished(hourly_cap), hourly_cap; 300 and 0"
+}
+
+test "a reset leaves the other chemical locked out" {
+  (chemical, counts) =
+    each((Chemical.chlorine, "0 and 350 locked"), (Chemical.acid, "700 locked and 0"))
+  var doser = new_doser()
+  expect cycle(edit doser, [water(0, 8000)]).ends_with("locked_out; 700 locked and 350 locked")
+  doser.reset(chemical)
+  expect cycle(edit doser, [water(2000)]) == "locked_out; {counts}"
+}
+
+test "a reset clears a count that isn't locked out, and leaves the turn and the mixing delay" {
+  Pumps.is_jammed = true
+  jam = `aborted(pump_fault("jammed")), pulse_aborted`
+  var doser = new_doser()
+  expect cycle(edit doser, [water(0, 8000)]) == "acid 150 {jam}; 0 and 150"
+  stopped = Clock.now()
+  doser.reset(:acid)
+  report = doser.dose(targets)
+  expect report.summary() == "chlorine 300 {jam}; 300 and 0"
+  expect report.pulses[0].started - stopped >= 10m
+}

@@ -17,6 +17,7 @@ data Sample { reply: Reply, reading: Reading }
 // What happens before and during one cycle. Each list of answers is gone through again and again.
 data Cycle {
   restarts: Bool,
+  resets: List<Chemical>,
   idle: Duration,
   canceled_after: Duration,
   // Whether its callbacks block the thread, so that their answers come however late they are.
@@ -67,6 +68,7 @@ fn any_cycle(edit rng: random.Rng, settings: Settings) -> Cycle {
   is_canceled = rng.below(4) == 0
   Cycle {
     restarts: rng.below(8) == 0,
+    resets: Chemical.all.filter(_ => rng.below(5) == 0),
     idle: pick(edit rng, [0s, 0s, 1m, 30m, 1h, 1h + 1s]),
     canceled_after: if is_canceled { 1s * rng.below(1500) + 1ms } else { 10_000h },
     // A future can't be dropped while a callback blocks it.
@@ -202,6 +204,11 @@ fn Model.restart(edit self) {
   @unanswered = []
   @locked = []
   @turn = :acid
+}
+
+fn Model.reset(edit self, chemical: Chemical) {
+  @unanswered.retain(dose => dose.chemical != chemical)
+  @locked.retain(locked => locked != chemical)
 }
 
 // Returns false if the cycle is canceled first.
@@ -353,6 +360,11 @@ fn compare(seed: Int) -> List<Text> {
     if cycle.restarts {
       doser = Doser(settings, :unknown)
       model.restart()
+    }
+
+    for chemical in cycle.resets {
+      doser.reset(chemical)
+      model.reset(chemical)
     }
 
     _ = tasks.sleep(cycle.idle)

@@ -21,6 +21,10 @@ fn new_doser() -> Doser {
     Doser::new(&settings(), PastHour::NothingDosed).unwrap()
 }
 
+fn count(ml: i64, is_locked_out: bool) -> Count {
+    Count { ml, is_locked_out }
+}
+
 /// Sensors that always give the same reading.
 struct Stuck(Reading);
 
@@ -80,6 +84,30 @@ fn stuck_sensors_get_the_caps_and_no_more_over_several_cycles() {
     assert_eq!(
         (total(Chemical::Chlorine), total(Chemical::Acid)),
         (1000, 400)
+    );
+}
+
+#[test]
+fn a_stuck_probe_locks_its_chemical_out_until_it_is_reset() {
+    let mut settings = settings();
+    settings.chlorine.overfeed_limit_ml = 700;
+    let mut doser = Doser::new(&settings, PastHour::NothingDosed).unwrap();
+    let (pool, sensors, mut log) = (Pool::new(0, 7400), stuck_at(0, 7400, 0), Log::default());
+
+    let report = block_on(doser.dose(&TARGETS, &mut log, &pool, &sensors)).unwrap();
+    assert_eq!(report.ending, Ending::LockedOut);
+    assert_eq!(report.counts.chlorine, count(700, true));
+    assert_eq!(report.counts.acid, count(0, false));
+    assert_eq!(report.pulses[2].outcome, Outcome::Finished(Limit::Overfeed));
+
+    doser.reset(Chemical::Chlorine).unwrap();
+    assert_eq!(doser.counts().unwrap().chlorine, count(0, false));
+    let report = block_on(doser.dose(&TARGETS, &mut log, &pool, &sensors)).unwrap();
+    assert_eq!(report.ending, Ending::HourlyCap);
+    assert_eq!(report.counts.chlorine, count(300, false));
+    assert_eq!(
+        Vec::from_iter(pool.runs().iter().map(|run| run.ml)),
+        [300, 300, 100, 300]
     );
 }
 
