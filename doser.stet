@@ -85,6 +85,13 @@ pub type PastHour =
   // been used up, so it gives nothing for an hour.
   | unknown
 
+// The counts and lockouts that a new doser starts from.
+pub type Start =
+  // Both counts are 0, and nothing is locked out. After a restart, this would serve as a reset.
+  | fresh
+  // They're as the controller last saved them, from a report or from `Doser.counts`.
+  | saved(Counts)
+
 // Doses one pool. It remembers the last hour's pulses from one cycle to the next, so keep the same
 // one for as long as the controller runs.
 pub type Doser {
@@ -105,7 +112,7 @@ pub type Doser {
   claim every method { only_adds_to(old @ledger.history, @ledger.history) }
 
 // Call this when both pumps are off.
-export fn Doser.new(settings: Settings, past_hour: PastHour) -> Doser {
+export fn Doser.new(settings: Settings, past_hour: PastHour, start: Start) -> Doser {
   claim result.settings == settings and result.turn is :acid
   claim match past_hour {
     :nothing_dosed => result.ledger.unknown_until is none
@@ -118,7 +125,11 @@ export fn Doser.new(settings: Settings, past_hour: PastHour) -> Doser {
     :unknown => Clock.monotonic()
   }
 
-  counts = Counts { chlorine: overfeed.cleared, acid: overfeed.cleared }
+  counts = match start {
+    :fresh => Counts { chlorine: overfeed.cleared, acid: overfeed.cleared }
+    :saved(saved) => saved
+  }
+
   Doser { settings, ledger: Ledger(caps, settings.mixing_delay, unknown_until), counts }
 }
 

@@ -101,7 +101,7 @@ FakePool is Pumps {
 
 with Sensors, Pumps = FakePool {}
 
-fn new_doser(chosen: Settings = settings) -> Doser { Doser(chosen, :nothing_dosed) }
+fn new_doser(chosen: Settings = settings) -> Doser { Doser(chosen, :nothing_dosed, :fresh) }
 
 fn Report.summary(self) -> Text {
   lines = @pulses.map(pulse => "{pulse.chemical} {pulse.ml} {pulse.outcome}")
@@ -345,7 +345,7 @@ test "a pump with no cutoff isn't started if it would have to be stopped within 
 test "after a restart, nothing is given for an hour" {
   sim.set_max_delay(0ms)
   Sensors.ph_milli = 7450
-  var doser = Doser(settings, :unknown)
+  var doser = Doser(settings, :unknown, :fresh)
   expect doser.dose(targets).summary() == "hourly_cap"  // This sleeps through one mixing delay.
   _ = tasks.sleep(50m)
   expect doser.dose(targets).summary() == "hourly_cap"
@@ -356,7 +356,7 @@ test "after a restart, nothing is given for an hour" {
 test "after a restart, a mixing delay of over an hour is waited out too" {
   Sensors.ph_milli = 7450
   restarted = Clock.monotonic()
-  var doser = Doser(Settings { ..settings, mixing_delay: 3h }, :unknown)
+  var doser = Doser(Settings { ..settings, mixing_delay: 3h }, :unknown, :fresh)
   expect doser.dose(targets).summary() == "acid 50 finished(target), nothing_needed"
   expect Pumps.runs[0].start - restarted >= 3h
 }
@@ -400,7 +400,7 @@ test "no run of events harms the pool" (events: Events, is_stuck: Bool, low: u8,
       :idle(n) => _ = tasks.sleep(30s * n)
       :lag(n) => Sensors.lag = 10s * n
       :jam => Pumps.jams += 1
-      :restart => doser = Doser(settings, :unknown)
+      :restart => doser = Doser(settings, :unknown, :saved(doser.counts()))
       :reset(chemical) => doser.reset(chemical)
     }
   }

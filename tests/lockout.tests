@@ -2,8 +2,8 @@
 
 import sim
 import tasks
-import /doser { Doser, Report, Settings }
-import /src/overfeed { Count }
+import /doser { Doser, PastHour, Report, Settings, Start }
+import /src/overfeed { Count, Counts }
 import /src/pulses { Pumps }
 import /src/sensors { Reading, Sensors }
 import /src/sizing { Chemical, Levels, Ml, Pump }
@@ -66,7 +66,7 @@ fn water(chlorine_ppb: Int, ph_milli: Int = 7400, age: Duration = 0s) -> Reading
   Reading { chlorine_ppb, ph_milli, age_ms: age.ms() }
 }
 
-fn new_doser(chosen: Settings = settings) -> Doser { Doser(chosen, :nothing_dosed) }
+fn new_doser(chosen: Settings = settings) -> Doser { Doser(chosen, :nothing_dosed, :fresh) }
 
 fn Report.summary(self) -> Text {
   lines = @pulses.map(pulse => "{pulse.chemical} {pulse.ml} {pulse.outcome}")
@@ -96,7 +96,7 @@ test "water within the tolerance gets nothing, and a pulse aims at the target it
 }
 
 test "water within the tolerance doesn't blame a cap that's used up" {
-  var doser = Doser(settings, :unknown)
+  var doser = Doser(settings, :unknown, :fresh)
   expect cycle(edit doser, [water(1800, 7450)]) == "nothing_needed; 0 and 0"
   expect cycle(edit doser, [water(1799, 7450)]) == "hourly_cap; 0 and 0"
 }
@@ -216,4 +216,43 @@ test "a reset clears a count that isn't locked out, and leaves the turn and the 
   report = doser.dose(targets)
   expect report.summary() == "chlorine 300 {jam}; 300 and 0"
   expect report.pulses[0].started - stopped >= 10m
+}
+
+fn saved_chlorine(ml: Int, is_locked_out: Bool) -> Start {
+  :saved(Counts {
+    chlorine: Count { ml, is_locked_out },
+    acid: Count { ml: 0, is_locked_out: false },
+  })
+}
+
+test "a lockout that was saved holds, the other chemical goes on, and every report has it" {
+  var doser = Doser(settings, :nothing_dosed, saved_chlorine(700, is_locked_out: true))
+  expect cycle(edit doser, [water(0, 8000), water(0)])
+    == "acid 150 finished(max_pulse), locked_out; 700 locked and 0"
+  Sensors.read.answer_next(:fault("no flow"))
+  expect cycle(edit doser, []) == `sensors_failed(fault("no flow")); 700 locked and 0`
+}
+
+test "a count that was saved goes on from where it was, once the unknown hour has passed" {
+  var doser = Doser(settings, :unknown, saved_chlorine(600, is_locked_out: false))
+  expect cycle(edit doser, [water(2000, age: 301s)]) == "sensors_failed(stale_reading); 600 and 0"
+  expect cycle(edit doser, [water(0)]) == "hourly_cap; 600 and 0"
+  _ = tasks.sleep(2h)
+  expect cycle(edit doser, [water(0)])
+    == "chlorine 100 finished(overfeed), locked_out; 700 locked and 0"
+}
+
+test "a saved count that leaves no room is locked out or cleared by the next trusted reading" {
+  ml = each(691, 700, 701, Int.max_value())
+  (reading, summary) =
+    each((water(0), "locked_out; {ml} locked and 0"), (water(1800), "nothing_needed; 0 and 0"))
+  var doser = Doser(settings, each(PastHour.all), saved_chlorine(ml, is_locked_out: false))
+  expect cycle(edit doser, [water(0, age: 301s)]) == "sensors_failed(stale_reading); {ml} and 0"
+  expect cycle(edit doser, [reading]) == summary
+}
+
+test "a saved lockout holds even if its count leaves room, as after the limit was raised" {
+  ml = each(0, 300)
+  var doser = Doser(settings, :nothing_dosed, saved_chlorine(ml, is_locked_out: true))
+  expect cycle(edit doser, [water(0)]) == "locked_out; {ml} locked and 0"
 }

@@ -5,7 +5,8 @@
 import random
 import sim
 import tasks
-import /doser { Doser, Settings }
+import /doser { Doser, Settings, Start }
+import /src/overfeed { Count, Counts }
 import /src/pulses { Pulse, PulseLog, Pumps }
 import /src/sensors { Reading, Sensors }
 import /src/sizing { Chemical, Levels, Ml, Pump }
@@ -17,6 +18,8 @@ data Sample { reply: Reply, reading: Reading }
 // What happens before and during one cycle. Each list of answers is gone through again and again.
 data Cycle {
   restarts: Bool,
+  // What a restart starts from, if that isn't the counts as they were just before it.
+  start: Start?,
   resets: List<Chemical>,
   idle: Duration,
   canceled_after: Duration,
@@ -68,6 +71,7 @@ fn any_cycle(edit rng: random.Rng, settings: Settings) -> Cycle {
   is_canceled = rng.below(4) == 0
   Cycle {
     restarts: rng.below(8) == 0,
+    start: any_start(edit rng),
     resets: Chemical.all.filter(_ => rng.below(5) == 0),
     idle: pick(edit rng, [0s, 0s, 1m, 30m, 1h, 1h + 1s]),
     canceled_after: if is_canceled { 1s * rng.below(1500) + 1ms } else { 10_000h },
@@ -77,6 +81,18 @@ fn any_cycle(edit rng: random.Rng, settings: Settings) -> Cycle {
     samples: List.filled_by(1 + rng.below(4), _ => any_sample(edit rng, settings)),
     pump_replies: List.filled_by(1 + rng.below(4), _ => any_reply(edit rng, settings)),
   }
+}
+
+fn any_start(edit rng: random.Rng) -> Start? {
+  match rng.below(3) {
+    0 => Start.fresh
+    1 => Start.saved(Counts { chlorine: any_count(edit rng), acid: any_count(edit rng) })
+    else => none
+  }
+}
+
+fn any_count(edit rng: random.Rng) -> Count {
+  Count { ml: pick(edit rng, [0, 35, 390, 700, 2_000_000]), is_locked_out: rng.below(4) == 0 }
 }
 
 fn any_sample(edit rng: random.Rng, settings: Settings) -> Sample {
@@ -168,6 +184,10 @@ fn margin(pump: Pump, timeout: Duration) -> Int {
   ml
 }
 
+fn both(counts: Counts) -> List<(Chemical, Count)> {
+  [(:chlorine, counts.chlorine), (:acid, counts.acid)]
+}
+
 // `ml` is what counts against the cap.
 data Given { chemical: Chemical, ml: Int, stopped: Duration }
 data Step { ml: Int, limit: Text }
@@ -196,14 +216,20 @@ fn Model.pump(self, chemical: Chemical) -> Pump {
 }
 
 // A restart is as if both caps had just been given.
-fn Model.restart(edit self) {
+fn Model.restart(edit self, start: Start?) {
   @given = Chemical.all.map(chemical => {
     Given { chemical, ml: @pump(chemical).hourly_cap_ml, stopped: @now }
   })
 
-  @unanswered = []
-  @locked = []
   @turn = :acid
+  if start is none { return }
+  for chemical in Chemical.all { @reset(chemical) }
+  if start is some(:saved(counts)) {
+    for (chemical, count) in both(counts) {
+      @unanswered.push(Given { chemical, ml: count.ml, stopped: @now })
+      if count.is_locked_out { @locked.push(chemical) }
+    }
+  }
 }
 
 fn Model.reset(edit self, chemical: Chemical) {
@@ -349,7 +375,7 @@ fn compare(seed: Int) -> List<Text> {
   sim.set_max_delay(0ms)
   var rng = random.new(seed)
   settings = any_settings(edit rng)
-  var doser = Doser(settings, :nothing_dosed), model = Model { settings }
+  var doser = Doser(settings, :nothing_dosed, :fresh), model = Model { settings }
   Sensors.began = Clock.monotonic()
   Sensors.reads = 0
   Sensors.runs = 0
@@ -358,8 +384,8 @@ fn compare(seed: Int) -> List<Text> {
   for _ in 0..8 {
     cycle = any_cycle(edit rng, settings)
     if cycle.restarts {
-      doser = Doser(settings, :unknown)
-      model.restart()
+      doser = Doser(settings, :unknown, cycle.start else :saved(doser.counts()))
+      model.restart(cycle.start)
     }
 
     for chemical in cycle.resets {
@@ -382,10 +408,7 @@ fn compare(seed: Int) -> List<Text> {
     model.note("end {ending}")
     expect Sensors.calls == model.calls
     expect report.counts == doser.counts()
-    for (chemical, count) in [
-      (Chemical.chlorine, report.counts.chlorine),
-      (Chemical.acid, report.counts.acid),
-    ] {
+    for (chemical, count) in both(report.counts) {
       expect count.ml == model.count(chemical) and count.is_locked_out == model.locked.has(chemical)
     }
   }

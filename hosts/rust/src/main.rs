@@ -3,7 +3,7 @@
 use controller::{settings, Pool, TARGETS};
 use stet_doser::{
     stet::{block_on, BoxError},
-    Doser, PastHour, Pulse, PulseLog,
+    Doser, PastHour, Pulse, PulseLog, Start,
 };
 
 struct Printer;
@@ -19,8 +19,9 @@ fn main() -> Result<(), BoxError> {
     let pool = Pool::new(1210, 7622);
     println!("Before: {:?}", pool.levels());
 
-    // This pool is new. A real controller that has just started would say `PastHour::Unknown`.
-    let mut doser = Doser::new(&settings(), PastHour::NothingDosed)?;
+    // This pool is new. A real controller that has just started would say `PastHour::Unknown`,
+    // and `Start::Saved` with the counts that it last saved.
+    let mut doser = Doser::new(&settings(), PastHour::NothingDosed, &Start::Fresh)?;
     let report = block_on(doser.dose(&TARGETS, &mut Printer, &pool, &pool))?;
 
     println!("{:?} after {} pulses", report.ending, report.pulses.len());

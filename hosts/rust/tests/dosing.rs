@@ -18,7 +18,7 @@ impl PulseLog for Log {
 }
 
 fn new_doser() -> Doser {
-    Doser::new(&settings(), PastHour::NothingDosed).unwrap()
+    Doser::new(&settings(), PastHour::NothingDosed, &Start::Fresh).unwrap()
 }
 
 fn count(ml: i64, is_locked_out: bool) -> Count {
@@ -91,7 +91,7 @@ fn stuck_sensors_get_the_caps_and_no_more_over_several_cycles() {
 fn a_stuck_probe_locks_its_chemical_out_until_it_is_reset() {
     let mut settings = settings();
     settings.chlorine.overfeed_limit_ml = 700;
-    let mut doser = Doser::new(&settings, PastHour::NothingDosed).unwrap();
+    let mut doser = Doser::new(&settings, PastHour::NothingDosed, &Start::Fresh).unwrap();
     let (pool, sensors, mut log) = (Pool::new(0, 7400), stuck_at(0, 7400, 0), Log::default());
 
     let report = block_on(doser.dose(&TARGETS, &mut log, &pool, &sensors)).unwrap();
@@ -159,7 +159,7 @@ fn bad_settings_and_targets_are_refused() {
         let mut settings = settings();
         mistake(&mut settings);
         assert!(
-            Doser::new(&settings, PastHour::NothingDosed).is_err(),
+            Doser::new(&settings, PastHour::NothingDosed, &Start::Fresh).is_err(),
             "{settings:?}"
         );
     }
@@ -189,7 +189,7 @@ fn a_cap_with_no_room_for_a_step_and_its_margin_is_refused_with_the_reason() {
                 pump.hourly_cap_ml = cap;
                 pump.has_cutoff = has_cutoff;
 
-                let error = Doser::new(&settings, PastHour::NothingDosed).err();
+                let error = Doser::new(&settings, PastHour::NothingDosed, &Start::Fresh).err();
                 let is_too_small = !has_cutoff && 0 < cap && cap < least_cap;
                 assert_eq!(error.is_some(), is_too_small, "{settings:?}");
                 if let Some(error) = error {
@@ -217,7 +217,7 @@ fn an_overfeed_limit_with_no_room_for_a_step_and_its_margin_is_refused_with_the_
                 pump.has_cutoff = has_cutoff;
                 pump.overfeed_limit_ml = limit;
 
-                let error = Doser::new(&settings, PastHour::NothingDosed).err();
+                let error = Doser::new(&settings, PastHour::NothingDosed, &Start::Fresh).err();
                 let least = if has_cutoff { step } else { step + margin };
                 assert_eq!(error.is_some(), limit < least, "{settings:?}");
                 if let Some(error) = error {
@@ -240,7 +240,7 @@ fn a_margin_that_no_overfeed_limit_can_cover_is_refused() {
         overfeed_limit_ml: i64::MAX,
         ..settings.chlorine
     };
-    let error = Doser::new(&settings, PastHour::NothingDosed).unwrap_err();
+    let error = Doser::new(&settings, PastHour::NothingDosed, &Start::Fresh).unwrap_err();
     assert!(error.to_string().contains("overfeed_limit_ml"), "{error}");
 }
 
@@ -251,7 +251,7 @@ fn a_negative_tolerance_is_refused_with_the_reason() {
         chlorine.chlorine.tolerance = tolerance;
         acid.acid.tolerance = tolerance;
         for settings in [chlorine, acid] {
-            let error = Doser::new(&settings, PastHour::NothingDosed).err();
+            let error = Doser::new(&settings, PastHour::NothingDosed, &Start::Fresh).err();
             assert_eq!(error.is_some(), tolerance < 0, "{settings:?}");
             if let Some(error) = error {
                 let why = "tolerance can't be negative";
@@ -264,10 +264,43 @@ fn a_negative_tolerance_is_refused_with_the_reason() {
 #[test]
 fn a_doser_that_has_just_restarted_gives_nothing() {
     let pool = Pool::new(0, 9000);
-    let mut doser = Doser::new(&settings(), PastHour::Unknown).unwrap();
+    let mut doser = Doser::new(&settings(), PastHour::Unknown, &Start::Fresh).unwrap();
     let report = block_on(doser.dose(&TARGETS, &mut Log::default(), &pool, &pool)).unwrap();
     assert_eq!(report.ending, Ending::HourlyCap);
     assert!(pool.runs().is_empty());
+}
+
+#[test]
+fn a_restart_keeps_the_saved_counts_and_lockouts() {
+    let saved = Counts {
+        chlorine: count(700, true),
+        acid: count(600, false),
+    };
+    let mut doser = Doser::new(&settings(), PastHour::Unknown, &Start::Saved(saved)).unwrap();
+    assert_eq!(doser.counts().unwrap(), saved);
+
+    let pool = Pool::new(0, 9000);
+    let report = block_on(doser.dose(&TARGETS, &mut Log::default(), &pool, &pool)).unwrap();
+    assert_eq!(report.ending, Ending::LockedOut);
+    assert_eq!(report.counts.chlorine, count(700, true));
+    assert_eq!(report.counts.acid, count(600, true));
+    assert!(pool.runs().is_empty());
+}
+
+#[test]
+fn a_negative_count_is_refused_with_the_reason() {
+    for ml in [i64::MIN, -1, 0, i64::MAX] {
+        let (odd, zero) = (count(ml, false), count(0, false));
+        for (chlorine, acid) in [(odd, zero), (zero, odd)] {
+            let start = Start::Saved(Counts { chlorine, acid });
+            let error = Doser::new(&settings(), PastHour::Unknown, &start).err();
+            assert_eq!(error.is_some(), ml < 0);
+            if let Some(error) = error {
+                let why = "a count can't be negative";
+                assert!(error.to_string().contains(why), "{error}");
+            }
+        }
+    }
 }
 
 #[test]
@@ -278,7 +311,8 @@ fn pools_that_are_dosed_at_the_same_time_each_keep_to_their_own_cap() {
             scope.spawn(move || {
                 let mut settings = settings();
                 settings.chlorine.hourly_cap_ml = cap;
-                let mut doser = Doser::new(&settings, PastHour::NothingDosed).unwrap();
+                let mut doser =
+                    Doser::new(&settings, PastHour::NothingDosed, &Start::Fresh).unwrap();
                 let (pool, sensors) = (Pool::new(0, 7400), stuck_at(0, 7400, 0));
                 start.wait();
 
@@ -311,7 +345,7 @@ fn thousands_of_pulses_in_one_hour_all_count_against_the_cap() {
     settings.chlorine.max_pulse_ml = 10;
     settings.chlorine.hourly_cap_ml = 50_000;
     settings.chlorine.overfeed_limit_ml = i64::MAX;
-    let mut doser = Doser::new(&settings, PastHour::NothingDosed).unwrap();
+    let mut doser = Doser::new(&settings, PastHour::NothingDosed, &Start::Fresh).unwrap();
     let (sensors, mut log) = (stuck_at(0, 7400, 0), Log::default());
 
     let report = block_on(doser.dose(&TARGETS, &mut log, &InstantPumps, &sensors)).unwrap();

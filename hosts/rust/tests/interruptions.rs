@@ -208,7 +208,7 @@ impl PulseLog for &Rig {
 }
 
 fn new_doser(settings: Settings) -> Doser {
-    Doser::new(&settings, PastHour::NothingDosed).unwrap()
+    Doser::new(&settings, PastHour::NothingDosed, &Start::Fresh).unwrap()
 }
 
 #[test]
@@ -391,8 +391,11 @@ fn expect_stopped_and_logged(waters: &[Water], earlier: &str, pump: Chemical) {
                 let left_on = Vec::from_iter(is_stuck.then_some(pump));
                 assert_eq!(rig.pumps_on.take(), left_on, "{:?}", rig.troubles);
 
-                // A doser that may have missed the pulse can't be used to exceed the cap.
+                // A doser that may have missed the pulse can't be used to exceed the cap, and gives
+                // no count that leaves the pulse out.
                 if has_pump_failed || log != Nothing {
+                    let counts = doser.counts();
+                    assert_eq!(counts.unwrap_err().kind, stet::ErrorKind::HandleClosed);
                     let next = block_on(Rig::new(Nothing).dose(&mut doser));
                     assert_eq!(next.unwrap_err().kind, stet::ErrorKind::HandleClosed);
                 }
