@@ -1,0 +1,142 @@
+// Checks the overfeed rules from the pool's side. It goes by what the sensors showed and how long
+// the pumps were on, and never by the doser's counts.
+
+import sim
+import tasks
+import /doser { Doser, Settings }
+import /src/pulses { Pumps }
+import /src/sensors { Reading, Sensors }
+import /src/sizing { Chemical, Levels, Ml, Pump }
+
+const pump = Pump {
+  ml_per_minute: 100,
+  resolution_ml: 10,
+  ml_per_unit: 500,
+  max_pulse_ml: 300,
+  hourly_cap_ml: 1000,
+  has_cutoff: false,
+  tolerance: 200,
+  overfeed_limit_ml: 700,
+}
+
+const settings = Settings {
+  chlorine: pump,
+  acid: Pump {
+    ..pump,
+    max_pulse_ml: 150,
+    hourly_cap_ml: 400,
+    tolerance: 50,
+    overfeed_limit_ml: 350,
+  },
+  mixing_delay: 10m,
+  max_reading_age: 5m,
+  callback_timeout: 5s,
+  max_pulses: 3,
+}
+
+const targets = Levels { chlorine_ppb: 2000, ph_milli: 7400 }
+
+// A pool whose sensors show what they're told to, and whose pumps are on until they're stopped.
+shared type Pool {
+  reading: Reading = Reading { chlorine_ppb: 0, ph_milli: 8000, age_ms: 0 },
+  late_by: Duration = 0s,
+  on_since: MonotonicTime? = none,
+  stopped: MonotonicTime = MonotonicTime.distant_past(),
+  // How long each pump has been on since its level was last seen to be good, or it was reset.
+  ms_on: Map<Chemical, Int> = Map(),
+  // The chemicals that the controller has been told are locked out, and hasn't reset.
+  locked: List<Chemical> = [],
+}
+
+Pool is Sensors {
+  fn read(edit self) -> Sensors.read {
+    age = 1ms * @reading.age_ms
+    if age <= 5m and Clock.monotonic() - age - @stopped >= 10m {
+      if @reading.chlorine_ppb >= 1800 { @ms_on[:chlorine] = 0 }
+      if @reading.ph_milli <= 7450 { @ms_on[:acid] = 0 }
+    }
+
+    :reading(@reading)
+  }
+}
+
+Pool is Pumps {
+  fn run(edit self, chemical: Chemical, _ml: Ml, time: Duration) -> Pumps.run {
+    expect not @locked.has(chemical) and Clock.monotonic() - @stopped >= 10m
+    @on_since = Clock.monotonic()
+    Sim.delay((time + @late_by).ms())
+    :done
+  }
+
+  fn stop(edit self, chemical: Chemical) {
+    @stopped = Clock.monotonic()
+    started = @on_since.take() else return
+    @ms_on.get_or_insert(chemical, 0) += (@stopped - started).ms()
+
+    // A milliliter takes 600 ms.
+    expect @ms_on.get_or_insert(chemical, 0) <= 600 * if chemical is :chlorine { 700 } else { 350 }
+  }
+}
+
+with Sensors, Pumps = Pool {}
+
+type Event =
+  | cycle
+  | cancel_after(u8)
+  | idle(u8)
+  | chlorine(u8)
+  | ph(u8)
+  | age(u8)
+  | pumps_late_by(u8)
+  | restart
+  | reset(Chemical)
+
+type Events = List<Event> where it.size <= 40
+
+test "no run of events overfeeds the pool, or gets past a lockout" (events: Events) {
+  sim.set_max_delay(0ms)  // The library can't limit how late it's woken.
+  var doser = Doser(settings, :nothing_dosed, :fresh)
+  for event in events {
+    match event {
+      :cycle => _ = doser.dose(targets)
+      :cancel_after(n) => _ = tasks.limit_waits(10s * n + 1ms, () => doser.dose(targets))
+      :idle(n) => _ = tasks.sleep(1m * n)
+      :chlorine(n) => Sensors.reading.chlorine_ppb = 10 * Int(n)
+      :ph(n) => Sensors.reading.ph_milli = 8000 - 3 * Int(n)
+      :age(n) => Sensors.reading.age_ms = 2000 * Int(n)
+      :pumps_late_by(n) => Pumps.late_by = 100ms * n
+      :restart => doser = Doser(settings, :unknown, :saved(doser.counts()))
+      :reset(chemical) => {
+        doser.reset(chemical)
+        Pumps.ms_on[chemical] = 0
+        Pumps.locked.retain(locked => locked != chemical)
+      }
+    }
+
+    for chemical in Chemical.all {
+      if doser.counts().of(chemical).is_locked_out {
+        Pumps.locked.push_unique(chemical)
+      } else {
+        expect not Pumps.locked.has(chemical)
+      }
+    }
+  }
+}
+
+test "over a day on stuck probes gets each limit and no more, through restarts too" {
+  sim.set_max_delay(0ms)
+  Pumps.late_by = each(0s, 24h)
+  restarts = each(false, true)
+  var doser = Doser(settings, :nothing_dosed, :fresh)
+  for round in 0..24 * 60 {
+    if restarts and round % 120 == 1 { doser = Doser(settings, :unknown, :saved(doser.counts())) }
+    _ = doser.dose(targets)
+    _ = tasks.sleep(1m)
+  }
+
+  expect doser.dose(targets).ending is :locked_out
+  expect Pumps.run.calls.filter(call => call.args.chemical is :chlorine).map(call => call.args.ml)
+    == [300, 300, 70]
+  expect Pumps.run.calls.filter(call => call.args.chemical is :acid).map(call => call.args.ml)
+    == [150, 150, 20]
+}
