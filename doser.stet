@@ -110,6 +110,8 @@ pub type Doser {
   }
   // No method, even one that's added later, may forget a dose or change its times.
   claim every method { only_adds_to(old @ledger.history, @ledger.history) }
+  // **The lockout.** Only a reset changes a chemical that's locked out.
+  claim every method except [reset] { keeps_lockouts(old @counts, @counts) }
 
 // Call this when both pumps are off.
 export fn Doser.new(settings: Settings, past_hour: PastHour, start: Start) -> Doser {
@@ -117,6 +119,11 @@ export fn Doser.new(settings: Settings, past_hour: PastHour, start: Start) -> Do
   claim match past_hour {
     :nothing_dosed => result.ledger.unknown_until is none
     :unknown => last Clock.monotonic returned now and result.ledger.unknown_until == now
+  }
+
+  claim match start {
+    :fresh => every chemical: Chemical { is_clear(result.counts.of(chemical)) }
+    :saved(saved) => result.counts == saved
   }
 
   caps = Caps { chlorine: settings.chlorine.hourly_cap_ml, acid: settings.acid.hourly_cap_ml }
@@ -138,7 +145,19 @@ export fn Doser.counts(self) -> Counts { @counts }
 
 // Unlocks a chemical and sets its count to 0. Call this once a person has looked at its probe and
 // its drum. The last hour's pulses still count against the cap, and still have to mix.
-export fn Doser.reset(edit self, chemical: Chemical) { @counts.set(chemical, overfeed.cleared) }
+export fn Doser.reset(edit self, chemical: Chemical) {
+  // **The reset.** It changes nothing else, so the ledger still has the cap and the wait.
+  claim identical(self, Doser { ..old self, counts: @counts })
+  claim every each: Chemical {
+    if each == chemical {
+      is_clear(@counts.of(each))
+    } else {
+      @counts.of(each) == (old @counts).of(each)
+    }
+  }
+
+  @counts.set(chemical, overfeed.cleared)
+}
 
 // Runs one dosing cycle. It reads the sensors, gives a pulse, sleeps through the mixing delay and
 // reads again, until there's nothing more that it should or may give. It's safe to drop the future.
@@ -226,6 +245,48 @@ export fn Doser.dose(edit self, targets: Levels) waits -> Report {
   claim after Pumps.run(chemical) returned _ { Pumps.stop(chemical) called }
   claim result.pulses.size <= @settings.max_pulses
 
+  // **The overfeed limit,** going by the runs and the readings alone. While every trusted reading
+  // needs a chemical, its runs fit in its limit. That holds from any reading on, and from the start
+  // of the cycle with the count that was carried in.
+  claim before Pumps.run(chemical, ml) {
+    not is_always_needed(old @settings, chemical, targets)
+      or (old @counts).of(chemical).ml + counted(old @settings, chemical)
+        <= (old @settings).most_before(chemical, ml)
+  }
+
+  claim before Pumps.run(chemical, ml) {
+    has_runs(old @settings, chemical, targets, (old @settings).most_before(chemical, ml))
+  }
+
+  // **The count** that's carried out has all of those runs, so that holds across cycles too.
+  claim adds_runs(@settings, :chlorine, targets, (old @counts).chlorine.ml, @counts.chlorine.ml)
+  claim has_runs(@settings, :chlorine, targets, @counts.chlorine.ml)
+  claim adds_runs(@settings, :acid, targets, (old @counts).acid.ml, @counts.acid.ml)
+  claim has_runs(@settings, :acid, targets, @counts.acid.ml)
+  claim result.counts == @counts
+
+  // **The lockout.** A pump isn't run if it was locked out before this cycle, or during it.
+  claim before Pumps.run(chemical) {
+    not (old @counts).of(chemical).is_locked_out
+      and every Doser.judged(_, each) returned count { each != chemical or not count.is_locked_out }
+  }
+
+  claim every Doser.judged(_, chemical) returned count {
+    not count.is_locked_out or @counts.of(chemical) == count
+  }
+
+  // A chemical is only locked out if a trusted reading needed it, and its limit has no room.
+  claim is_fair(@settings, :chlorine, targets, (old @counts).chlorine, @counts.chlorine)
+  claim is_fair(@settings, :acid, targets, (old @counts).acid, @counts.acid)
+
+  // Nothing changes without a trusted reading, and the latest one has judged both chemicals.
+  claim if sensors.read_trusted never returned _ { @counts == old @counts }
+  claim if result.ending is :nothing_needed | :hourly_cap | :locked_out | :pulse_limit {
+    last sensors.read_trusted returned trusted
+      and @is_judged(:chlorine, trusted.levels, targets)
+      and @is_judged(:acid, trusted.levels, targets)
+  }
+
   // **The turns.** Every run passes the turn on, however it ends. A chemical is passed over in its
   // turn only if it isn't needed, it's locked out, or its cap has no room for a step.
   claim @turn == whose_turn(old @turn)
@@ -274,6 +335,24 @@ export fn Doser.dose(edit self, targets: Levels) waits -> Report {
     invariant log.map(pulse => (pulse.chemical, pulse.ml)) == runs_made()
     invariant PulseLog.record.calls.map(call => call.args.pulse) == log
     invariant every pulse in log { pulse.outcome is :finished(_) }
+    invariant keeps_lockouts(old @counts, @counts)
+    invariant adds_runs(
+      @settings,
+      :chlorine,
+      targets,
+      (old @counts).chlorine.ml,
+      @counts.chlorine.ml,
+    )
+    invariant has_runs(@settings, :chlorine, targets, @counts.chlorine.ml)
+    invariant adds_runs(@settings, :acid, targets, (old @counts).acid.ml, @counts.acid.ml)
+    invariant has_runs(@settings, :acid, targets, @counts.acid.ml)
+    invariant is_fair(@settings, :chlorine, targets, (old @counts).chlorine, @counts.chlorine)
+    invariant is_fair(@settings, :acid, targets, (old @counts).acid, @counts.acid)
+    invariant every Doser.judged(_, chemical) returned count {
+      not count.is_locked_out or @counts.of(chemical) == count
+    }
+
+    invariant if sensors.read_trusted never returned _ { @counts == old @counts }
     invariant @turn == whose_turn(old @turn)
     invariant sensors.read_trusted never failed
     invariant log.size <= @settings.max_pulses and @settings == old @settings
@@ -296,7 +375,20 @@ export fn Doser.dose(edit self, targets: Levels) waits -> Report {
       return @report(log, ending)
     }
 
+    prove has_runs(@settings, :chlorine, targets, @counts.chlorine.ml)
+    prove has_runs(@settings, :acid, targets, @counts.acid.ml)
+    prove last Sensors.read returned :reading(reading)
+        and @is_needed(:chlorine, reading, targets)
+          == @settings.needs_step(:chlorine, trusted.levels, targets)
+        and @is_needed(:acid, reading, targets)
+          == @settings.needs_step(:acid, trusted.levels, targets) by {
+      unfold @settings.needs_step(:chlorine, trusted.levels, targets)
+      unfold @settings.needs_step(:acid, trusted.levels, targets)
+    }
+
     @judge(trusted, targets)
+    prove has_runs(@settings, :chlorine, targets, @counts.chlorine.ml)
+    prove has_runs(@settings, :acid, targets, @counts.acid.ml)
     plan = match @decide(trusted, targets) {
       :give(plan) => plan
       :end(ending) => return @report(log, ending)
@@ -304,11 +396,18 @@ export fn Doser.dose(edit self, targets: Levels) waits -> Report {
 
     if log.size >= @settings.max_pulses { return @report(log, :pulse_limit) }
 
+    spec most = @settings.most_before(plan.chemical, plan.size.ml)
+    prove @counts.of(plan.chemical).ml <= most
+    prove if plan.chemical is :chlorine { has_runs(@settings, :chlorine, targets, most) }
+    prove if plan.chemical is :acid { has_runs(@settings, :acid, targets, most) }
+    prove has_runs(@settings, plan.chemical, targets, most) by { cases plan.chemical }
     pulse = pulses.give(edit @ledger, plan, @settings.callback_timeout)
     count = @counts.of(plan.chemical)
     @counts.set(plan.chemical, Count { ..count, ml: Int(count.ml + plan.size.ml + plan.margin) })
     @turn = other(plan.chemical)
     log.push(pulse)
+    prove has_runs(@settings, :chlorine, targets, @counts.chlorine.ml)
+    prove has_runs(@settings, :acid, targets, @counts.acid.ml)
     if pulse.outcome is :aborted(_) { return @report(log, :pulse_aborted) }
   }
 }
@@ -337,6 +436,83 @@ spec fn covers_runs(settings: Settings, doses: [Dose]) -> Bool {
     doses[i].chemical == run.chemical
       and doses[i].ml >= run.ml
       and (pump.has_cutoff or doses[i].ml * 60_000_000 >= micros_on * pump.ml_per_minute)
+  }
+}
+
+// What the runs of a chemical add up to, with their margins.
+spec fn counted(settings: Settings, chemical: Chemical) -> Int {
+  Pumps.run.calls.sum(call => if call.args.chemical == chemical {
+    call.args.ml + settings.margin(chemical)
+  } else {
+    0
+  })
+}
+
+spec fn is_always_needed(settings: Settings, chemical: Chemical, targets: Levels) -> Bool {
+  every sensors.read_trusted returned trusted {
+    settings.needs_step(chemical, trusted.levels, targets)
+  }
+}
+
+// Whether a count that began the cycle at `first` has just the runs added to it, if every trusted
+// reading needed its chemical.
+spec fn adds_runs(
+  settings: Settings,
+  chemical: Chemical,
+  targets: Levels,
+  first: Int,
+  ml: Int,
+) -> Bool {
+  not is_always_needed(settings, chemical, targets) or ml == first + counted(settings, chemical)
+}
+
+// Whether a count has every run since a trusted reading last didn't need its chemical.
+spec fn has_runs(settings: Settings, chemical: Chemical, targets: Levels, ml: Int) -> Bool {
+  after sensors.read_trusted returned _ {
+    not is_always_needed(settings, chemical, targets) or ml >= counted(settings, chemical)
+  }
+}
+
+// Whether a lockout, if it's new since `first`, had its cause.
+spec fn is_fair(
+  settings: Settings,
+  chemical: Chemical,
+  targets: Levels,
+  first: Count,
+  count: Count,
+) -> Bool {
+  first.is_locked_out
+    or not count.is_locked_out
+    or (not settings.step_fits(chemical, count) and any sensors.read_trusted returned trusted {
+      settings.needs_step(chemical, trusted.levels, targets)
+    })
+}
+
+// The most that may have been counted before a run of `ml`.
+spec fn Settings.most_before(self, chemical: Chemical, ml: Int) -> Int {
+  @pump(chemical).overfeed_limit_ml - ml - @margin(chemical)
+}
+
+spec fn Settings.step_fits(self, chemical: Chemical, count: Count) -> Bool {
+  count.ml + @pump(chemical).resolution_ml + @margin(chemical) <= @pump(chemical).overfeed_limit_ml
+}
+
+// Whether a chemical is locked out, or is needed and has room for a step, or has a count of 0.
+spec fn Doser.is_judged(self, chemical: Chemical, levels: Levels, targets: Levels) -> Bool {
+  count = @counts.of(chemical)
+  count.is_locked_out
+    or if @settings.needs_step(chemical, levels, targets) {
+      @settings.step_fits(chemical, count)
+    } else {
+      count.ml == 0
+    }
+}
+
+spec fn is_clear(count: Count) -> Bool { count.ml == 0 and not count.is_locked_out }
+
+spec fn keeps_lockouts(earlier: Counts, later: Counts) -> Bool {
+  every chemical: Chemical {
+    not earlier.of(chemical).is_locked_out or later.of(chemical) == earlier.of(chemical)
   }
 }
 
@@ -405,8 +581,9 @@ spec fn Doser.ending_for(self, reading: Reading, targets: Levels, now: Monotonic
   }
 }
 
-spec fn Doser.needs_step(self, chemical: Chemical, levels: Levels, targets: Levels) -> Bool {
-  pump = @settings.pump(chemical)
+spec fn Settings.needs_step(self, chemical: Chemical, levels: Levels, targets: Levels) -> Bool {
+  opaque
+  pump = @pump(chemical)
   shortfall = sizing.shortfall(chemical, levels, targets)
   shortfall > pump.tolerance and shortfall * pump.ml_per_unit >= pump.resolution_ml * 1000
 }
@@ -424,6 +601,9 @@ fn Doser.report(self, take log: List<Pulse>, take ending: Ending) -> Report {
 
 // A trusted reading judges both chemicals, whether or not a pulse can follow it.
 fn Doser.judge(edit self, trusted: Trusted, targets: Levels) {
+  claim @is_judged(:chlorine, trusted.levels, targets)
+    and @is_judged(:acid, trusted.levels, targets)
+
   @counts = Counts {
     chlorine: @judged(:chlorine, trusted, targets),
     acid: @judged(:acid, trusted, targets),
@@ -431,6 +611,16 @@ fn Doser.judge(edit self, trusted: Trusted, targets: Levels) {
 }
 
 fn Doser.judged(self, chemical: Chemical, trusted: Trusted, targets: Levels) -> Count {
+  spec count = @counts.of(chemical)
+
+  claim if count.is_locked_out {
+    result == count
+  } else if @settings.needs_step(chemical, trusted.levels, targets) {
+    result.ml == count.ml and result.is_locked_out == not @settings.step_fits(chemical, count)
+  } else {
+    is_clear(result)
+  }
+
   pump = @settings.pump(chemical)
   is_needed = pump.is_needed(sizing.shortfall(chemical, trusted.levels, targets))
   @counts.of(chemical)
@@ -441,18 +631,11 @@ type Decision = give(Plan) | end(Ending)
 
 fn Doser.decide(self, trusted: Trusted, targets: Levels) -> Decision {
   proved require @ledger.had_mixed(trusted.at)
+  proved require @is_judged(:chlorine, trusted.levels, targets)
+  proved require @is_judged(:acid, trusted.levels, targets)
 
-  // The reading has been judged, so a chemical that's needed has room for a step or is locked out.
-  proved require every chemical: Chemical {
-    count = @counts.of(chemical)
-    pump = @settings.pump(chemical)
-    not @needs_step(chemical, trusted.levels, targets)
-      or count.is_locked_out
-      or count.ml + pump.resolution_ml + @settings.margin(chemical) <= pump.overfeed_limit_ml
-  }
-
-  spec needs_chlorine = @needs_step(:chlorine, trusted.levels, targets)
-  spec needs_acid = @needs_step(:acid, trusted.levels, targets)
+  spec needs_chlorine = @settings.needs_step(:chlorine, trusted.levels, targets)
+  spec needs_acid = @settings.needs_step(:acid, trusted.levels, targets)
   spec can_chlorine = needs_chlorine and @may_give(:chlorine, trusted.at)
   spec can_acid = needs_acid and @may_give(:acid, trusted.at)
 
@@ -469,6 +652,15 @@ fn Doser.decide(self, trusted: Trusted, targets: Levels) -> Decision {
         } else {
           :nothing_needed
         }
+  }
+
+  // The pulse is within the target and the overfeed limit, with its margin.
+  claim if result is :give(plan) {
+    plan.margin == @settings.margin(plan.chemical)
+      and @counts.of(plan.chemical).ml <= @settings.most_before(plan.chemical, plan.size.ml)
+      and plan.size.ml * 1000
+        <= sizing.shortfall(plan.chemical, trusted.levels, targets)
+          * @settings.pump(plan.chemical).ml_per_unit
   }
 
   first = @plan(@turn, trusted, targets)
