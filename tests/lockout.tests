@@ -256,3 +256,9 @@ test "a saved lockout holds even if its count leaves room, as after the limit wa
   var doser = Doser(settings, :nothing_dosed, saved_chlorine(ml, is_locked_out: true))
   expect cycle(edit doser, [water(0)]) == "locked_out; {ml} locked and 0"
 }
+
+test "a lowered target clears a count, though the probe hasn't moved" {
+  Sensors.readings = [water(1000)]
+  var doser = Doser(settings, :nothing_dosed, saved_chlorine(600, is_locked_out: false))
+  expect doser.dose(Levels { ..targets, chlorine_ppb: 1200 }).summary() == "nothing_needed; 0 and 0"
+}
