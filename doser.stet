@@ -375,6 +375,7 @@ export fn Doser.dose(edit self, targets: Levels) waits -> Report {
       return @report(log, ending)
     }
 
+    // Judging lowers a count only if this reading doesn't need its chemical, so it keeps its runs.
     prove has_runs(@settings, :chlorine, targets, @counts.chlorine.ml)
     prove has_runs(@settings, :acid, targets, @counts.acid.ml)
     prove last Sensors.read returned :reading(reading)
@@ -396,6 +397,7 @@ export fn Doser.dose(edit self, targets: Levels) waits -> Report {
 
     if log.size >= @settings.max_pulses { return @report(log, :pulse_limit) }
 
+    // The count has the runs, and the pulse fits beside the count, so it fits beside the runs.
     spec most = @settings.most_before(plan.chemical, plan.size.ml)
     prove @counts.of(plan.chemical).ml <= most
     prove if plan.chemical is :chlorine { has_runs(@settings, :chlorine, targets, most) }
@@ -466,7 +468,7 @@ spec fn adds_runs(
   not is_always_needed(settings, chemical, targets) or ml == first + counted(settings, chemical)
 }
 
-// Whether a count has every run since a trusted reading last didn't need its chemical.
+// Whether `ml` covers every run since a trusted reading last didn't need the chemical.
 spec fn has_runs(settings: Settings, chemical: Chemical, targets: Levels, ml: Int) -> Bool {
   after sensors.read_trusted returned _ {
     not is_always_needed(settings, chemical, targets) or ml >= counted(settings, chemical)
@@ -654,7 +656,7 @@ fn Doser.decide(self, trusted: Trusted, targets: Levels) -> Decision {
         }
   }
 
-  // The pulse is within the target and the overfeed limit, with its margin.
+  // The pulse is within the target, and with its margin it's within the overfeed limit.
   claim if result is :give(plan) {
     plan.margin == @settings.margin(plan.chemical)
       and @counts.of(plan.chemical).ml <= @settings.most_before(plan.chemical, plan.size.ml)
