@@ -25,7 +25,7 @@ None.
 - A new doser starts fresh, or from saved counts and lockouts. A negative count is refused. One above the limit leaves no room, but it takes a trusted reading to lock it out or clear it.
 - A negative tolerance is refused. So is an overfeed limit below one step plus the margin, even for a pump whose cap is 0.
 - An aborted pulse counts in full against the cap, is followed by a full mixing delay, and ends its cycle.
-- If `Pumps::run` or `Pumps::stop` returns an error or panics, `Pumps::stop` is called twice in all. The pulse is logged as `Aborted(CallbackFailed)` whatever the pump said, and the doser is closed.
+- If `Pumps::run` or `Pumps::stop` returns an error or panics, `Pumps::stop` is called twice in all. The pulse is logged as `Aborted(CallbackFailed)` whatever the pump said, and the doser is closed. A closed doser gives no counts, so as in a crash, what was counted since the last save is lost.
 - If one more step would break several limits, the pulse names the first of `Target`, `Overfeed`, `HourlyCap` and `MaxPulse`.
 - A pulse counts against its cap until more than an hour after its pump was stopped, and so does its margin.
 - The cap has room for a step only if the step and the pump's margin both fit. That goes for a pulse's limit, the turns and the ending alike.

@@ -1,5 +1,5 @@
 # Pool chemical pulse doser
-A library that a pool controller in Rust calls to dose chlorine and acid. One cycle reads the sensors, gives a pulse, sleeps through the mixing delay, and reads again once the dosed water has reached the sensors. It returns its pulses, why each one stopped, and why the cycle ended.
+A library that a pool controller in Rust calls to dose chlorine and acid. One cycle reads the sensors, gives a pulse, sleeps through the mixing delay, and reads again once the dosed water has reached the sensors. It returns its pulses, why each one stopped, and why the cycle ended. A chemical whose dosing has no effect is locked out until a person has looked.
 
 ## Try it
     stet release doser.stet --lib rust -o dist/rust
@@ -28,62 +28,93 @@ Add `stet_doser = { path = "dist/rust" }` to your dependencies, and implement th
 ```rust
 use stet_doser::{stet::{CallError, Micros}, *};
 
-fn new_doser() -> Result<Doser, CallError> {
+// `start` is `Start::Saved(counts)`, or `Start::Fresh` for a pool that has never had a doser.
+fn new_doser(start: &Start) -> Result<Doser, CallError> {
     let settings = Settings {
         // ml_per_unit is the volume that moves your pool by 1 ppm, or by 1 pH.
-        chlorine: Pump { ml_per_minute: 100, resolution_ml: 10, ml_per_unit: 500, max_pulse_ml: 300, hourly_cap_ml: 1000, has_cutoff: false },
-        acid: Pump { ml_per_minute: 50, resolution_ml: 5, ml_per_unit: 1000, max_pulse_ml: 150, hourly_cap_ml: 400, has_cutoff: false },
+        chlorine: Pump {
+            ml_per_minute: 100, resolution_ml: 10, ml_per_unit: 500, max_pulse_ml: 300, hourly_cap_ml: 1000,
+            has_cutoff: false, tolerance: 200, overfeed_limit_ml: 700, // 200 is 0.2 ppm
+        },
+        acid: Pump {
+            ml_per_minute: 50, resolution_ml: 5, ml_per_unit: 1000, max_pulse_ml: 150, hourly_cap_ml: 400,
+            has_cutoff: false, tolerance: 50, overfeed_limit_ml: 350, // 50 is 0.05 pH
+        },
         mixing_delay: Micros::from_secs(600),
         max_reading_age: Micros::from_secs(300),
         callback_timeout: Micros::from_secs(5),
         max_pulses: 20,
     };
-    Doser::new(&settings, PastHour::Unknown)
+    Doser::new(&settings, PastHour::Unknown, start)
 }
 
 async fn cycle(doser: &mut Doser, log: &mut impl PulseLog, pool: &(impl Pumps + Sensors)) -> Result<Report, CallError> {
     let targets = Levels { chlorine_ppb: 2000, ph_milli: 7400 }; // 2 ppm, pH 7.4
-    doser.dose(&targets, log, pool, pool).await
+    doser.dose(&targets, log, pool, pool).await // Save the report's `counts`.
 }
 ```
 
 - **Keep one `Doser` for each pool,** and run a cycle as often as you like. It's what remembers the last hour. A new one that's told `PastHour::Unknown` gives nothing for an hour, so a restart can't exceed a cap. A controller that restarts more often than hourly never doses.
 - **Size and bound a cycle with five more settings.** `ml_per_unit` and `max_pulse_ml` size a pulse, `max_reading_age` and `callback_timeout` say when to give up on a callback, and `max_pulses` ends a cycle whose readings never move.
 - **A reading's age is waited on top of the mixing delay.** If your delay already covers the sensors' lag, report an age of 0.
-- **Say whether each pump has a cutoff of its own.** One on a plain relay doesn't, and may be on for `callback_timeout` beyond its run time. Its *margin* is what it pumps in that time, rounded up to a milliliter: 9 ml of chlorine and 5 ml of acid above. Each of its pulses counts against the cap as its volume plus the margin, however it ends. The pump, the log and the report get the volume alone, and the margin doesn't count against the target or `max_pulse_ml`. A cap that's above 0 but below one step plus the margin is refused.
+- **Say whether each pump has a cutoff of its own.** One on a plain relay doesn't, and may be on for `callback_timeout` beyond its run time. Its *margin* is what it pumps in that time, rounded up to a milliliter: 9 ml of chlorine and 5 ml of acid above. Each of its pulses counts against the cap and the overfeed limit as its volume plus the margin, however it ends. The pump, the log and the report get the volume alone, and the margin doesn't count against the target or `max_pulse_ml`. A cap that's above 0 but below one step plus the margin is refused.
 - **To cancel a cycle, drop its future.** The pump is stopped, the pulse is logged as aborted, and the doser can be used again.
-- **Report hardware trouble as `Fault(why)`.** An `Err` or a panic from a callback also stops the pump and logs the pulse, but it can close the doser. You then need a new one, with `PastHour::Unknown`.
+- **Report hardware trouble as `Fault(why)`.** An `Err` or a panic from a callback also stops the pump and logs the pulse, but it can close the doser. You then need a new one, with `PastHour::Unknown` and your saved counts.
 - **If `Pumps::stop` fails twice, the pump may still be on.** The library doesn't try again, so it's then for your controller to cut the power.
+
+## The overfeed lockout
+A stuck probe and an empty drum look alike: the doser gives and gives, and the reading doesn't come good. A chemical is *needed* if its level is short of the target by more than its `tolerance`, and by at least a step. A *trusted* reading is one that a pulse could be sized from.
+
+Each chemical has a *count* of its pulses and their margins, which a trusted reading sets to 0 if it doesn't need that chemical. Pulses have to fit in what the count has left of `overfeed_limit_ml`. If a trusted reading still needs the chemical when no step fits, it's locked out. It then gets no pulse and keeps its count, while the other goes on.
+
+- **Tell someone when a report's `counts` show a lockout.** Cycles end with `LockedOut` in place of `NothingNeeded` or `HourlyCap`, but they can still end in other ways, so go by `counts`.
+- **Call `doser.reset(chemical)` once a person has looked.** It unlocks that chemical and sets its count to 0. The caps and the mixing delay stay as they were.
+- **Save the counts after every cycle and every reset,** and pass them to the next `Doser::new`. `doser.counts()` gives them between cycles, even after you've dropped one.
+- A negative tolerance or count is refused, and so is a limit below one step plus the margin. A count above the limit leaves no room.
+
+**Choosing a tolerance.** Make it well above what the pool uses, on a busy day, from the water that a pulse is sized from to the next trusted reading, plus the probe's noise and one step. That time is the pulse, the mixing delay and the reading's age. The pool above, at 4.1 liters of chlorine a day, uses about 0.07 ppm in 12 minutes, so 0.2 ppm works and 0.05 ppm locks it out. The water can sit a whole tolerance short of its target, so go no higher than you can accept.
+
+**Choosing a limit.** Make it more than the largest honest correction: the worst shortfall times `ml_per_unit`, plus what the pool uses meanwhile, plus a margin for each pulse. Keep it below what the pool could safely take when it needed nothing, since a stuck probe gets all of it. The 700 ml above is 1.4 ppm. That covers an ordinary day, but to bring that pool up from 0 ppm takes a reset, or a limit of about 1,500 ml.
+
+**Its limits.** Readings can't tell a broken probe from a hungry pool.
+- Heavy demand for hours, or a tolerance below what the pool uses between readings, locks out a working system.
+- A bad probe that wanders into the tolerance clears the count, and so does a lowered target. One that's stuck within the tolerance gets no dosing and no lockout.
+- A crash loses what was counted since the controller last saved, and any lockout since then. So does a callback's `Err` or panic that closes the doser, which then has no counts to give. If that happens on every run, the saved count never grows. To prevent it, add each pulse that `PulseLog::record` has had since the save, with its margin, to the counts that you restart from.
 
 ## What's proved
 These hold for any settings, and whatever the sensors and pumps answer. A cap has room for a step only if the pump's margin fits too.
 - **The cap.** The volumes that a doser asks a pump for in any rolling hour add up to no more than its cap, across all its cycles. For a pump with no cutoff that includes each pulse's margin, and what's counted is at least what it pumps in its run time plus `callback_timeout`. That it's stopped by then is only tested. With `PastHour::Unknown`, it asks for nothing in its first hour.
-- **The size.** A pulse is a positive multiple of the pump's resolution. It's no more than `max_pulse_ml`, or than the latest reading needs to reach its target. One more step would break the limit that's logged with it.
+- **The size.** A pulse is a positive multiple of the pump's resolution. It's no more than `max_pulse_ml`, or than the latest reading needs to reach its target. It's only given if that reading needs its chemical. One more step would break the limit that's logged with it.
 - **The wait.** No pulse starts until the mixing delay has passed since either pump was last stopped, in this cycle or an earlier one.
 - **The reading.** A pulse is sized from the latest reading. Going by its age, and counting back from when it was asked for, that reading was taken after the delay. Its age is no more than `max_reading_age`, and it arrived within `callback_timeout` of being asked for.
 - **The log and the pump.** In a cycle that returns, every run is followed by a stop, and is then once in the log and once in the report. It's logged as finished exactly when the pump said that it was done, within its run time plus `callback_timeout`, and a fault is logged in the pump's own words.
-- **The turns.** Acid goes first, and each run passes the turn to the other chemical, even if it's aborted or the cycle ends. A chemical is passed over in its turn only if no step of it is needed, or its cap has no room for one.
+- **The overfeed limit.** For as long as every trusted reading needs a chemical and it isn't reset, the volumes that its pump is asked for, with their margins, fit in its limit. That holds across cycles, and includes the count that a doser started from.
+- **The lockout.** A locked chemical's pump isn't run, and only a reset of that chemical unlocks it or changes its count. A doser locks a chemical out only if a trusted reading in that cycle needed it, and its count has no room for a step and its margin. A cycle that ends with `NothingNeeded`, `HourlyCap`, `LockedOut` or `PulseLimit` has judged both chemicals by its latest reading: each is locked out, or is needed and has that room, or isn't needed and has a count of 0. A cycle with no trusted reading changes no count or lockout, and every report has the doser's own.
+- **The reset and the restart.** A reset unlocks one chemical and sets its count to 0, and changes nothing else, so the cap and the wait hold across it. A new doser has exactly the counts and lockouts that it's given.
+- **The turns.** Acid goes first, and each run passes the turn to the other chemical, even if it's aborted or the cycle ends. A chemical is passed over in its turn only if it isn't needed, it's locked out, or its cap has no room for a step.
 - **The ending.** A cycle gives at most `max_pulses`, and the reason that it gives for ending is true:
 
   | Ending | Only if |
   |-|-|
-  | `NothingNeeded` | No step of either chemical is needed, by a reading that a pulse could be sized from |
-  | `HourlyCap` | By such a reading a step is needed, and each chemical that's needed has no room under its cap |
-  | `PulseLimit` | By such a reading a step is needed and has room, and the cycle has given exactly `max_pulses` |
+  | `NothingNeeded` | Neither chemical is needed, by a trusted reading, and neither is locked out |
+  | `HourlyCap` | By such a reading a chemical is needed, each that's needed has no room under its cap, and neither is locked out |
+  | `LockedOut` | A chemical is locked out, and by such a reading the other isn't needed, has no room under its cap, or is locked out too |
+  | `PulseLimit` | By such a reading a chemical that isn't locked out is needed and has room, and the cycle has given exactly `max_pulses` |
   | `PulseAborted` | Its last pulse was aborted. An aborted pulse always ends a cycle this way |
   | `SensorsFailed` | The latest read had the problem that's named. Telling `NoAnswer` from `Canceled` is only tested, and so is never calling a possible reading impossible |
 - The library never panics.
 
 ## What's checked or only tested
-**Checked as it runs.** Each reading is checked against its physical range as it arrives, and so are the settings and targets. That just the right settings are refused is only tested. Given that check, it's proved that no pulse is sized from an impossible reading.
+**Checked as it runs.** Each reading is checked against its physical range as it arrives, and so are the settings, the saved counts and the targets. That just the right settings are refused is only tested. Given that check, it's proved that no pulse is sized from an impossible reading.
 
 **Only tested:**
-- **How long each wait lasts.** It's proved that the code which reads the sensors, and the code which runs a pump, are each given `callback_timeout`. That they give up just then is only tested, and so is the length of each sleep. A reading of water that hadn't mixed is retried after a sleep as long as its age, which can be longer than the water needs. tests/model.tests compares every call and its time with a plain model, on generated settings. Another test adds up how long generated pumps with no cutoff are really on, and holds that to their caps.
-- **Stopping and logging after a dropped future,** or a callback's error or panic, for each pump under its own chemical, and that a doser still knows its hour after a drop (hosts/rust/tests).
-- That a cycle ends and gets to its targets, that it says `Canceled` only if it was, whether an unanswered run is logged as timed out or as canceled, and a pulse's `started` time.
+- **How long each wait lasts.** It's proved that the code which reads the sensors, and the code which runs a pump, are each given `callback_timeout`. That they give up just then is only tested, and so is the length of each sleep. A reading of water that hadn't mixed is retried after a sleep as long as its age, which can be longer than the water needs. tests/model.tests compares every call and its time with a plain model, on generated settings. Another test adds up how long generated pumps with no cutoff are really on, and holds that to their caps, and tests/overfeeding.tests holds it to the overfeed limits.
+- **Stopping and logging after a dropped future,** or a callback's error or panic, for each pump under its own chemical, and that a doser still knows its hour and its counts after a drop (hosts/rust/tests).
+- Which limit a pulse names in a tie, that `doser.counts()` agrees with the report, and that a count is no higher than it should be when a cycle has cleared it and then dosed again.
+- That a cycle ends and gets within its tolerances, that it says `Canceled` only if it was, whether an unanswered run is logged as timed out or as canceled, and a pulse's `started` time.
 
 **Taken on trust.** A pump gives no more than its `ml_per_minute`, and one that's said to have a cutoff stops at its volume.
 
-**Time that the library can't limit isn't counted.** A pump with no cutoff can exceed its cap by what it pumps while a callback blocks the thread, the cycle's future isn't polled or is woken late, or `Pumps::stop` is slow or fails. So keep polling, don't block, and stop a pump promptly.
+**Time that the library can't limit isn't counted.** A pump with no cutoff can exceed its cap or its overfeed limit by what it pumps while a callback blocks the thread, the cycle's future isn't polled or is woken late, or `Pumps::stop` is slow or fails. So keep polling, don't block, and stop a pump promptly.
 
-**What the caps don't prevent.** A pump with no cutoff can pass its target, or `max_pulse_ml`, by its margin. If `ml_per_unit` is too high, or `mixing_delay` or a reading's age is too low, the pool can overshoot its targets, though the caps still hold. Dosing that has no effect doesn't yet stop, so a probe that's stuck at a plausible value can get the pool nearly its whole cap every hour, which is over 20 liters of chlorine a day with the settings above.
+**What the caps don't prevent.** A pump with no cutoff can pass its target, or `max_pulse_ml`, by its margin. If `ml_per_unit` is too high, or `mixing_delay` or a reading's age is too low, the pool can overshoot its targets, though the caps still hold.
