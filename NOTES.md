@@ -10,16 +10,19 @@ None.
 4. **The reading.** A pulse is sized only from a reading that's physically possible, and of water that the previous pulse has had time to reach.
 5. **The log.** Every pump run that's started is logged once, under its own chemical, as finished or aborted.
 6. **The pump.** However a run of either pump ends, that same pump is told to stop, and told again if that fails.
-7. **The overfeed limit.** Until a trusted reading (one that a pulse could be sized from) shows that a chemical isn't needed, or it's reset, the pool gets no more of it than its overfeed limit, over any number of cycles.
+7. **The overfeed limit.** Until a trusted reading (one that a pulse could be sized from) shows that a chemical isn't needed, or it's reset, the pool gets no more of it than its overfeed limit, over any number of cycles, even if some of them leave it out.
 8. **The lockout.** A locked chemical's pump never runs, and only a reset of that chemical unlocks it.
 9. **The reset.** No reset lets the pool exceed an hourly cap, or shortens a mixing delay.
+10. **Leaving out.** A chemical's pump never runs in a cycle that leaves it out.
 
 ## Other rules
 - A chemical is needed only if the reading is short of its target by more than the tolerance, and by at least a step. That goes for the turns and the endings too. A pulse still aims at the target itself.
+- A cycle is given both targets, or just one. The chemical with no target is left out of that cycle alone, and isn't needed as far as the turns and the ending go. Its probe's readings are still checked.
+- A chemical that's left out keeps its count and its lockout as they are. With no target, a reading can't show whether it's needed, and clearing the count would get around rule 7.
 - Each pulse adds its volume plus its margin to its chemical's count, however it ends. A trusted reading that doesn't need the chemical sets the count to 0, unless it's locked out. Time never lowers it.
 - A pulse and its margin have to fit in what the count has left of the overfeed limit.
-- A trusted reading that needs a chemical locks it out if one step plus the margin no longer fits. Each one judges both chemicals, even if a cap or `max_pulses` allows no pulse. No other reading changes a count or a lockout.
-- While either chemical is locked out, needed or not, a cycle ends with `LockedOut` in place of `NothingNeeded` or `HourlyCap`. A locked chemical never causes `PulseLimit`, and the other goes on as usual.
+- A trusted reading that needs a chemical locks it out if one step plus the margin no longer fits. Each one judges every chemical that has a target, even if a cap or `max_pulses` allows no pulse. No other reading changes a count or a lockout.
+- While either chemical is locked out, even one that isn't needed or is left out, a cycle ends with `LockedOut` in place of `NothingNeeded` or `HourlyCap`. A locked chemical never causes `PulseLimit`, and the other goes on as usual.
 - Every report gives both counts and lockouts, and the controller can ask for them between cycles, even after dropping one.
 - A reset unlocks one chemical and sets its count to 0, locked or not. It changes nothing else, not even the turn.
 - A new doser starts fresh, or from saved counts and lockouts. A negative count is refused. One above the limit leaves no room, but it takes a trusted reading to lock it out or clear it.
