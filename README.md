@@ -49,7 +49,7 @@ fn new_doser(start: &Start) -> Result<Doser, CallError> {
 }
 
 async fn cycle(doser: &mut Doser, log: &mut impl PulseLog, pool: &(impl Pumps + Sensors)) -> Result<Report, CallError> {
-    let targets = Levels { chlorine_ppb: 2000, ph_milli: 7400 }; // 2 ppm, pH 7.4
+    let targets = Targets::Both(Levels { chlorine_ppb: 2000, ph_milli: 7400 }); // 2 ppm, pH 7.4
     doser.dose(&targets, log, pool, pool).await // Save the report's `counts`.
 }
 ```

@@ -8,7 +8,7 @@ import ./src/ledger { Caps, Dose, Ledger }
 import ./src/overfeed { Count, Counts }
 import ./src/pulses { Plan, Pulse, PulseLog, Pumps }
 import ./src/sensors { Canceled, Reading, SensorProblem, Sensors, Trusted }
-import ./src/sizing { Chemical, Levels, Ml, Pump }
+import ./src/sizing { Chemical, Levels, Ml, Pump, Targets }
 
 // A pump is only ever run by the one function that counts and logs the run.
 claim never uses Pumps.run except [pulses.give]
@@ -63,11 +63,13 @@ pub data Report { pulses: List<Pulse>, ending: Ending, counts: Counts }
 
 // Why a cycle ended.
 pub type Ending =
-  // Each level is past its target, within its tolerance, or too close for the pump's smallest step.
+  // Each level that had a target is past it, within its tolerance, or too close for the pump's
+  // smallest step. This says nothing about a chemical that was left out.
   | nothing_needed
   // More is needed, but only of a chemical whose cap is used up for now.
   | hourly_cap
-  // A chemical is locked out, and the other isn't needed, is capped or is locked out too.
+  // A chemical is locked out, even if it was left out. The other isn't needed, was left out, is
+  // capped or is locked out too.
   | locked_out
   // More is needed, but the cycle has given `max_pulses`.
   | pulse_limit
@@ -161,7 +163,7 @@ export fn Doser.reset(edit self, chemical: Chemical) {
 
 // Runs one dosing cycle. It reads the sensors, gives a pulse, sleeps through the mixing delay and
 // reads again, until there's nothing more that it should or may give. It's safe to drop the future.
-export fn Doser.dose(edit self, targets: Levels) waits -> Report {
+export fn Doser.dose(edit self, targets: Targets) waits -> Report {
   // **The cap** and **the wait** are claims of the ledger, which gets exactly the runs that are
   // made, each with its margin, and from a time that the clock had already shown.
   claim volumes(@ledger.history) == volumes(old @ledger.history) + runs_with_margins(@settings)
@@ -245,11 +247,11 @@ export fn Doser.dose(edit self, targets: Levels) waits -> Report {
   claim after Pumps.run(chemical) returned _ { Pumps.stop(chemical) called }
   claim result.pulses.size <= @settings.max_pulses
 
-  // **The overfeed limit,** going by the runs and the readings alone. While every trusted reading
-  // needs a chemical, its runs fit in its limit. That holds from any reading on, and from the start
-  // of the cycle with the count that was carried in.
+  // **The overfeed limit,** going by the runs and the readings alone. Until a trusted reading
+  // shows that a chemical isn't needed, its runs fit in its limit. That holds from any reading on,
+  // and from the start of the cycle with the count that was carried in.
   claim before Pumps.run(chemical, ml) {
-    not is_always_needed(old @settings, chemical, targets)
+    not is_never_met(old @settings, chemical, targets)
       or (old @counts).of(chemical).ml + counted(old @settings, chemical)
         <= (old @settings).most_before(chemical, ml)
   }
@@ -279,7 +281,8 @@ export fn Doser.dose(edit self, targets: Levels) waits -> Report {
   claim is_fair(@settings, :chlorine, targets, (old @counts).chlorine, @counts.chlorine)
   claim is_fair(@settings, :acid, targets, (old @counts).acid, @counts.acid)
 
-  // Nothing changes without a trusted reading, and the latest one has judged both chemicals.
+  // Nothing changes without a trusted reading, and the latest one has judged each that has a
+  // target.
   claim if sensors.read_trusted never returned _ { @counts == old @counts }
   claim if result.ending is :nothing_needed | :hourly_cap | :locked_out | :pulse_limit {
     last sensors.read_trusted returned trusted
@@ -450,28 +453,37 @@ spec fn counted(settings: Settings, chemical: Chemical) -> Int {
   })
 }
 
-spec fn is_always_needed(settings: Settings, chemical: Chemical, targets: Levels) -> Bool {
-  every sensors.read_trusted returned trusted {
-    settings.needs_step(chemical, trusted.levels, targets)
+spec fn is_left_out(chemical: Chemical, targets: Targets) -> Bool {
+  match targets {
+    :both(_) => false
+    :chlorine_only(_) => chemical is :acid
+    :ph_only(_) => chemical is :chlorine
   }
 }
 
-// Whether a count that began the cycle at `first` has just the runs added to it, if every trusted
-// reading needed its chemical.
+// Whether no trusted reading has shown that a chemical isn't needed. None can if it has no target.
+spec fn is_never_met(settings: Settings, chemical: Chemical, targets: Targets) -> Bool {
+  every sensors.read_trusted returned trusted {
+    is_left_out(chemical, targets) or settings.needs_step(chemical, trusted.levels, targets)
+  }
+}
+
+// Whether a count that began the cycle at `first` has just the runs added to it, if no trusted
+// reading showed that its chemical isn't needed.
 spec fn adds_runs(
   settings: Settings,
   chemical: Chemical,
-  targets: Levels,
+  targets: Targets,
   first: Int,
   ml: Int,
 ) -> Bool {
-  not is_always_needed(settings, chemical, targets) or ml == first + counted(settings, chemical)
+  not is_never_met(settings, chemical, targets) or ml == first + counted(settings, chemical)
 }
 
-// Whether `ml` covers every run since a trusted reading last didn't need the chemical.
-spec fn has_runs(settings: Settings, chemical: Chemical, targets: Levels, ml: Int) -> Bool {
+// Whether `ml` covers every run since a trusted reading last showed that the chemical isn't needed.
+spec fn has_runs(settings: Settings, chemical: Chemical, targets: Targets, ml: Int) -> Bool {
   after sensors.read_trusted returned _ {
-    not is_always_needed(settings, chemical, targets) or ml >= counted(settings, chemical)
+    not is_never_met(settings, chemical, targets) or ml >= counted(settings, chemical)
   }
 }
 
@@ -479,7 +491,7 @@ spec fn has_runs(settings: Settings, chemical: Chemical, targets: Levels, ml: In
 spec fn is_fair(
   settings: Settings,
   chemical: Chemical,
-  targets: Levels,
+  targets: Targets,
   first: Count,
   count: Count,
 ) -> Bool {
@@ -499,10 +511,12 @@ spec fn Settings.step_fits(self, chemical: Chemical, count: Count) -> Bool {
   count.ml + @pump(chemical).resolution_ml + @margin(chemical) <= @pump(chemical).overfeed_limit_ml
 }
 
-// Whether a chemical is locked out, or is needed and has room for a step, or has a count of 0.
-spec fn Doser.is_judged(self, chemical: Chemical, levels: Levels, targets: Levels) -> Bool {
+// Whether a chemical is locked out or left out, or is needed and has room for a step, or has a
+// count of 0.
+spec fn Doser.is_judged(self, chemical: Chemical, levels: Levels, targets: Targets) -> Bool {
   count = @counts.of(chemical)
   count.is_locked_out
+    or is_left_out(chemical, targets)
     or if @settings.needs_step(chemical, levels, targets) {
       @settings.step_fits(chemical, count)
     } else {
@@ -535,26 +549,30 @@ spec fn only_adds_to(earlier: [Dose], later: [Dose]) -> Bool {
   earlier.size <= later.size and later[..earlier.size] == earlier
 }
 
-// The exact volume that would bring a reading to its target. It's negative if that's been passed.
+// How far a reading is short of its target. That's negative if it's been passed, and 0 for a
+// chemical that's left out, so that it's never needed.
+spec fn short_by(chemical: Chemical, reading: Reading, targets: Targets) -> Int {
+  match (chemical, targets) {
+    (:chlorine, :both(wanted)) => wanted.chlorine_ppb - reading.chlorine_ppb
+    (:chlorine, :chlorine_only(ppb)) => ppb - reading.chlorine_ppb
+    (:acid, :both(wanted)) => reading.ph_milli - wanted.ph_milli
+    (:acid, :ph_only(milli)) => reading.ph_milli - milli
+    else => 0
+  }
+}
+
+// The exact volume that would bring a reading to its target.
 spec fn needed_microliters(
   settings: Settings,
   chemical: Chemical,
   reading: Reading,
-  targets: Levels,
+  targets: Targets,
 ) -> Int {
-  match chemical {
-    :chlorine => (targets.chlorine_ppb - reading.chlorine_ppb) * settings.chlorine.ml_per_unit
-    :acid => (reading.ph_milli - targets.ph_milli) * settings.acid.ml_per_unit
-  }
+  short_by(chemical, reading, targets) * settings.pump(chemical).ml_per_unit
 }
 
-spec fn Doser.is_needed(self, chemical: Chemical, reading: Reading, targets: Levels) -> Bool {
-  is_past_tolerance = match chemical {
-    :chlorine => reading.chlorine_ppb < targets.chlorine_ppb - @settings.chlorine.tolerance
-    :acid => reading.ph_milli > targets.ph_milli + @settings.acid.tolerance
-  }
-
-  is_past_tolerance
+spec fn Doser.is_needed(self, chemical: Chemical, reading: Reading, targets: Targets) -> Bool {
+  short_by(chemical, reading, targets) > @settings.pump(chemical).tolerance
     and needed_microliters(@settings, chemical, reading, targets)
       >= @settings.pump(chemical).resolution_ml * 1000
 }
@@ -564,14 +582,14 @@ spec fn Doser.is_due(
   self,
   chemical: Chemical,
   reading: Reading,
-  targets: Levels,
+  targets: Targets,
   now: MonotonicTime,
 ) -> Bool {
   @is_needed(chemical, reading, targets) and @may_give(chemical, now)
 }
 
 // What a cycle has to say if it ends on this reading.
-spec fn Doser.ending_for(self, reading: Reading, targets: Levels, now: MonotonicTime) -> Ending {
+spec fn Doser.ending_for(self, reading: Reading, targets: Targets, now: MonotonicTime) -> Ending {
   if @is_due(:chlorine, reading, targets, now) or @is_due(:acid, reading, targets, now) {
     :pulse_limit
   } else if @counts.chlorine.is_locked_out or @counts.acid.is_locked_out {
@@ -583,11 +601,12 @@ spec fn Doser.ending_for(self, reading: Reading, targets: Levels, now: Monotonic
   }
 }
 
-spec fn Settings.needs_step(self, chemical: Chemical, levels: Levels, targets: Levels) -> Bool {
+spec fn Settings.needs_step(self, chemical: Chemical, levels: Levels, targets: Targets) -> Bool {
   opaque
   pump = @pump(chemical)
-  shortfall = sizing.shortfall(chemical, levels, targets)
-  shortfall > pump.tolerance and shortfall * pump.ml_per_unit >= pump.resolution_ml * 1000
+  sizing.shortfall(chemical, levels, targets) is some(shortfall)
+    and shortfall > pump.tolerance
+    and shortfall * pump.ml_per_unit >= pump.resolution_ml * 1000
 }
 
 spec fn Doser.may_give(self, chemical: Chemical, now: MonotonicTime) -> Bool {
@@ -601,8 +620,8 @@ fn Doser.report(self, take log: List<Pulse>, take ending: Ending) -> Report {
   Report { pulses: log, ending, counts: @counts }
 }
 
-// A trusted reading judges both chemicals, whether or not a pulse can follow it.
-fn Doser.judge(edit self, trusted: Trusted, targets: Levels) {
+// A trusted reading judges each chemical that has a target, whether or not a pulse can follow it.
+fn Doser.judge(edit self, trusted: Trusted, targets: Targets) {
   claim @is_judged(:chlorine, trusted.levels, targets)
     and @is_judged(:acid, trusted.levels, targets)
 
@@ -612,10 +631,10 @@ fn Doser.judge(edit self, trusted: Trusted, targets: Levels) {
   }
 }
 
-fn Doser.judged(self, chemical: Chemical, trusted: Trusted, targets: Levels) -> Count {
+fn Doser.judged(self, chemical: Chemical, trusted: Trusted, targets: Targets) -> Count {
   spec count = @counts.of(chemical)
 
-  claim if count.is_locked_out {
+  claim if count.is_locked_out or is_left_out(chemical, targets) {
     result == count
   } else if @settings.needs_step(chemical, trusted.levels, targets) {
     result.ml == count.ml and result.is_locked_out == not @settings.step_fits(chemical, count)
@@ -623,15 +642,18 @@ fn Doser.judged(self, chemical: Chemical, trusted: Trusted, targets: Levels) -> 
     is_clear(result)
   }
 
+  // With no target, the reading can't show that what was given had any effect. If that cleared the
+  // count, leaving a chemical out now and then would let a stuck probe get past its limit.
+  shortfall = sizing.shortfall(chemical, trusted.levels, targets) else return @counts.of(chemical)
   pump = @settings.pump(chemical)
-  is_needed = pump.is_needed(sizing.shortfall(chemical, trusted.levels, targets))
+  is_needed = pump.is_needed(shortfall)
   @counts.of(chemical)
     .judged(is_needed, pump.least_counted(@settings.callback_timeout), pump.overfeed_limit_ml)
 }
 
 type Decision = give(Plan) | end(Ending)
 
-fn Doser.decide(self, trusted: Trusted, targets: Levels) -> Decision {
+fn Doser.decide(self, trusted: Trusted, targets: Targets) -> Decision {
   proved require @ledger.had_mixed(trusted.at)
   proved require @is_judged(:chlorine, trusted.levels, targets)
   proved require @is_judged(:acid, trusted.levels, targets)
@@ -660,9 +682,8 @@ fn Doser.decide(self, trusted: Trusted, targets: Levels) -> Decision {
   claim if result is :give(plan) {
     plan.margin == @settings.margin(plan.chemical)
       and @counts.of(plan.chemical).ml <= @settings.most_before(plan.chemical, plan.size.ml)
-      and plan.size.ml * 1000
-        <= sizing.shortfall(plan.chemical, trusted.levels, targets)
-          * @settings.pump(plan.chemical).ml_per_unit
+      and sizing.shortfall(plan.chemical, trusted.levels, targets) is some(shortfall)
+      and plan.size.ml * 1000 <= shortfall * @settings.pump(plan.chemical).ml_per_unit
   }
 
   first = @plan(@turn, trusted, targets)
@@ -675,11 +696,14 @@ fn Doser.decide(self, trusted: Trusted, targets: Levels) -> Decision {
   :end(if is_capped { :hourly_cap } else { :nothing_needed })
 }
 
-fn Doser.plan(self, chemical: Chemical, trusted: Trusted, targets: Levels) -> Plan {
+fn Doser.plan(self, chemical: Chemical, trusted: Trusted, targets: Targets) -> Plan {
   proved require @ledger.had_mixed(trusted.at)
 
   pump = @settings.pump(chemical)
-  shortfall = sizing.shortfall(chemical, trusted.levels, targets)
+
+  // A chemical that's left out is planned like one that's on target, so it gets nothing and doesn't
+  // blame its cap.
+  shortfall = sizing.shortfall(chemical, trusted.levels, targets) else 0
   margin = pump.margin(@settings.callback_timeout)
   room = Int(max(@ledger.room(chemical, trusted.at) - margin, 0))
   overfeed_room = Int(max(@counts.of(chemical).room(pump.overfeed_limit_ml) - margin, 0))

@@ -39,7 +39,7 @@ const chlorine_on_relay = Settings {
 
 const acid_on_relay = Settings { ..settings, acid: Pump { ..settings.acid, has_cutoff: false } }
 
-const targets = Levels { chlorine_ppb: 2000, ph_milli: 7400 }
+const targets = Targets.both(Levels { chlorine_ppb: 2000, ph_milli: 7400 })
 
 // What the pool saw of a pump's run. It has no end until the pump is switched off.
 data Run { chemical: Chemical, ml: Int, start: MonotonicTime, end: MonotonicTime? = none }

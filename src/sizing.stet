@@ -22,6 +22,19 @@ pub data Levels {
   ph_milli: Int,
 } where 0 <= chlorine_ppb <= max_chlorine_ppb and 0 <= ph_milli <= max_ph_milli
 
+// One level by itself, in the units and the range that it has in `Levels`.
+pub type ChlorinePpb = Int where 0 <= it <= max_chlorine_ppb
+pub type PhMilli = Int where 0 <= it <= max_ph_milli
+
+// What one cycle aims for. A chemical with no target is left out: its pump isn't run, and its count
+// and lockout stay as they are.
+pub type Targets =
+  | both(Levels)
+  // Free chlorine in parts per billion. Acid is left out.
+  | chlorine_only(ChlorinePpb)
+  // pH in thousandths. Chlorine is left out.
+  | ph_only(PhMilli)
+
 // One chemical's pump, and the limits on what it gives.
 pub data Pump {
   // How fast it pumps.
@@ -75,11 +88,15 @@ pub type Limit = target | overfeed | hourly_cap | max_pulse
 pub data PulseSize { ml: Ml, limit: Limit }
 
 // Returns how far the water is from its target, in thousandths of a unit, in the direction that
-// the chemical moves it. That's negative if the water is already past the target.
-pub fn shortfall(chemical: Chemical, measured: Levels, targets: Levels) -> i32 {
-  match chemical {
-    :chlorine => i32(targets.chlorine_ppb - measured.chlorine_ppb)
-    :acid => i32(measured.ph_milli - targets.ph_milli)
+// the chemical moves it. That's negative if the water is already past the target, and none
+// if the chemical is left out.
+pub fn shortfall(chemical: Chemical, measured: Levels, targets: Targets) -> i32? {
+  match (chemical, targets) {
+    (:chlorine, :both(wanted)) => i32(wanted.chlorine_ppb - measured.chlorine_ppb)
+    (:chlorine, :chlorine_only(ppb)) => i32(ppb - measured.chlorine_ppb)
+    (:acid, :both(wanted)) => i32(measured.ph_milli - wanted.ph_milli)
+    (:acid, :ph_only(milli)) => i32(measured.ph_milli - milli)
+    (:chlorine, :ph_only(_)) | (:acid, :chlorine_only(_)) => none
   }
 }
 

@@ -10,7 +10,7 @@ const pump = Pump {
 }
 
 test "chlorine is short below its target, and acid above its target" {
-  targets = Levels { chlorine_ppb: 2000, ph_milli: 7400 }
+  targets = Targets.both(Levels { chlorine_ppb: 2000, ph_milli: 7400 })
   low = Levels { chlorine_ppb: 1500, ph_milli: 7100 }
   high = Levels { chlorine_ppb: 2700, ph_milli: 7600 }
   expect shortfall(:chlorine, low, targets) == 500 and shortfall(:acid, low, targets) == -300

@@ -64,7 +64,7 @@ fn is_locked_out_in_a_day(first_ppb: Int, ml_per_day: Int, tolerance: Int, limit
   Sensors.given_ml = 0
   var doser = Doser(settings, :nothing_dosed, :fresh)
   while Clock.monotonic() - Sensors.began < 24h {
-    _ = doser.dose(Levels { chlorine_ppb: 2000, ph_milli: 7400 })
+    _ = doser.dose(:both(Levels { chlorine_ppb: 2000, ph_milli: 7400 }))
     _ = tasks.sleep(10m)
   }
 

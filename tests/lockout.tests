@@ -6,7 +6,7 @@ import /doser { Doser, PastHour, Report, Settings, Start }
 import /src/overfeed { Count, Counts }
 import /src/pulses { Pumps }
 import /src/sensors { Reading, Sensors }
-import /src/sizing { Chemical, Levels, Ml, Pump }
+import /src/sizing { Chemical, Levels, Ml, Pump, Targets }
 
 const settings = Settings {
   chlorine: Pump {
@@ -40,7 +40,7 @@ const chlorine_on_relay = Settings {
   chlorine: Pump { ..settings.chlorine, has_cutoff: false },
 }
 
-const targets = Levels { chlorine_ppb: 2000, ph_milli: 7400 }
+const targets = Targets.both(Levels { chlorine_ppb: 2000, ph_milli: 7400 })
 
 // Sensors that show each of `readings` and then repeat the last, and pumps that are on time.
 shared type Rig { readings: List<Reading> = [], is_jammed: Bool = false }
@@ -260,5 +260,6 @@ test "a saved lockout holds even if its count leaves room, as after the limit wa
 test "a lowered target clears a count, though the probe hasn't moved" {
   Sensors.readings = [water(1000)]
   var doser = Doser(settings, :nothing_dosed, saved_chlorine(600, is_locked_out: false))
-  expect doser.dose(Levels { ..targets, chlorine_ppb: 1200 }).summary() == "nothing_needed; 0 and 0"
+  expect doser.dose(:both(Levels { chlorine_ppb: 1200, ph_milli: 7400 })).summary()
+    == "nothing_needed; 0 and 0"
 }

@@ -398,9 +398,9 @@ fn compare(seed: Int) -> List<Text> {
 
     Sensors.cycle = cycle
     report = if cycle.blocks {
-      with Sensors, Pumps = Blocking {} { doser.dose(cycle.targets) }
+      with Sensors, Pumps = Blocking {} { doser.dose(:both(cycle.targets)) }
     } else {
-      tasks.limit_waits(cycle.canceled_after, () => doser.dose(cycle.targets))
+      tasks.limit_waits(cycle.canceled_after, () => doser.dose(:both(cycle.targets)))
     }
 
     Sensors.note("end {report.ending}")

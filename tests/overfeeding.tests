@@ -6,7 +6,7 @@ import tasks
 import /doser { Doser, Settings }
 import /src/pulses { Pumps }
 import /src/sensors { Reading, Sensors }
-import /src/sizing { Chemical, Levels, Ml, Pump }
+import /src/sizing { Chemical, Levels, Ml, Pump, Targets }
 
 const pump = Pump {
   ml_per_minute: 100,
@@ -34,7 +34,7 @@ const settings = Settings {
   max_pulses: 3,
 }
 
-const targets = Levels { chlorine_ppb: 2000, ph_milli: 7400 }
+const targets = Targets.both(Levels { chlorine_ppb: 2000, ph_milli: 7400 })
 
 // A pool whose sensors show what they're told to, and whose pumps are on until they're stopped.
 shared type Pool {

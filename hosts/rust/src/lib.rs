@@ -10,17 +10,17 @@ use std::{
 };
 use stet_doser::{
     stet::{BoxError, Micros},
-    Chemical, Levels, Pump, Pumps, PumpsRun, Reading, Sensors, SensorsRead, Settings,
+    Chemical, Levels, Pump, Pumps, PumpsRun, Reading, Sensors, SensorsRead, Settings, Targets,
 };
 
 pub const MIXING_DELAY: Duration = Duration::from_millis(60);
 pub const SENSOR_LAG: Duration = Duration::from_millis(40);
 
 /// 2 ppm of free chlorine, and pH 7.4.
-pub const TARGETS: Levels = Levels {
+pub const TARGETS: Targets = Targets::Both(Levels {
     chlorine_ppb: 2000,
     ph_milli: 7400,
-};
+});
 
 pub fn settings() -> Settings {
     Settings {

@@ -115,10 +115,10 @@ fn a_stuck_probe_locks_its_chemical_out_until_it_is_reset() {
 fn an_impossible_reading_ends_the_cycle_and_leaves_the_doser_usable() {
     let (pool, mut doser) = (Pool::new(0, 0), new_doser());
     let mut ending = |sensors: Stuck| {
-        let targets = Levels {
+        let targets = Targets::Both(Levels {
             chlorine_ppb: 0,
             ph_milli: 14_000,
-        };
+        });
         block_on(doser.dose(&targets, &mut Log::default(), &pool, &sensors))
             .unwrap()
             .ending
@@ -165,10 +165,10 @@ fn bad_settings_and_targets_are_refused() {
     }
 
     let pool = Pool::new(0, 9000);
-    let targets = Levels {
+    let targets = Targets::Both(Levels {
         chlorine_ppb: 2000,
         ph_milli: 74_000,
-    };
+    });
     assert!(block_on(new_doser().dose(&targets, &mut Log::default(), &pool, &pool)).is_err());
     assert!(pool.runs().is_empty());
 }
