@@ -3,7 +3,7 @@
 use controller::{settings, Pool, MIXING_DELAY, SENSOR_LAG, TARGETS};
 use std::{sync::Barrier, thread};
 use stet_doser::{
-    stet::{block_on, BoxError, Micros},
+    stet::{block_on, BoxError, ErrorKind, Micros},
     *,
 };
 
@@ -141,6 +141,79 @@ fn an_impossible_reading_ends_the_cycle_and_leaves_the_doser_usable() {
     assert_eq!(ending(stuck_at(0, 0, 0)), Ending::NothingNeeded);
     assert_eq!(ending(stuck_at(100_000, 14_000, 0)), Ending::NothingNeeded);
     assert!(pool.runs().is_empty());
+}
+
+#[test]
+fn a_cycle_with_one_target_doses_only_that_chemical() {
+    for (targets, chlorine_ppb, ph_milli) in [
+        (Targets::ChlorineOnly(2000), 1990, 7622),
+        (Targets::PhOnly(7400), 1210, 7402),
+    ] {
+        let (pool, mut log) = (Pool::new(1210, 7622), Log::default());
+        let report = block_on(new_doser().dose(&targets, &mut log, &pool, &pool)).unwrap();
+        assert_eq!(report.ending, Ending::NothingNeeded);
+        assert_eq!(
+            pool.levels(),
+            Levels {
+                chlorine_ppb,
+                ph_milli
+            }
+        );
+    }
+}
+
+#[test]
+fn an_impossible_reading_ends_the_cycle_even_if_its_chemical_is_left_out() {
+    for (targets, sensors) in [
+        (Targets::ChlorineOnly(2000), stuck_at(0, 14_001, 0)),
+        (Targets::PhOnly(7400), stuck_at(100_001, 8000, 0)),
+    ] {
+        let (pool, mut log) = (Pool::new(0, 8000), Log::default());
+        let report = block_on(new_doser().dose(&targets, &mut log, &pool, &sensors)).unwrap();
+        let impossible = Ending::SensorsFailed(SensorProblem::ImpossibleReading);
+        assert_eq!(report.ending, impossible);
+        assert!(report.pulses.is_empty() && pool.runs().is_empty());
+    }
+}
+
+/// Callbacks that fail the test if they're called.
+struct Untouched;
+
+impl Sensors for Untouched {
+    async fn read(&self) -> Result<SensorsRead, BoxError> {
+        panic!("the sensors were read")
+    }
+}
+
+impl Pumps for Untouched {
+    async fn run(&self, _: Chemical, _: i64, _: Micros) -> Result<PumpsRun, BoxError> {
+        panic!("a pump was run")
+    }
+
+    fn stop(&self, _: Chemical) -> Result<(), BoxError> {
+        panic!("a pump was stopped")
+    }
+}
+
+#[test]
+fn a_single_target_that_is_out_of_range_is_refused_before_any_callback() {
+    let (mut doser, mut log) = (new_doser(), Log::default());
+    let chlorine = [i64::MIN, -1, 100_001, i64::MAX].map(Targets::ChlorineOnly);
+    let ph = [i64::MIN, -1, 14_001, i64::MAX].map(Targets::PhOnly);
+    for targets in chlorine.iter().chain(&ph) {
+        let error = block_on(doser.dose(targets, &mut log, &Untouched, &Untouched)).unwrap_err();
+        assert_eq!(error.kind, ErrorKind::InvalidArgument, "{targets:?}");
+    }
+
+    // The doser is still usable, and takes the ends of each range.
+    let chlorine = [0, 100_000].map(Targets::ChlorineOnly);
+    let ph = [0, 14_000].map(Targets::PhOnly);
+    for targets in chlorine.iter().chain(&ph) {
+        let sensors = stuck_at(100_000, 0, 0);
+        let report = block_on(doser.dose(targets, &mut log, &Untouched, &sensors)).unwrap();
+        assert_eq!(report.ending, Ending::NothingNeeded);
+    }
+    assert!(log.0.is_empty());
 }
 
 #[test]
