@@ -9,7 +9,7 @@ import /doser { Doser, Settings, Start }
 import /src/overfeed { Count, Counts }
 import /src/pulses { Pulse, PulseLog, Pumps }
 import /src/sensors { Reading, Sensors }
-import /src/sizing { Chemical, Levels, Ml, Pump }
+import /src/sizing { Chemical, Levels, Ml, Pump, Targets }
 
 // How a callback answers one call.
 data Reply { takes: Duration, is_fault: Bool }
@@ -26,9 +26,19 @@ data Cycle {
   // Whether its callbacks block the thread, so that their answers come however late they are.
   blocks: Bool,
   targets: Levels,
+  // The chemical whose target the doser isn't given.
+  left_out: Chemical?,
   samples: List<Sample>,
   // These times are on top of a pump's run time.
   pump_replies: List<Reply>,
+}
+
+fn Cycle.given_targets(self) -> Targets {
+  match @left_out {
+    none => :both(@targets)
+    some(:acid) => :chlorine_only(@targets.chlorine_ppb)
+    some(:chlorine) => :ph_only(@targets.ph_milli)
+  }
 }
 
 // No rule says what happens if an answer comes just as its time runs out, so there are no such
@@ -78,6 +88,7 @@ fn any_cycle(edit rng: random.Rng, settings: Settings) -> Cycle {
     // A future can't be dropped while a callback blocks it.
     blocks: not is_canceled and rng.below(3) == 0,
     targets: Levels { chlorine_ppb: 2000 + rng.below(3), ph_milli: 7400 + rng.below(3) },
+    left_out: if rng.below(3) == 0 { pick(edit rng, Chemical.all) } else { none },
     samples: List.filled_by(1 + rng.below(4), _ => any_sample(edit rng, settings)),
     pump_replies: List.filled_by(1 + rng.below(4), _ => any_reply(edit rng, settings)),
   }
@@ -191,6 +202,8 @@ fn both(counts: Counts) -> List<(Chemical, Count)> {
 // `ml` is what counts against the cap.
 data Given { chemical: Chemical, ml: Int, stopped: Duration }
 data Step { ml: Int, limit: Text }
+
+const not_needed = Step { ml: 0, limit: "target" }
 
 // Its times count from the start of the test.
 type Model {
@@ -348,10 +361,17 @@ fn Model.dose(edit self, cycle: Cycle) -> Text {
     asked_at = @now - cycle.samples[(@reads - 1) % cycle.samples.size].reply.takes
     ph_over = reading.ph_milli - cycle.targets.ph_milli
     chlorine_under = cycle.targets.chlorine_ppb - reading.chlorine_ppb
-    @judge(:acid, ph_over)
-    @judge(:chlorine, chlorine_under)
-    acid = @size(:acid, ph_over, asked_at)
-    chlorine = @size(:chlorine, chlorine_under, asked_at)
+    var acid = not_needed, chlorine = not_needed
+    if cycle.left_out != :acid {
+      @judge(:acid, ph_over)
+      acid = @size(:acid, ph_over, asked_at)
+    }
+
+    if cycle.left_out != :chlorine {
+      @judge(:chlorine, chlorine_under)
+      chlorine = @size(:chlorine, chlorine_under, asked_at)
+    }
+
     if acid.ml == 0 and chlorine.ml == 0 {
       if not @locked.is_empty() { return "locked_out" }
       is_fine = acid.limit == "target" and chlorine.limit == "target"
@@ -381,7 +401,7 @@ fn compare(seed: Int) -> List<Text> {
   Sensors.runs = 0
   Sensors.calls = []
 
-  for _ in 0..8 {
+  for _ in 0..12 {
     cycle = any_cycle(edit rng, settings)
     if cycle.restarts {
       doser = Doser(settings, :unknown, cycle.start else :saved(doser.counts()))
@@ -398,9 +418,9 @@ fn compare(seed: Int) -> List<Text> {
 
     Sensors.cycle = cycle
     report = if cycle.blocks {
-      with Sensors, Pumps = Blocking {} { doser.dose(:both(cycle.targets)) }
+      with Sensors, Pumps = Blocking {} { doser.dose(cycle.given_targets()) }
     } else {
-      tasks.limit_waits(cycle.canceled_after, () => doser.dose(:both(cycle.targets)))
+      tasks.limit_waits(cycle.canceled_after, () => doser.dose(cycle.given_targets()))
     }
 
     Sensors.note("end {report.ending}")

@@ -46,14 +46,16 @@ shared type Pool {
   ms_on: Map<Chemical, Int> = Map(),
   // The chemicals that the controller has been told are locked out, and hasn't reset.
   locked: List<Chemical> = [],
+  // The chemical that cycles get no target for. No level counts as good for it.
+  left_out: Chemical? = none,
 }
 
 Pool is Sensors {
   fn read(edit self) -> Sensors.read {
     age = 1ms * @reading.age_ms
     if age <= 5m and Clock.monotonic() - age - @stopped >= 10m {
-      if @reading.chlorine_ppb >= 1800 { @ms_on[:chlorine] = 0 }
-      if @reading.ph_milli <= 7450 { @ms_on[:acid] = 0 }
+      if @left_out != :chlorine and @reading.chlorine_ppb >= 1800 { @ms_on[:chlorine] = 0 }
+      if @left_out != :acid and @reading.ph_milli <= 7450 { @ms_on[:acid] = 0 }
     }
 
     :reading(@reading)
@@ -63,6 +65,7 @@ Pool is Sensors {
 Pool is Pumps {
   fn run(edit self, chemical: Chemical, _ml: Ml, time: Duration) -> Pumps.run {
     expect not @locked.has(chemical) and Clock.monotonic() - @stopped >= 10m
+    expect @left_out != chemical
     @on_since = Clock.monotonic()
     Sim.delay((time + @late_by).ms())
     :done
@@ -80,6 +83,14 @@ Pool is Pumps {
 
 with Sensors, Pumps = Pool {}
 
+fn targets_without(left_out: Chemical?) -> Targets {
+  match left_out {
+    none => targets
+    some(:acid) => :chlorine_only(2000)
+    some(:chlorine) => :ph_only(7400)
+  }
+}
+
 type Event =
   | cycle
   | cancel_after(u8)
@@ -88,6 +99,7 @@ type Event =
   | ph(u8)
   | age(u8)
   | pumps_late_by(u8)
+  | leave_out(Chemical?)
   | restart
   | reset(Chemical)
 
@@ -97,14 +109,16 @@ test "no run of events overfeeds the pool, or gets past a lockout" (events: Even
   sim.set_max_delay(0ms)  // The library can't limit how late it's woken.
   var doser = Doser(settings, :nothing_dosed, :fresh)
   for event in events {
+    chosen = targets_without(Pumps.left_out)
     match event {
-      :cycle => _ = doser.dose(targets)
-      :cancel_after(n) => _ = tasks.limit_waits(10s * n + 1ms, () => doser.dose(targets))
+      :cycle => _ = doser.dose(chosen)
+      :cancel_after(n) => _ = tasks.limit_waits(10s * n + 1ms, () => doser.dose(chosen))
       :idle(n) => _ = tasks.sleep(1m * n)
       :chlorine(n) => Sensors.reading.chlorine_ppb = 10 * Int(n)
       :ph(n) => Sensors.reading.ph_milli = 8000 - 3 * Int(n)
       :age(n) => Sensors.reading.age_ms = 2000 * Int(n)
       :pumps_late_by(n) => Pumps.late_by = 100ms * n
+      :leave_out(chemical) => Pumps.left_out = chemical
       :restart => doser = Doser(settings, :unknown, :saved(doser.counts()))
       :reset(chemical) => {
         doser.reset(chemical)
