@@ -290,6 +290,10 @@ export fn Doser.dose(edit self, targets: Targets) waits -> Report {
       and @is_judged(:acid, trusted.levels, targets)
   }
 
+  // **Leaving out.** A chemical with no target isn't pumped, and keeps its count and its lockout.
+  claim before Pumps.run(chemical) { not is_left_out(chemical, targets) }
+  claim keeps_left_out(targets, old @counts, @counts)
+
   // **The turns.** Every run passes the turn on, however it ends. A chemical is passed over in its
   // turn only if it isn't needed, it's locked out, or its cap has no room for a step.
   claim @turn == whose_turn(old @turn)
@@ -339,6 +343,7 @@ export fn Doser.dose(edit self, targets: Targets) waits -> Report {
     invariant PulseLog.record.calls.map(call => call.args.pulse) == log
     invariant every pulse in log { pulse.outcome is :finished(_) }
     invariant keeps_lockouts(old @counts, @counts)
+    invariant keeps_left_out(targets, old @counts, @counts)
     invariant adds_runs(
       @settings,
       :chlorine,
@@ -529,6 +534,12 @@ spec fn is_clear(count: Count) -> Bool { count.ml == 0 and not count.is_locked_o
 spec fn keeps_lockouts(earlier: Counts, later: Counts) -> Bool {
   every chemical: Chemical {
     not earlier.of(chemical).is_locked_out or later.of(chemical) == earlier.of(chemical)
+  }
+}
+
+spec fn keeps_left_out(targets: Targets, earlier: Counts, later: Counts) -> Bool {
+  every chemical: Chemical {
+    not is_left_out(chemical, targets) or later.of(chemical) == earlier.of(chemical)
   }
 }
 
