@@ -62,10 +62,23 @@ async fn cycle(doser: &mut Doser, log: &mut impl PulseLog, pool: &(impl Pumps + 
 - **Report hardware trouble as `Fault(why)`.** An `Err` or a panic from a callback also stops the pump and logs the pulse, but it can close the doser. You then need a new one, with `PastHour::Unknown` and your saved counts.
 - **If `Pumps::stop` fails twice, the pump may still be on.** The library doesn't try again, so it's then for your controller to cut the power.
 
+## Leaving one chemical out
+While a drum is changed or a pump's tube is replaced, give each cycle just the other chemical's target:
+
+```rust
+doser.dose(&Targets::PhOnly(7400), log, pool, pool).await?; // The chlorine pump isn't run.
+doser.dose(&Targets::ChlorineOnly(2000), log, pool, pool).await?; // The acid pump isn't run.
+```
+
+- **`NothingNeeded` then speaks only for the chemical that had a target.** The other may be far from where it should be, and never causes `HourlyCap` or `PulseLimit`. If either is locked out, the cycle still says `LockedOut` in place of `NothingNeeded` or `HourlyCap`.
+- **The choice lasts for that cycle alone.** Let a cycle that's under way end, or drop it, before anyone opens the pump.
+- **Both probes are still checked,** so an impossible value from either ends the cycle.
+- **The chemical that's left out keeps its overfeed count and any lockout,** whatever its probe shows. If its old drum ran dry, call `doser.reset(chemical)` once the new one is in. Don't make up a target such as 0 ppm, which clears the count with no sign that the dosing worked.
+
 ## The overfeed lockout
 A stuck probe and an empty drum look alike: the doser gives and gives, and the reading doesn't come good. A chemical is *needed* if its level is short of the target by more than its `tolerance`, and by at least a step. A *trusted* reading is one that a pulse could be sized from.
 
-Each chemical has a *count* of its pulses and their margins, which a trusted reading sets to 0 if it doesn't need that chemical. Pulses have to fit in what the count has left of `overfeed_limit_ml`. If a trusted reading still needs the chemical when no step fits, it's locked out. It then gets no pulse and keeps its count, while the other goes on.
+Each chemical has a *count* of its pulses and their margins, which a trusted reading sets to 0 if that chemical has a target and isn't needed. Pulses have to fit in what the count has left of `overfeed_limit_ml`. If a trusted reading still needs the chemical when no step fits, it's locked out. It then gets no pulse and keeps its count, while the other goes on.
 
 - **Tell someone when a report's `counts` show a lockout.** Cycles end with `LockedOut` in place of `NothingNeeded` or `HourlyCap`, but they can still end in other ways, so go by `counts`.
 - **Call `doser.reset(chemical)` once a person has looked.** It unlocks that chemical and sets its count to 0. The caps and the mixing delay stay as they were.
@@ -82,21 +95,22 @@ Each chemical has a *count* of its pulses and their margins, which a trusted rea
 - A crash loses what was counted since the controller last saved, and any lockout since then. So does a callback's `Err` or panic that closes the doser, which then has no counts to give. If that happens on every run, the saved count never grows. To prevent it, add each pulse that `PulseLog::record` has had since the save, with its margin, to the counts that you restart from.
 
 ## What's proved
-These hold for any settings, and whatever the sensors and pumps answer. A cap has room for a step only if the pump's margin fits too.
+These hold for any settings, and whatever the sensors and pumps answer. A cap has room for a step only if the pump's margin fits too, and a chemical that's left out isn't needed.
 - **The cap.** The volumes that a doser asks a pump for in any rolling hour add up to no more than its cap, across all its cycles. For a pump with no cutoff that includes each pulse's margin, and what's counted is at least what it pumps in its run time plus `callback_timeout`. That it's stopped by then is only tested. With `PastHour::Unknown`, it asks for nothing in its first hour.
 - **The size.** A pulse is a positive multiple of the pump's resolution. It's no more than `max_pulse_ml`, or than the latest reading needs to reach its target. It's only given if that reading needs its chemical. One more step would break the limit that's logged with it.
 - **The wait.** No pulse starts until the mixing delay has passed since either pump was last stopped, in this cycle or an earlier one.
 - **The reading.** A pulse is sized from the latest reading. Going by its age, and counting back from when it was asked for, that reading was taken after the delay. Its age is no more than `max_reading_age`, and it arrived within `callback_timeout` of being asked for.
 - **The log and the pump.** In a cycle that returns, every run is followed by a stop, and is then once in the log and once in the report. It's logged as finished exactly when the pump said that it was done, within its run time plus `callback_timeout`, and a fault is logged in the pump's own words.
-- **The overfeed limit.** For as long as every trusted reading needs a chemical and it isn't reset, the volumes that its pump is asked for, with their margins, fit in its limit. That holds across cycles, and includes the count that a doser started from.
-- **The lockout.** A locked chemical's pump isn't run, and only a reset of that chemical unlocks it or changes its count. A doser locks a chemical out only if a trusted reading in that cycle needed it, and its count has no room for a step and its margin. A cycle that ends with `NothingNeeded`, `HourlyCap`, `LockedOut` or `PulseLimit` has judged both chemicals by its latest reading: each is locked out, or is needed and has that room, or isn't needed and has a count of 0. A cycle with no trusted reading changes no count or lockout, and every report has the doser's own.
+- **The overfeed limit.** For as long as every trusted reading needs a chemical, or is in a cycle that leaves it out, and it isn't reset, the volumes that its pump is asked for, with their margins, fit in its limit. That holds across cycles, and includes the count that a doser started from.
+- **The lockout.** A locked chemical's pump isn't run, and only a reset of that chemical unlocks it or changes its count. A doser locks a chemical out only if a trusted reading in that cycle needed it, and its count has no room for a step and its margin. A cycle that ends with `NothingNeeded`, `HourlyCap`, `LockedOut` or `PulseLimit` has judged each chemical that had a target by its latest reading: each is locked out, or is needed and has that room, or isn't needed and has a count of 0. A cycle with no trusted reading changes no count or lockout, and every report has the doser's own.
+- **Leaving out.** A chemical's pump isn't run in a cycle that leaves it out, and the cycle returns with that chemical's count and lockout as they were.
 - **The reset and the restart.** A reset unlocks one chemical and sets its count to 0, and changes nothing else, so the cap and the wait hold across it. A new doser has exactly the counts and lockouts that it's given.
 - **The turns.** Acid goes first, and each run passes the turn to the other chemical, even if it's aborted or the cycle ends. A chemical is passed over in its turn only if it isn't needed, it's locked out, or its cap has no room for a step.
 - **The ending.** A cycle gives at most `max_pulses`, and the reason that it gives for ending is true:
 
   | Ending | Only if |
   |-|-|
-  | `NothingNeeded` | Neither chemical is needed, by a trusted reading, and neither is locked out |
+  | `NothingNeeded` | No chemical that had a target is needed, by a trusted reading, and neither is locked out |
   | `HourlyCap` | By such a reading a chemical is needed, each that's needed has no room under its cap, and neither is locked out |
   | `LockedOut` | A chemical is locked out, and by such a reading the other isn't needed, has no room under its cap, or is locked out too |
   | `PulseLimit` | By such a reading a chemical that isn't locked out is needed and has room, and the cycle has given exactly `max_pulses` |
