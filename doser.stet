@@ -372,6 +372,9 @@ export fn Doser.dose(edit self, targets: Targets) waits -> Report {
       any Clock.monotonic returned stopped { @ledger.last_end is some(end) and end >= stopped }
     }
 
+    // The prover can do without this, but only by a long search.
+    invariant after Pumps.run(chemical) returned _ { Pumps.stop(chemical) called }
+
     trusted = sensors.read_trusted(
       @ledger, @settings.max_reading_age, @settings.callback_timeout,
     ) catch e {
