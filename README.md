@@ -92,43 +92,49 @@ Each chemical has a *count* of its pulses and their margins, which a trusted rea
 **Its limits.** Readings can't tell a broken probe from a hungry pool.
 - Heavy demand for hours, or a tolerance below what the pool uses between readings, locks out a working system.
 - A bad probe that wanders into the tolerance clears the count, and so does a lowered target. One that's stuck within the tolerance gets no dosing and no lockout.
-- A crash loses what was counted since the controller last saved, and any lockout since then. So does a callback's `Err` or panic that closes the doser, which then has no counts to give. If that happens on every run, the saved count never grows. To prevent it, add each pulse that `PulseLog::record` has had since the save, with its margin, to the counts that you restart from.
+- A crash loses what was counted since the controller last saved, and any lockout since then. So does a callback's `Err` or panic that closes the doser, which then has no counts to give. If that happens on every run, the saved count never grows. To prevent it, have `Pumps::run` save each volume before it starts the pump. Add those since the last saved counts, with their margins, to the counts that you restart from. The log isn't enough, since it misses a run that a crash cuts short.
 
 ## What's proved
-These hold for any settings, and whatever the sensors and pumps answer. A cap has room for a step only if the pump's margin fits too, and a chemical that's left out isn't needed.
-- **The cap.** The volumes that a doser asks a pump for in any rolling hour add up to no more than its cap, across all its cycles. For a pump with no cutoff that includes each pulse's margin, and what's counted is at least what it pumps in its run time plus `callback_timeout`. That it's stopped by then is only tested. With `PastHour::Unknown`, it asks for nothing in its first hour.
-- **The size.** A pulse is a positive multiple of the pump's resolution. It's no more than `max_pulse_ml`, or than the latest reading needs to reach its target. It's only given if that reading needs its chemical. One more step would break the limit that's logged with it.
-- **The wait.** No pulse starts until the mixing delay has passed since either pump was last stopped, in this cycle or an earlier one.
-- **The reading.** A pulse is sized from the latest reading. Going by its age, and counting back from when it was asked for, that reading was taken after the delay. Its age is no more than `max_reading_age`, and it arrived within `callback_timeout` of being asked for.
-- **The log and the pump.** In a cycle that returns, every run is followed by a stop, and is then once in the log and once in the report. It's logged as finished exactly when the pump said that it was done, within its run time plus `callback_timeout`, and a fault is logged in the pump's own words.
-- **The overfeed limit.** For as long as every trusted reading needs a chemical, or is in a cycle that leaves it out, and it isn't reset, the volumes that its pump is asked for, with their margins, fit in its limit. That holds across cycles, and includes the count that a doser started from.
-- **The lockout.** A locked chemical's pump isn't run, and only a reset of that chemical unlocks it or changes its count. A doser locks a chemical out only if a trusted reading in that cycle needed it, and its count has no room for a step and its margin. A cycle that ends with `NothingNeeded`, `HourlyCap`, `LockedOut` or `PulseLimit` has judged each chemical that had a target by its latest reading: each is locked out, or is needed and has that room, or isn't needed and has a count of 0. A cycle with no trusted reading changes no count or lockout, and every report has the doser's own.
-- **Leaving out.** A chemical's pump isn't run in a cycle that leaves it out, and the cycle returns with that chemical's count and lockout as they were.
-- **The reset and the restart.** A reset unlocks one chemical and sets its count to 0, and changes nothing else, so the cap and the wait hold across it. A new doser has exactly the counts and lockouts that it's given.
-- **The turns.** Acid goes first, and each run passes the turn to the other chemical, even if it's aborted or the cycle ends. A chemical is passed over in its turn only if it isn't needed, it's locked out, or its cap has no room for a step.
-- **The ending.** A cycle gives at most `max_pulses`, and the reason that it gives for ending is true:
+These hold for any settings, and whatever the sensors and pumps answer. They cover one doser, across all its cycles, as long as each cycle returns its report. What happens after a dropped future, or a callback's error or panic, is only tested.
+
+Below, a chemical that's left out is never *needed*. A cap or an overfeed limit has *room* if one step and the pump's margin both fit.
+- **The cap.** In any rolling hour, the volumes that a pump is asked for, with their margins, add up to no more than its cap. A margin covers all that a pump with no cutoff can give in `callback_timeout`. That the pump is stopped by then is only tested. With `PastHour::Unknown`, a doser asks for nothing in its first hour.
+- **The size.** A pulse is only given if the latest reading needs its chemical. It's a positive multiple of the pump's resolution, and no more than `max_pulse_ml` or than it takes to reach the target. One more step would break the limit that a finished pulse names.
+- **The wait.** No pulse starts until the mixing delay has passed since either pump was last stopped.
+- **The reading.** A pulse is sized from the latest reading, and only if its stated age shows that it's of water that had finished mixing. That age is no more than `max_reading_age`, and the sensors answered within `callback_timeout`.
+- **The log and the pump.** After every run, that pump is told to stop, and the pulse is then put once in the log and once in the report. It's logged as finished exactly when the library sees the pump's `Done` within its run time plus `callback_timeout`. So a pulse that was on time is logged as aborted if the cycle is polled too late. A fault is logged in the pump's own words.
+- **The overfeed limit.** The volumes that a pump is asked for, with their margins and any saved count, fit in its overfeed limit. The sum starts again only at a reset, or when the chemical has a target and a trusted reading doesn't need it, even if that reading is wrong.
+- **The lockout.** A locked chemical's pump isn't run, and only a reset of that chemical unlocks it or changes its count. A chemical is locked out only if a trusted reading needed it, and its overfeed limit has no room.
+- **The counts.** Every report has the doser's own counts and lockouts, and a cycle with no trusted reading changes none of them. If a cycle ends with one of the first four endings below, its last reading has been applied to each unlocked chemical that had a target. One that isn't needed has a count of 0, and one that's needed is locked out if its overfeed limit has no room.
+- **Leaving out.** A chemical's pump isn't run in a cycle that leaves it out, and its count and lockout stay as they were.
+- **The reset and the restart.** A reset unlocks one chemical and sets its count to 0. It changes nothing else, so the cap and the wait still hold. A new doser has exactly the counts and lockouts that it's given.
+- **The turns.** Acid goes first, and each run passes the turn to the other chemical, even if it's aborted or the cycle ends. A chemical is passed over in its turn only if it isn't needed, it's locked out, or its cap has no room.
+- **The ending.** A cycle gives at most `max_pulses`, and each ending below means what it says. The first four go by the cycle's last reading, which is a trusted one. With `PastHour::Unknown`, neither cap has room for the first hour.
 
   | Ending | Only if |
   |-|-|
-  | `NothingNeeded` | No chemical that had a target is needed, by a trusted reading, and neither is locked out |
-  | `HourlyCap` | By such a reading a chemical is needed, each that's needed has no room under its cap, and neither is locked out |
-  | `LockedOut` | A chemical is locked out, and by such a reading the other isn't needed, has no room under its cap, or is locked out too |
-  | `PulseLimit` | By such a reading a chemical that isn't locked out is needed and has room, and the cycle has given exactly `max_pulses` |
+  | `NothingNeeded` | Neither chemical is needed, and neither is locked out |
+  | `HourlyCap` | A chemical is needed, each that's needed has no room under its cap, and neither is locked out |
+  | `LockedOut` | A chemical is locked out, and the other isn't needed, has no room under its cap, or is locked out too |
+  | `PulseLimit` | The cycle has given exactly `max_pulses`, and an unlocked chemical is still needed and has room |
   | `PulseAborted` | Its last pulse was aborted. An aborted pulse always ends a cycle this way |
   | `SensorsFailed` | The latest read had the problem that's named. Telling `NoAnswer` from `Canceled` is only tested, and so is never calling a possible reading impossible |
-- The library never panics.
+- The library's own code never panics.
 
 ## What's checked or only tested
-**Checked as it runs.** Each reading is checked against its physical range as it arrives, and so are the settings, the saved counts and the targets. That just the right settings are refused is only tested. Given that check, it's proved that no pulse is sized from an impossible reading.
+**Checked as it runs.** Readings, settings, saved counts and targets are checked against their ranges as they arrive. Given that check, it's proved that no pulse is sized from an impossible reading. That just the right settings and targets are refused is only tested.
 
 **Only tested:**
-- **How long each wait lasts.** It's proved that the code which reads the sensors, and the code which runs a pump, are each given `callback_timeout`. That they give up just then is only tested, and so is the length of each sleep. A reading of water that hadn't mixed is retried after a sleep as long as its age, which can be longer than the water needs. tests/model.tests compares every call and its time with a plain model, on generated settings. Another test adds up how long generated pumps with no cutoff are really on, and holds that to their caps, and tests/overfeeding.tests holds it to the overfeed limits.
-- **Stopping and logging after a dropped future,** or a callback's error or panic, for each pump under its own chemical, and that a doser still knows its hour and its counts after a drop (hosts/rust/tests).
+- **How long each wait lasts:** that the library gives up on a callback just when its time is up, and sleeps no longer than it should. A reading of water that hadn't mixed is retried after a sleep as long as its age, which can be longer than the water needs. tests/model.tests compares every call and its time with a plain model, on generated settings.
+- **What a pump with no cutoff really gives.** Generated tests add up how long it's on, and hold that to its cap and its overfeed limit.
+- **A dropped future, or a callback's error or panic:** that the right pump is stopped and its pulse is logged. After a drop, the doser still keeps to its caps, its mixing delay and its counts (hosts/rust/tests).
 - Which limit a pulse names in a tie, that `doser.counts()` agrees with the report, and that a count is no higher than it should be when a cycle has cleared it and then dosed again.
 - That a cycle ends and gets within its tolerances, that it says `Canceled` only if it was, whether an unanswered run is logged as timed out or as canceled, and a pulse's `started` time.
 
 **Taken on trust.** A pump gives no more than its `ml_per_minute`, and one that's said to have a cutoff stops at its volume.
 
 **Time that the library can't limit isn't counted.** A pump with no cutoff can exceed its cap or its overfeed limit by what it pumps while a callback blocks the thread, the cycle's future isn't polled or is woken late, or `Pumps::stop` is slow or fails. So keep polling, don't block, and stop a pump promptly.
+
+**A crash during a run neither stops the pump nor logs the pulse.** With `panic = "abort"`, a callback's panic is such a crash. A new doser doesn't stop the pumps either, so switch both off before you call `Doser::new`.
 
 **What the caps don't prevent.** A pump with no cutoff can pass its target, or `max_pulse_ml`, by its margin. If `ml_per_unit` is too high, or `mixing_delay` or a reading's age is too low, the pool can overshoot its targets, though the caps still hold.
