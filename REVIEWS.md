@@ -19,3 +19,21 @@ Each was tried, and could hurt a pool. The worst is first. Unless it says otherw
 5. **Frequent restarts stop all dosing.** With a restart every 50 minutes, the pool got nothing in a day and fell to 0 ppm, and the cycles blamed `HourlyCap`. A single `Err` from `Sensors::read` forces such a restart, even before any pulse. README.md names both, and the ticket accepts what a closed doser loses.
 6. **Leaving chlorine out for four hours locks out a working system afterward,** even with the `reset` that README.md advises. The pool fell to 0.63 ppm, and the next cycle gave 670 ml and ended with `LockedOut`. Three hours was fine. That follows from "Choosing a limit", but the advice on changing a drum doesn't warn of it.
 7. **An `ml_per_unit` that's too high overshoots with no warning.** At twice the true value, 1.4 ppm went to 2.6 ppm, and the cycle ended with `NothingNeeded`. README.md names this gap.
+
+## 2027-01-07, second review, at b025922
+**No bug was found.** This one looked where the first didn't: at the release crate over hours and days, at the process around it, and at trouble in the pool's plumbing.
+
+### What was tried
+Rust callers on the release crate, some with a simulated system clock. None is committed.
+- **Long runs.** 300,000 cycles on 3,000 pools, a third with README.md's settings and the rest with random ones, were held to a model written from NOTES.md. They mixed all three kinds of target, resets, restarts, 25,000 dropped futures, pauses of up to two hours, a slow `stop`, and a wall clock that jumped to 1970 and past 2090. Callbacks also answered `TimedOut`, `Canceled` and `Malformed` themselves. Every size, turn, count and lockout matched, as did each ending on a trusted reading. Each run was stopped and logged once, with the right `started`, and the caps held across restarts.
+- **The process.** Another doser's cycle that's run, dropped or failed inside a callback. Four cycles on one thread, with some hanging or failing. A fork, no free file descriptors, a storm of signals, small stacks, memory limits, and a run whose future panics as it's dropped. Each run that began was stopped and logged.
+- **Timing.** 150 hung runs of a pump with no cutoff were each stopped within 0.6 ms of their deadline. In 60,000 pulses, the future never gave way between a reading and its run, or between `Done` and `stop`.
+- **README.md's advice.** Its example prints what it says. Its settings dose for three days with no lockout, with sensors up to 5 minutes behind and up to 3 hours between cycles. One reset, or a limit of 1,500 ml, brings the pool up from 0 ppm. Saving each volume in `Pumps::run` does lock out a pump whose every run returns `Err`.
+
+### More gaps for the owner to decide
+Each was tried, and the worst is first. The pool and settings are as in the first review, with a pH target of 7.4. A dose shows after ten minutes of circulation, and 1 ml of acid always lowers the pH by 0.001.
+1. **Water that's dangerously past a target ends with `NothingNeeded`, and still gets the other chemical.** At pH 3, the pool was given 4.2 liters of chlorine in a day, and all 105 cycles said `NothingNeeded`. Chlorine in water that acidic can give off gas. At 50 ppm and pH 7.5, it was given 100 ml of acid. A relay that sticks closed, though `stop` returns `Ok`, goes unreported in the same way: one took the pool to 46 ppm in four hours, and the sensors showed it, but all 23 cycles said `NothingNeeded`. NOTES.md names the ending, and the report has no levels for the controller to check. Should such a reading have its own ending, and stop both chemicals?
+2. **The mixing delay runs on while the water isn't circulating.** From 1.4 ppm, with circulation off for nine minutes after a pulse of 300 ml, the cycle gave 300 ml more and ended with `NothingNeeded` at 2.45 ppm. Reporting it doesn't prevent this. With circulation off for 17 minutes after 150 ml of acid, one cycle ended with `Fault("no flow")`, and the next gave 150 ml more, which took pH 7.55 to 7.25. If the sensors don't report it, two hours without flow put 670 ml of chlorine and 330 ml of acid, in turns, into the same still water. README.md warns of a `mixing_delay` that's too low (8 minutes for 10 took 1.5 ppm to 2.3), but doesn't mention flow. Should a sensor fault start the delay again, and should README.md tell the controller to drop a cycle when flow stops?
+3. **A pump on a relay that's faster than its `ml_per_minute` passes its cap and its overfeed limit.** With the acid's rate set to half the true one and a probe stuck at pH 8, the pool got 680 ml within an hour, against a cap of 400 and a limit of 350. README.md takes the rate on trust, but doesn't say to round it up.
+4. **A filter pump that's off overnight locks out a working system.** With the sensors reporting `Fault("no flow")` for eight hours, a pool that uses only 2 liters a day was locked out 37 minutes after flow came back, and fell to 0 ppm. At 1.5 liters a day it was fine. This is the first review's gap 6 by an everyday route, and four hours between cycles does the same at 4.1 liters. README.md says that its limit "covers an ordinary day", without saying that this takes dosing around the clock.
+5. **One `Err` from `PulseLog::record` loses that pulse.** The second `record` of a cycle failed once, after 280 ml of chlorine. It wasn't tried again, the cycle gave no report, and the closed doser gave no counts. Unlike the other two traits, the log has no `Fault` to return. README.md says that an `Err` can close the doser, and the ticket accepts what's lost. Should README.md tell the controller to keep the pulse itself and return `Ok`?
