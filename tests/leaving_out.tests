@@ -1,76 +1,15 @@
 // Cycles that have only one target, with README.md's settings.
 
-import sim
 import /doser { Doser, Settings }
 import /src/overfeed { Count, Counts }
 import /src/pulses { Pumps }
-import /src/sensors { Reading, Sensors }
-import /src/sizing { Chemical, Levels, Ml, Pump, Targets }
-
-const settings = Settings {
-  chlorine: Pump {
-    ml_per_minute: 100,
-    resolution_ml: 10,
-    ml_per_unit: 500,
-    max_pulse_ml: 300,
-    hourly_cap_ml: 1000,
-    has_cutoff: false,
-    tolerance: 200,
-    overfeed_limit_ml: 700,
-  },
-  acid: Pump {
-    ml_per_minute: 50,
-    resolution_ml: 5,
-    ml_per_unit: 1000,
-    max_pulse_ml: 150,
-    hourly_cap_ml: 400,
-    has_cutoff: false,
-    tolerance: 50,
-    overfeed_limit_ml: 350,
-  },
-  mixing_delay: 10m,
-  max_reading_age: 5m,
-  callback_timeout: 5s,
-  max_pulses: 20,
-}
+import /src/sensors { Sensors }
+import /src/sizing { Chemical }
+import ./rig { Rig, both, chlorine_only, cycle, ph_only, settings, water }
 
 const one_pulse = Settings { ..settings, max_pulses: 1 }
 
-const both = Targets.both(Levels { chlorine_ppb: 2000, ph_milli: 7400 })
-const chlorine_only = Targets.chlorine_only(2000)
-const ph_only = Targets.ph_only(7400)
-
-// Sensors that show each of `readings` and then repeat the last, and pumps that are on time.
-shared type Rig { readings: List<Reading> = [] }
-
-Rig is Sensors {
-  fn read(edit self) -> Sensors.read {
-    :reading(if @readings.size > 1 { @readings.remove(0) } else { @readings[0] })
-  }
-}
-
-Rig is Pumps {
-  fn run(self, _chemical: Chemical, _ml: Ml, time: Duration) -> Pumps.run {
-    Sim.delay(time.ms())
-    :done
-  }
-
-  fn stop(self, _chemical: Chemical) {}
-}
-
 with Sensors, Pumps = Rig {}
-
-fn water(chlorine_ppb: Int, ph_milli: Int) -> Reading {
-  Reading { chlorine_ppb, ph_milli, age_ms: 0 }
-}
-
-// Runs a cycle in which the sensors show these readings, and returns its pulses and its ending.
-fn cycle(edit doser: Doser, targets: Targets, readings: [Reading]) -> Text {
-  Sensors.readings = copy readings
-  report = doser.dose(targets)
-  lines = report.pulses.map(pulse => "{pulse.chemical} {pulse.ml} {pulse.outcome}")
-  (lines + ["{report.ending}"]).join(", ")
-}
 
 test "chlorine that's left out gets nothing, however low it is" {
   var doser = Doser(settings, :nothing_dosed, :fresh)

@@ -1,0 +1,70 @@
+// README.md's settings and targets, and a rig that answers as a test tells it to.
+
+import sim
+import /doser { Doser, Settings }
+import /src/pulses { Pumps }
+import /src/sensors { Reading, Sensors }
+import /src/sizing { Chemical, Levels, Ml, Pump, Targets }
+
+pub const settings = Settings {
+  chlorine: Pump {
+    ml_per_minute: 100,
+    resolution_ml: 10,
+    ml_per_unit: 500,
+    max_pulse_ml: 300,
+    hourly_cap_ml: 1000,
+    has_cutoff: false,
+    tolerance: 200,
+    overfeed_limit_ml: 700,
+  },
+  acid: Pump {
+    ml_per_minute: 50,
+    resolution_ml: 5,
+    ml_per_unit: 1000,
+    max_pulse_ml: 150,
+    hourly_cap_ml: 400,
+    has_cutoff: false,
+    tolerance: 50,
+    overfeed_limit_ml: 350,
+  },
+  mixing_delay: 10m,
+  max_reading_age: 5m,
+  callback_timeout: 5s,
+  max_pulses: 20,
+}
+
+pub const both = Targets.both(Levels { chlorine_ppb: 2000, ph_milli: 7400 })
+pub const chlorine_only = Targets.chlorine_only(2000)
+pub const ph_only = Targets.ph_only(7400)
+
+// Sensors that show each of `readings` and then repeat the last, and pumps that are on time.
+pub shared type Rig { pub readings: List<Reading> = [] }
+
+pub Rig is Sensors {
+  fn read(edit self) -> Sensors.read {
+    :reading(if @readings.size > 1 { @readings.remove(0) } else { @readings[0] })
+  }
+}
+
+pub Rig is Pumps {
+  fn run(self, _chemical: Chemical, _ml: Ml, time: Duration) -> Pumps.run {
+    Sim.delay(time.ms())
+    :done
+  }
+
+  fn stop(self, _chemical: Chemical) {}
+}
+
+with Sensors, Pumps = Rig {}
+
+pub fn water(chlorine_ppb: Int, ph_milli: Int) -> Reading {
+  Reading { chlorine_ppb, ph_milli, age_ms: 0 }
+}
+
+// Runs a cycle in which the sensors show these readings, and returns its pulses and its ending.
+pub fn cycle(edit doser: Doser, targets: Targets, readings: [Reading]) -> Text {
+  Sensors.readings = copy readings
+  report = doser.dose(targets)
+  lines = report.pulses.map(pulse => "{pulse.chemical} {pulse.ml} {pulse.outcome}")
+  (lines + ["{report.ending}"]).join(", ")
+}
