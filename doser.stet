@@ -8,7 +8,7 @@ import ./src/ledger { Caps, Dose, Ledger }
 import ./src/overfeed { Count, Counts }
 import ./src/pulses { Plan, Pulse, PulseLog, Pumps }
 import ./src/sensors { Canceled, Reading, SensorProblem, Sensors, Trusted }
-import ./src/sizing { Chemical, Levels, Ml, Pump, Targets }
+import ./src/sizing { Chemical, ChlorinePpb, Levels, Ml, PhMilli, Pump, Targets }
 
 // A pump is only ever run by the one function that counts and logs the run.
 claim never uses Pumps.run except [pulses.give]
@@ -26,6 +26,10 @@ claim never uses tasks.Tasks.sleep except [sensors.read_trusted]
 pub data Settings {
   chlorine: Pump,
   acid: Pump,
+  // Water with more free chlorine than this is unsafe. It's in parts per billion, up to 100,000.
+  max_safe_chlorine_ppb: ChlorinePpb,
+  // Water with a lower pH than this is unsafe. It's in thousandths, up to 14,000.
+  min_safe_ph_milli: PhMilli,
   // How long a pulse takes to spread through the pool, from when its pump stops.
   mixing_delay: Duration,
   // A reading that's older than this ends the cycle, since the sensors may have frozen.
@@ -231,6 +235,15 @@ export fn Doser.dose(edit self, targets: Targets) waits -> Report {
       and 0s <= Duration.from_ms(reading.age_ms) <= (old @settings).max_reading_age
   }
 
+  // **Unsafe water** gets neither chemical, and no ending passes it off as anything else.
+  claim before Pumps.run {
+    last Sensors.read returned :reading(reading) and is_safe(old @settings, reading)
+  }
+
+  claim if result.ending is :nothing_needed | :hourly_cap | :locked_out | :pulse_limit {
+    last Sensors.read returned :reading(reading) and is_safe(@settings, reading)
+  }
+
   // The limits that these two keep to are the controller's own.
   claim before sensors.read_trusted(_, max_age, timeout) {
     max_age == (old @settings).max_reading_age and timeout == (old @settings).callback_timeout
@@ -427,6 +440,11 @@ export fn Doser.dose(edit self, targets: Targets) waits -> Report {
 
 spec fn runs_made() -> [(Chemical, Ml)] {
   Pumps.run.calls.map(call => (call.args.chemical, call.args.ml))
+}
+
+spec fn is_safe(settings: Settings, reading: Reading) -> Bool {
+  reading.chlorine_ppb <= settings.max_safe_chlorine_ppb
+    and reading.ph_milli >= settings.min_safe_ph_milli
 }
 
 spec fn Settings.margin(self, chemical: Chemical) -> Int {

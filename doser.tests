@@ -4,7 +4,8 @@ import tasks
 import ./src/sensors { Reading }
 import ./src/sizing { Ml, max_ml }
 
-// No overfeed limit is reached here, so that the caps are. tests/lockout.tests has the lockout.
+// No overfeed limit is reached here, so that the caps are, and no water is unsafe. tests/ has the
+// lockout and unsafe water.
 const settings = Settings {
   chlorine: Pump {
     ml_per_minute: 100,
@@ -26,6 +27,8 @@ const settings = Settings {
     tolerance: 0,
     overfeed_limit_ml: Int.max_value(),
   },
+  max_safe_chlorine_ppb: 100_000,
+  min_safe_ph_milli: 0,
   mixing_delay: 10m,
   max_reading_age: 30m,
   callback_timeout: 5s,

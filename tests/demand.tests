@@ -51,6 +51,8 @@ fn is_locked_out_in_a_day(first_ppb: Int, ml_per_day: Int, tolerance: Int, limit
   settings = Settings {
     chlorine: pump,
     acid: pump,
+    max_safe_chlorine_ppb: 10_000,
+    min_safe_ph_milli: 6800,
     mixing_delay: 10m,
     max_reading_age: 5m,
     callback_timeout: 5s,

@@ -48,6 +48,8 @@ fn any_settings(edit rng: random.Rng) -> Settings {
   Settings {
     chlorine: any_pump(edit rng, callback_timeout),
     acid: any_pump(edit rng, callback_timeout),
+    max_safe_chlorine_ppb: 100_000,
+    min_safe_ph_milli: 0,
     mixing_delay: pick(edit rng, [2s, 1m, 10m, 30m, 1h, 2h]),
     max_reading_age: pick(edit rng, [0s, 2s, 5m, 5m, 90m]),
     callback_timeout,

@@ -27,6 +27,8 @@ pub const settings = Settings {
     tolerance: 50,
     overfeed_limit_ml: 350,
   },
+  max_safe_chlorine_ppb: 10_000,
+  min_safe_ph_milli: 6800,
   mixing_delay: 10m,
   max_reading_age: 5m,
   callback_timeout: 5s,

@@ -44,6 +44,8 @@ pub fn settings() -> Settings {
             tolerance: 20,
             overfeed_limit_ml: 600,
         },
+        max_safe_chlorine_ppb: 10_000,
+        min_safe_ph_milli: 6800,
         mixing_delay: MIXING_DELAY.into(),
         max_reading_age: Duration::from_secs(1).into(),
         callback_timeout: Duration::from_secs(30).into(),
