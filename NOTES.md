@@ -10,10 +10,11 @@ None.
 4. **The reading.** A pulse is sized only from a reading that's physically possible, and of water that the previous pulse has had time to reach.
 5. **The log.** Every pump run that's started is logged once, under its own chemical, as finished or aborted.
 6. **The pump.** However a run of either pump ends, that same pump is told to stop, and told again if that fails.
-7. **The overfeed limit.** Until a trusted reading (one that a pulse could be sized from) shows that a chemical isn't needed, or it's reset, the pool gets no more of it than its overfeed limit, over any number of cycles, even if some of them leave it out.
+7. **The overfeed limit.** Until a trusted reading (one that a pulse could be sized from, if the water is safe) shows that a chemical isn't needed, or it's reset, the pool gets no more of it than its overfeed limit, over any number of cycles, even if some of them leave it out.
 8. **The lockout.** A locked chemical's pump never runs, and only a reset of that chemical unlocks it.
 9. **The reset.** No reset lets the pool exceed an hourly cap, or shortens a mixing delay.
 10. **Leaving out.** A chemical's pump never runs in a cycle that leaves it out.
+11. **Unsafe water.** No pulse is sized from a reading of unsafe water.
 
 ## Other rules
 - A chemical is needed only if the reading is short of its target by more than the tolerance, and by at least a step. That goes for the turns and the endings too. A pulse still aims at the target itself.
@@ -35,11 +36,11 @@ None.
 - Timers count whole milliseconds. For a pump with no cutoff, its run time plus `callback_timeout` is rounded down to one, so it can be timed out up to 1 ms early. If that leaves no time, the pump isn't started, and the pulse is counted and logged as timed out.
 - A cycle doesn't wait for a cap to free up. It goes on with the other chemical, and then ends with `HourlyCap`, unless one is locked out.
 - If both chemicals are needed they take turns, also from one cycle to the next, and acid goes first. An aborted pulse uses up its turn, so a jammed pump doesn't keep the other chemical out.
-- Nothing lowers chlorine or raises pH, so water that's past a target ends a cycle with `NothingNeeded`, unless a chemical is locked out.
+- Nothing lowers chlorine or raises pH, so safe water that's past a target ends a cycle with `NothingNeeded`, unless a chemical is locked out.
 - A cycle's last finished pulse is also slept through and followed by a reading, so the ending describes mixed water.
 - A reading from before the water had mixed is retried after a sleep as long as its age. A fault, a timeout, an impossible reading or one older than `max_reading_age` ends the cycle with no retry.
 - An answer that's seen after its timeout, because a callback blocked or the cycle wasn't polled, counts as a timeout. A late fault or impossible reading is still reported as one.
 - `max_reading_age` limits the age that a reading states. The time that its answer took, up to `callback_timeout`, isn't added to that.
-- Readings and targets go from 0 to 100 ppm and from pH 0 to 14. Volumes are whole milliliters, up to 1,000,000,000. Tolerances, overfeed limits and counts have no upper bound.
+- Readings, targets and safe levels go from 0 to 100 ppm and from pH 0 to 14. Volumes are whole milliliters, up to 1,000,000,000. Tolerances, overfeed limits and counts have no upper bound.
 - Settings last as long as their doser, and targets are given for each cycle.
 - Waits and caps use the monotonic clock. Only a pulse's `started` is wall-clock time.

@@ -40,6 +40,8 @@ fn new_doser(start: &Start) -> Result<Doser, CallError> {
             ml_per_minute: 50, resolution_ml: 5, ml_per_unit: 1000, max_pulse_ml: 150, hourly_cap_ml: 400,
             has_cutoff: false, tolerance: 50, overfeed_limit_ml: 350, // 50 is 0.05 pH
         },
+        max_safe_chlorine_ppb: 10_000, // 10 ppm
+        min_safe_ph_milli: 6800, // pH 6.8
         mixing_delay: Micros::from_secs(600),
         max_reading_age: Micros::from_secs(300),
         callback_timeout: Micros::from_secs(5),
@@ -62,6 +64,13 @@ async fn cycle(doser: &mut Doser, log: &mut impl PulseLog, pool: &(impl Pumps + 
 - **Report hardware trouble as `Fault(why)`.** An `Err` or a panic from a callback also stops the pump and logs the pulse, but it can close the doser. You then need a new one, with `PastHour::Unknown` and your saved counts.
 - **If `Pumps::stop` fails twice, the pump may still be on.** The library doesn't try again, so it's then for your controller to cut the power.
 
+## Unsafe water
+A trusted reading above `max_safe_chlorine_ppb` or below `min_safe_ph_milli` gives no pulse of either chemical, even if one is left out. It still clears or locks the overfeed counts as any other does. The cycle then ends with `UnsafeWater` and both levels, in place of any other ending for that reading.
+
+- **Tell someone at once.** The library only withholds its own pulses, so a stuck relay goes on pumping.
+- **Dosing resumes by itself** once a trusted reading is safe. A level that's exactly at its setting is safe.
+- **Targets aren't checked against the safe levels.** With one that's beyond them, the pool is dosed until it's unsafe.
+
 ## Leaving one chemical out
 While a drum is changed or a pump's tube is replaced, give each cycle just the other chemical's target:
 
@@ -76,7 +85,7 @@ doser.dose(&Targets::ChlorineOnly(2000), log, pool, pool).await?; // The acid pu
 - **The chemical that's left out keeps its overfeed count and any lockout,** whatever its probe shows. If its old drum ran dry, call `doser.reset(chemical)` once the new one is in. Don't make up a target such as 0 ppm, which clears the count with no sign that the dosing worked.
 
 ## The overfeed lockout
-A stuck probe and an empty drum look alike: the doser gives and gives, and the reading doesn't come good. A chemical is *needed* if its level is short of the target by more than its `tolerance`, and by at least a step. A *trusted* reading is one that a pulse could be sized from.
+A stuck probe and an empty drum look alike: the doser gives and gives, and the reading doesn't come good. A chemical is *needed* if its level is short of the target by more than its `tolerance`, and by at least a step. A *trusted* reading is one that a pulse could be sized from, if the water is safe.
 
 Each chemical has a *count* of its pulses and their margins, which a trusted reading sets to 0 if that chemical has a target and isn't needed. Pulses have to fit in what the count has left of `overfeed_limit_ml`. If a trusted reading still needs the chemical when no step fits, it's locked out. It then gets no pulse and keeps its count, while the other goes on.
 
@@ -102,17 +111,19 @@ Below, a chemical that's left out is never *needed*. A cap or an overfeed limit 
 - **The size.** A pulse is only given if the latest reading needs its chemical. It's a positive multiple of the pump's resolution, and no more than `max_pulse_ml` or than it takes to reach the target. One more step would break the limit that a finished pulse names.
 - **The wait.** No pulse starts until the mixing delay has passed since either pump was last stopped.
 - **The reading.** A pulse is sized from the latest reading, and only if its stated age shows that it's of water that had finished mixing. That age is no more than `max_reading_age`, and the sensors answered within `callback_timeout`.
+- **Unsafe water.** No pump is run if the latest reading is beyond either safe level.
 - **The log and the pump.** After every run, that pump is told to stop, and the pulse is then put once in the log and once in the report. It's logged as finished exactly when the library sees the pump's `Done` within its run time plus `callback_timeout`. So a pulse that was on time is logged as aborted if the cycle is polled too late. A fault is logged in the pump's own words.
 - **The overfeed limit.** The volumes that a pump is asked for, with their margins and any saved count, fit in its overfeed limit. The sum starts again only at a reset, or when the chemical has a target and a trusted reading doesn't need it, even if that reading is wrong.
 - **The lockout.** A locked chemical's pump isn't run, and only a reset of that chemical unlocks it or changes its count. A chemical is locked out only if a trusted reading needed it, and its overfeed limit has no room.
-- **The counts.** Every report has the doser's own counts and lockouts, and a cycle with no trusted reading changes none of them. If a cycle ends with one of the first four endings below, its last reading has been applied to each unlocked chemical that had a target. One that isn't needed has a count of 0, and one that's needed is locked out if its overfeed limit has no room.
+- **The counts.** Every report has the doser's own counts and lockouts, and a cycle with no trusted reading changes none of them. If a cycle ends with one of the first five endings below, its last reading has been applied to each unlocked chemical that had a target. One that isn't needed has a count of 0, and one that's needed is locked out if its overfeed limit has no room.
 - **Leaving out.** A chemical's pump isn't run in a cycle that leaves it out, and its count and lockout stay as they were.
 - **The reset and the restart.** A reset unlocks one chemical and sets its count to 0. It changes nothing else, so the cap and the wait still hold. A new doser has exactly the counts and lockouts that it's given.
 - **The turns.** Acid goes first, and each run passes the turn to the other chemical, even if it's aborted or the cycle ends. A chemical is passed over in its turn only if it isn't needed, it's locked out, or its cap has no room.
-- **The ending.** A cycle gives at most `max_pulses`, and each ending below means what it says. The first four go by the cycle's last reading, which is a trusted one. With `PastHour::Unknown`, neither cap has room for the first hour.
+- **The ending.** A cycle gives at most `max_pulses`, and each ending below means what it says. The first five go by the cycle's last reading, which is a trusted one, and is safe unless the ending is `UnsafeWater`. With `PastHour::Unknown`, neither cap has room for the first hour.
 
   | Ending | Only if |
   |-|-|
+  | `UnsafeWater` | The reading has the levels that are given, and one is beyond its safe level |
   | `NothingNeeded` | Neither chemical is needed, and neither is locked out |
   | `HourlyCap` | A chemical is needed, each that's needed has no room under its cap, and neither is locked out |
   | `LockedOut` | A chemical is locked out, and the other isn't needed, has no room under its cap, or is locked out too |

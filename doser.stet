@@ -62,11 +62,17 @@ fn Settings.pump(self, chemical: Chemical) -> Pump {
   }
 }
 
+fn Settings.is_unsafe(self, levels: Levels) -> Bool {
+  levels.chlorine_ppb > @max_safe_chlorine_ppb or levels.ph_milli < @min_safe_ph_milli
+}
+
 // What one cycle did, and the counts that it left.
 pub data Report { pulses: List<Pulse>, ending: Ending, counts: Counts }
 
 // Why a cycle ended.
 pub type Ending =
+  // A trusted reading had these levels, and one is beyond its safe level. It gave no pulse.
+  | unsafe_water(Levels)
   // Each level that had a target is past it, within its tolerance, or too close for the pump's
   // smallest step. This says nothing about a chemical that was left out.
   | nothing_needed
@@ -297,7 +303,7 @@ export fn Doser.dose(edit self, targets: Targets) waits -> Report {
   // Nothing changes without a trusted reading, and the latest one has judged each that has a
   // target.
   claim if sensors.read_trusted never returned _ { @counts == old @counts }
-  claim if result.ending is :nothing_needed | :hourly_cap | :locked_out | :pulse_limit {
+  claim if goes_by_reading(result.ending) {
     last sensors.read_trusted returned trusted
       and @is_judged(:chlorine, trusted.levels, targets)
       and @is_judged(:acid, trusted.levels, targets)
@@ -323,13 +329,19 @@ export fn Doser.dose(edit self, targets: Targets) waits -> Report {
 
   // **The ending.** Unless something went wrong, it's the right one for the latest reading. So a
   // cycle gives up on a step that's needed only for a limit that it has really reached.
-  claim if result.ending is :nothing_needed | :hourly_cap | :locked_out | :pulse_limit {
+  claim if goes_by_reading(result.ending) {
     last Sensors.read returned :reading(reading)
       and last sensors.read(asked) returned _
       and sensors.came_within(@settings.callback_timeout)
       and @ledger.had_mixed(asked, Duration.from_ms(reading.age_ms))
       and Duration.from_ms(reading.age_ms) <= @settings.max_reading_age
-      and result.ending == @ending_for(reading, targets, asked)
+      and if result.ending is :unsafe_water(levels) {
+        not is_safe(@settings, reading)
+          and levels.chlorine_ppb == reading.chlorine_ppb
+          and levels.ph_milli == reading.ph_milli
+      } else {
+        result.ending == @ending_for(reading, targets, asked)
+      }
   }
 
   claim if result.ending is :pulse_limit { result.pulses.size == @settings.max_pulses }
@@ -414,6 +426,8 @@ export fn Doser.dose(edit self, targets: Targets) waits -> Report {
     @judge(trusted, targets)
     prove has_runs(@settings, :chlorine, targets, @counts.chlorine.ml)
     prove has_runs(@settings, :acid, targets, @counts.acid.ml)
+    if @settings.is_unsafe(trusted.levels) { return @report(log, :unsafe_water(trusted.levels)) }
+
     plan = match @decide(trusted, targets) {
       :give(plan) => plan
       :end(ending) => return @report(log, ending)
@@ -620,7 +634,11 @@ spec fn Doser.is_due(
   @is_needed(chemical, reading, targets) and @may_give(chemical, now)
 }
 
-// What a cycle has to say if it ends on this reading.
+spec fn goes_by_reading(ending: Ending) -> Bool {
+  ending is :unsafe_water(_) | :nothing_needed | :hourly_cap | :locked_out | :pulse_limit
+}
+
+// What a cycle has to say if it ends on this reading, and the water is safe.
 spec fn Doser.ending_for(self, reading: Reading, targets: Targets, now: MonotonicTime) -> Ending {
   if @is_due(:chlorine, reading, targets, now) or @is_due(:acid, reading, targets, now) {
     :pulse_limit

@@ -48,8 +48,8 @@ fn any_settings(edit rng: random.Rng) -> Settings {
   Settings {
     chlorine: any_pump(edit rng, callback_timeout),
     acid: any_pump(edit rng, callback_timeout),
-    max_safe_chlorine_ppb: 100_000,
-    min_safe_ph_milli: 0,
+    max_safe_chlorine_ppb: pick(edit rng, [100_000, 100_000, 100_000, 2000, 1999]),
+    min_safe_ph_milli: pick(edit rng, [0, 0, 0, 7400, 7401]),
     mixing_delay: pick(edit rng, [2s, 1m, 10m, 30m, 1h, 2h]),
     max_reading_age: pick(edit rng, [0s, 2s, 5m, 5m, 90m]),
     callback_timeout,
@@ -374,6 +374,11 @@ fn Model.dose(edit self, cycle: Cycle) -> Text {
       chlorine = @size(:chlorine, chlorine_under, asked_at)
     }
 
+    Reading { chlorine_ppb, ph_milli, .. } = reading
+    if chlorine_ppb > @settings.max_safe_chlorine_ppb or ph_milli < @settings.min_safe_ph_milli {
+      return "unsafe_water({Levels { chlorine_ppb, ph_milli }})"
+    }
+
     if acid.ml == 0 and chlorine.ml == 0 {
       if not @locked.is_empty() { return "locked_out" }
       is_fine = acid.limit == "target" and chlorine.limit == "target"
@@ -448,7 +453,7 @@ test "the generated cycles reach the endings and outcomes that a fake can cause"
     "end nothing_needed", "end hourly_cap", "end pulse_limit", "end pulse_aborted", "end canceled",
     "(no_answer)", "(fault(", "(stale_reading)", "finished(target)", "finished(hourly_cap)",
     "finished(max_pulse)", "aborted(canceled)", "aborted(timed_out)", "aborted(pump_fault(",
-    "end locked_out", "finished(overfeed)",
+    "end locked_out", "finished(overfeed)", "end unsafe_water(",
   ] {
     expect calls.count(call => call.contains(wanted)) >= 5
   }

@@ -21,6 +21,16 @@ fn new_doser() -> Doser {
     Doser::new(&settings(), PastHour::NothingDosed, &Start::Fresh).unwrap()
 }
 
+/// A doser that takes any possible reading to be safe.
+fn new_doser_for_any_water() -> Doser {
+    let settings = Settings {
+        max_safe_chlorine_ppb: 100_000,
+        min_safe_ph_milli: 0,
+        ..settings()
+    };
+    Doser::new(&settings, PastHour::NothingDosed, &Start::Fresh).unwrap()
+}
+
 fn count(ml: i64, is_locked_out: bool) -> Count {
     Count { ml, is_locked_out }
 }
@@ -113,7 +123,7 @@ fn a_stuck_probe_locks_its_chemical_out_until_it_is_reset() {
 
 #[test]
 fn an_impossible_reading_ends_the_cycle_and_leaves_the_doser_usable() {
-    let (pool, mut doser) = (Pool::new(0, 0), new_doser());
+    let (pool, mut doser) = (Pool::new(0, 0), new_doser_for_any_water());
     let mut ending = |sensors: Stuck| {
         let targets = Targets::Both(Levels {
             chlorine_ppb: 0,
@@ -197,7 +207,7 @@ impl Pumps for Untouched {
 
 #[test]
 fn a_single_target_that_is_out_of_range_is_refused_before_any_callback() {
-    let (mut doser, mut log) = (new_doser(), Log::default());
+    let (mut doser, mut log) = (new_doser_for_any_water(), Log::default());
     let chlorine = [i64::MIN, -1, 100_001, i64::MAX].map(Targets::ChlorineOnly);
     let ph = [i64::MIN, -1, 14_001, i64::MAX].map(Targets::PhOnly);
     for targets in chlorine.iter().chain(&ph) {
@@ -214,6 +224,32 @@ fn a_single_target_that_is_out_of_range_is_refused_before_any_callback() {
         assert_eq!(report.ending, Ending::NothingNeeded);
     }
     assert!(log.0.is_empty());
+}
+
+#[test]
+fn unsafe_water_runs_no_pump_and_is_reported_with_its_levels() {
+    for (chlorine_ppb, ph_milli) in [(1500, 6799), (10_001, 7500)] {
+        let (sensors, mut log) = (stuck_at(chlorine_ppb, ph_milli, 0), Log::default());
+        let report = block_on(new_doser().dose(&TARGETS, &mut log, &Untouched, &sensors)).unwrap();
+        let levels = Levels {
+            chlorine_ppb,
+            ph_milli,
+        };
+        assert_eq!(report.ending, Ending::UnsafeWater(levels));
+    }
+}
+
+#[test]
+fn a_safe_level_that_no_reading_can_have_is_refused() {
+    for level in [i64::MIN, -1, 0, 14_000, 14_001, 100_000, 100_001, i64::MAX] {
+        let (mut chlorine, mut ph) = (settings(), settings());
+        chlorine.max_safe_chlorine_ppb = level;
+        ph.min_safe_ph_milli = level;
+        for (settings, most) in [(chlorine, 100_000), (ph, 14_000)] {
+            let doser = Doser::new(&settings, PastHour::NothingDosed, &Start::Fresh);
+            assert_eq!(doser.is_ok(), (0..=most).contains(&level), "{settings:?}");
+        }
+    }
 }
 
 #[test]
