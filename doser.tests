@@ -345,6 +345,12 @@ test "a pump with no cutoff isn't started if it would have to be stopped within 
   expect Pumps.runs.is_empty()
 }
 
+test "a pump that a crash left on is stopped by the next doser" {
+  Pumps.runs.push(Run { chemical: each(Chemical.all), ml: 150, start: Clock.monotonic() })
+  _ = Doser(settings, each(PastHour.all), :fresh)
+  expect Pumps.runs[0].end is not none
+}
+
 test "after a restart, nothing is given for an hour" {
   sim.set_max_delay(0ms)
   Sensors.ph_milli = 7450
