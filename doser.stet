@@ -127,6 +127,12 @@ pub type Doser {
 
 // Call this when both pumps are off.
 export fn Doser.new(settings: Settings, past_hour: PastHour, start: Start) -> Doser {
+  // **The restart.** No pump is still on from before, and the unknown hour counts from after that.
+  claim every chemical: Chemical { Pumps.stop(chemical) returned _ }
+  claim if past_hour is :unknown {
+    after Pumps.stop returned _ { Clock.monotonic called }
+  }
+
   claim result.settings == settings and result.turn is :acid
   claim match past_hour {
     :nothing_dosed => result.ledger.unknown_until is none
