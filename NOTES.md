@@ -9,7 +9,7 @@ None.
 3. **The wait.** No pulse starts until the previous pulse's mixing delay has passed, whichever chemical that was.
 4. **The reading.** A pulse is sized only from a reading that's physically possible, and of water that the previous pulse has had time to reach.
 5. **The log.** Every pump run that's started is logged once, under its own chemical, as finished or aborted.
-6. **The pump.** However a run of either pump ends, that same pump is told to stop, and told again if that fails.
+6. **The pump.** However a run of either pump ends, that same pump is told to stop, and told again if that fails. So are both pumps, as a doser is made.
 7. **The overfeed limit.** Until a trusted reading (one that a pulse could be sized from, if the water is safe) shows that a chemical isn't needed, or it's reset, the pool gets no more of it than its overfeed limit, over any number of cycles, even if some of them leave it out.
 8. **The lockout.** A locked chemical's pump never runs, and only a reset of that chemical unlocks it.
 9. **The reset.** No reset lets the pool exceed an hourly cap, or shortens a mixing delay.
@@ -27,6 +27,7 @@ None.
 - Every report gives both counts and lockouts, and the controller can ask for them between cycles, even after dropping one.
 - A reset unlocks one chemical and sets its count to 0, locked or not. It changes nothing else, not even the turn.
 - A new doser starts fresh, or from saved counts and lockouts. A negative count is refused. One above the limit leaves no room, but it takes a trusted reading to lock it out or clear it.
+- A new doser stops chlorine first. If that stop fails, acid is told twice, even if its own stop works.
 - A negative tolerance is refused. So is an overfeed limit below one step plus the margin, even for a pump whose cap is 0.
 - An aborted pulse counts in full against the cap, is followed by a full mixing delay, and ends its cycle.
 - If `Pumps::run` or `Pumps::stop` returns an error or panics, `Pumps::stop` is called twice in all. The pulse is logged as `Aborted(CallbackFailed)` whatever the pump said, and the doser is closed. A closed doser gives no counts, so as in a crash, what was counted since the last save is lost.

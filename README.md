@@ -29,7 +29,7 @@ Add `stet_doser = { path = "dist/rust" }` to your dependencies, and implement th
 use stet_doser::{stet::{CallError, Micros}, *};
 
 // `start` is `Start::Saved(counts)`, or `Start::Fresh` for a pool that has never had a doser.
-fn new_doser(start: &Start) -> Result<Doser, CallError> {
+fn new_doser(start: &Start, pumps: &impl Pumps) -> Result<Doser, CallError> {
     let settings = Settings {
         // ml_per_unit is the volume that moves your pool by 1 ppm, or by 1 pH.
         chlorine: Pump {
@@ -47,7 +47,7 @@ fn new_doser(start: &Start) -> Result<Doser, CallError> {
         callback_timeout: Micros::from_secs(5),
         max_pulses: 20,
     };
-    Doser::new(&settings, PastHour::Unknown, start)
+    Doser::new(&settings, PastHour::Unknown, start, pumps)
 }
 
 async fn cycle(doser: &mut Doser, log: &mut impl PulseLog, pool: &(impl Pumps + Sensors)) -> Result<Report, CallError> {
@@ -57,6 +57,7 @@ async fn cycle(doser: &mut Doser, log: &mut impl PulseLog, pool: &(impl Pumps + 
 ```
 
 - **Keep one `Doser` for each pool,** and run a cycle as often as you like. It's what remembers the last hour. A new one that's told `PastHour::Unknown` gives nothing for an hour, so a restart can't exceed a cap. A controller that restarts more often than hourly never doses.
+- **Making a doser tells both pumps to stop,** in case a crash left one on. It logs nothing, and an unknown hour counts from after those stops. If a stop fails, it's tried again, the other pump is still told, and you get no doser. If the settings or the saved counts are refused, neither pump is told.
 - **Size and bound a cycle with five more settings.** `ml_per_unit` and `max_pulse_ml` size a pulse, `max_reading_age` and `callback_timeout` say when to give up on a callback, and `max_pulses` ends a cycle whose readings never move.
 - **A reading's age is waited on top of the mixing delay.** If your delay already covers the sensors' lag, report an age of 0.
 - **Say whether each pump has a cutoff of its own.** One on a plain relay doesn't, and may be on for `callback_timeout` beyond its run time. Its *margin* is what it pumps in that time, rounded up to a milliliter: 9 ml of chlorine and 5 ml of acid above. Each of its pulses counts against the cap and the overfeed limit as its volume plus the margin, however it ends. The pump, the log and the report get the volume alone, and the margin doesn't count against the target or `max_pulse_ml`. A cap that's above 0 but below one step plus the margin is refused.
@@ -117,7 +118,7 @@ Below, a chemical that's left out is never *needed*. A cap or an overfeed limit 
 - **The lockout.** A locked chemical's pump isn't run, and only a reset of that chemical unlocks it or changes its count. A chemical is locked out only if a trusted reading needed it, and its overfeed limit has no room.
 - **The counts.** Every report has the doser's own counts and lockouts, and a cycle with no trusted reading changes none of them. If a cycle ends with one of the first five endings below, its last reading has been applied to each unlocked chemical that had a target. One that isn't needed has a count of 0, and one that's needed is locked out if its overfeed limit has no room.
 - **Leaving out.** A chemical's pump isn't run in a cycle that leaves it out, and its count and lockout stay as they were.
-- **The reset and the restart.** A reset unlocks one chemical and sets its count to 0. It changes nothing else, so the cap and the wait still hold. A new doser has exactly the counts and lockouts that it's given.
+- **The reset and the restart.** A reset unlocks one chemical and sets its count to 0. It changes nothing else, so the cap and the wait still hold. A new doser has exactly the counts and lockouts that it's given. It has told both pumps to stop, before any unknown hour began.
 - **The turns.** Acid goes first, and each run passes the turn to the other chemical, even if it's aborted or the cycle ends. A chemical is passed over in its turn only if it isn't needed, it's locked out, or its cap has no room.
 - **The ending.** A cycle gives at most `max_pulses`, and each ending below means what it says. The first five go by the cycle's last reading, which is a trusted one, and is safe unless the ending is `UnsafeWater`. With `PastHour::Unknown`, neither cap has room for the first hour.
 
@@ -138,7 +139,7 @@ Below, a chemical that's left out is never *needed*. A cap or an overfeed limit 
 **Only tested:**
 - **How long each wait lasts:** that the library gives up on a callback just when its time is up, and sleeps no longer than it should. A reading of water that hadn't mixed is retried after a sleep as long as its age, which can be longer than the water needs. tests/model.tests compares every call and its time with a plain model, on generated settings.
 - **What a pump with no cutoff really gives.** Generated tests add up how long it's on, and hold that to its cap and its overfeed limit.
-- **A dropped future, or a callback's error or panic:** that the right pump is stopped and its pulse is logged. After a drop, the doser still keeps to its caps, its mixing delay and its counts (hosts/rust/tests).
+- **A dropped future, or a callback's error or panic:** that the right pump is stopped and its pulse is logged. After a drop, the doser still keeps to its caps, its mixing delay and its counts. If a new doser's stop fails, both pumps are still told (hosts/rust/tests).
 - Which limit a pulse names in a tie, that `doser.counts()` agrees with the report, and that a count is no higher than it should be when a cycle has cleared it and then dosed again.
 - That a cycle ends and gets within its tolerances, that it says `Canceled` only if it was, whether an unanswered run is logged as timed out or as canceled, and a pulse's `started` time.
 
@@ -146,6 +147,6 @@ Below, a chemical that's left out is never *needed*. A cap or an overfeed limit 
 
 **Time that the library can't limit isn't counted.** A pump with no cutoff can exceed its cap or its overfeed limit by what it pumps while a callback blocks the thread, the cycle's future isn't polled or is woken late, or `Pumps::stop` is slow or fails. So keep polling, don't block, and stop a pump promptly.
 
-**A crash during a run neither stops the pump nor logs the pulse.** With `panic = "abort"`, a callback's panic is such a crash. A new doser doesn't stop the pumps either, so switch both off before you call `Doser::new`.
+**A crash during a run leaves the pump on until the next `Doser::new`,** so call that early. The pulse isn't logged or counted. With `panic = "abort"`, a callback's panic is such a crash.
 
 **What the caps don't prevent.** A pump with no cutoff can pass its target, or `max_pulse_ml`, by its margin. If `ml_per_unit` is too high, or `mixing_delay` or a reading's age is too low, the pool can overshoot its targets, though the caps still hold.

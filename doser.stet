@@ -125,7 +125,7 @@ pub type Doser {
   // **The lockout.** Only a reset changes a chemical that's locked out.
   claim every method except [reset] { keeps_lockouts(old @counts, @counts) }
 
-// Call this when both pumps are off.
+// Tells both pumps to stop, since a crash may have left one on. If a stop fails, there's no doser.
 export fn Doser.new(settings: Settings, past_hour: PastHour, start: Start) -> Doser {
   // **The restart.** No pump is still on from before, and the unknown hour counts from after that.
   claim every chemical: Chemical { Pumps.stop(chemical) returned _ }
@@ -143,6 +143,8 @@ export fn Doser.new(settings: Settings, past_hour: PastHour, start: Start) -> Do
     :fresh => every chemical: Chemical { is_clear(result.counts.of(chemical)) }
     :saved(saved) => result.counts == saved
   }
+
+  pulses.stop_both()
 
   caps = Caps { chlorine: settings.chlorine.hourly_cap_ml, acid: settings.acid.hourly_cap_ml }
   unknown_until: MonotonicTime? = match past_hour {

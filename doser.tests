@@ -63,6 +63,7 @@ shared type FakePool {
   // How long the sensors take to answer, and how long after its run time a pump says it's done.
   read_takes: Duration = 0s,
   pump_late_by: Duration = 0s,
+  stop_takes: Duration = 0s,
   runs: List<Run> = [],
 }
 
@@ -96,6 +97,7 @@ FakePool is Pumps {
   }
 
   fn stop(edit self, chemical: Chemical) {
+    Sim.delay(@stop_takes.ms())
     for edit run in @runs {
       if run.chemical == chemical and run.end is none { run.end = Clock.monotonic() }
     }
@@ -349,6 +351,23 @@ test "a pump that a crash left on is stopped by the next doser" {
   Pumps.runs.push(Run { chemical: each(Chemical.all), ml: 150, start: Clock.monotonic() })
   _ = Doser(settings, each(PastHour.all), :fresh)
   expect Pumps.runs[0].end is not none
+}
+
+test "making a doser stops each pump once, and calls nothing else" {
+  _ = Doser(settings, each(PastHour.all), :fresh)
+  expect Pumps.stop.calls.map(call => call.args.chemical) == [:chlorine, :acid]
+  expect Pumps.run never called and Sensors.read never called and PulseLog.record never called
+}
+
+test "the unknown hour counts from after both stops" {
+  sim.set_max_delay(0ms)
+  Sensors.ph_milli = 7450
+  Pumps.stop_takes = 1m
+  var doser = Doser(settings, :unknown, :fresh)
+  _ = tasks.sleep(1h)
+  expect doser.dose(targets).summary() == "hourly_cap"
+  _ = tasks.sleep(1ms)
+  expect doser.dose(targets).summary() == "acid 50 finished(target), nothing_needed"
 }
 
 test "after a restart, nothing is given for an hour" {

@@ -12,8 +12,8 @@ pub port Pumps {
   run(chemical: Chemical, ml: Ml, time: Duration) within forever -> done | fault(Text)
 
   // Switches a pump off before it returns, and cancels any command that's still on its way there.
-  // It's called after every run, and twice if it or `run` returns an error or panics, so it has to
-  // be harmless when the pump is already off.
+  // It's called as a doser is made and after every run, and twice if it or `run` returns an error
+  // or panics, so it has to be harmless when the pump is already off.
   stop(chemical: Chemical)
 }
 
@@ -79,6 +79,18 @@ fn OpenRun.close(take self, take outcome: Outcome) -> Pulse {
   unlogged.cancel_cleanup()
   as_cleanup(() => PulseLog.record(pulse))
   pulse
+}
+
+// Tells both pumps to stop. If either stop fails, it's tried again, and the other is still told.
+pub fn stop_both() {
+  chlorine = Running { chemical: :chlorine }
+  acid = Running { chemical: :acid }
+
+  // If chlorine's stop tears the call down, this is acid's second try, as in `OpenRun`.
+  spare = Running { chemical: :acid }
+  _ = take chlorine
+  spare.cancel_cleanup()
+  _ = take acid
 }
 
 // A pulse that was decided on at the time `at`, and takes `time` to pump. The pump may give up to

@@ -232,6 +232,7 @@ fn Model.pump(self, chemical: Chemical) -> Pump {
 
 // A restart is as if both caps had just been given.
 fn Model.restart(edit self, start: Start?) {
+  for chemical in Chemical.all { @note("stop {chemical}") }
   @given = Chemical.all.map(chemical => {
     Given { chemical, ml: @pump(chemical).hourly_cap_ml, stopped: @now }
   })

@@ -74,8 +74,8 @@ Pool is Pumps {
   }
 
   fn stop(edit self, chemical: Chemical) {
-    @stopped = Clock.monotonic()
     started = @on_since.take() else return
+    @stopped = Clock.monotonic()
     @ms_on.get_or_insert(chemical, 0) += (@stopped - started).ms()
 
     // A milliliter takes 600 ms.

@@ -21,7 +21,7 @@ fn main() -> Result<(), BoxError> {
 
     // This pool is new. A real controller that has just started would say `PastHour::Unknown`,
     // and `Start::Saved` with the counts that it last saved.
-    let mut doser = Doser::new(&settings(), PastHour::NothingDosed, &Start::Fresh)?;
+    let mut doser = Doser::new(&settings(), PastHour::NothingDosed, &Start::Fresh, &pool)?;
     let report = block_on(doser.dose(&TARGETS, &mut Printer, &pool, &pool))?;
 
     println!("{:?} after {} pulses", report.ending, report.pulses.len());

@@ -3,7 +3,7 @@
 use controller::{settings, Pool, MIXING_DELAY, SENSOR_LAG, TARGETS};
 use std::{sync::Barrier, thread};
 use stet_doser::{
-    stet::{block_on, BoxError, ErrorKind, Micros},
+    stet::{block_on, BoxError, CallError, ErrorKind, Micros},
     *,
 };
 
@@ -17,8 +17,21 @@ impl PulseLog for Log {
     }
 }
 
+fn fresh_doser(settings: &Settings) -> Result<Doser, CallError> {
+    Doser::new(
+        settings,
+        PastHour::NothingDosed,
+        &Start::Fresh,
+        &InstantPumps,
+    )
+}
+
+fn restarted_doser(start: &Start) -> Result<Doser, CallError> {
+    Doser::new(&settings(), PastHour::Unknown, start, &InstantPumps)
+}
+
 fn new_doser() -> Doser {
-    Doser::new(&settings(), PastHour::NothingDosed, &Start::Fresh).unwrap()
+    fresh_doser(&settings()).unwrap()
 }
 
 /// A doser that takes any possible reading to be safe.
@@ -28,7 +41,7 @@ fn new_doser_for_any_water() -> Doser {
         min_safe_ph_milli: 0,
         ..settings()
     };
-    Doser::new(&settings, PastHour::NothingDosed, &Start::Fresh).unwrap()
+    fresh_doser(&settings).unwrap()
 }
 
 fn count(ml: i64, is_locked_out: bool) -> Count {
@@ -101,7 +114,7 @@ fn stuck_sensors_get_the_caps_and_no_more_over_several_cycles() {
 fn a_stuck_probe_locks_its_chemical_out_until_it_is_reset() {
     let mut settings = settings();
     settings.chlorine.overfeed_limit_ml = 700;
-    let mut doser = Doser::new(&settings, PastHour::NothingDosed, &Start::Fresh).unwrap();
+    let mut doser = fresh_doser(&settings).unwrap();
     let (pool, sensors, mut log) = (Pool::new(0, 7400), stuck_at(0, 7400, 0), Log::default());
 
     let report = block_on(doser.dose(&TARGETS, &mut log, &pool, &sensors)).unwrap();
@@ -246,7 +259,7 @@ fn a_safe_level_that_no_reading_can_have_is_refused() {
         chlorine.max_safe_chlorine_ppb = level;
         ph.min_safe_ph_milli = level;
         for (settings, most) in [(chlorine, 100_000), (ph, 14_000)] {
-            let doser = Doser::new(&settings, PastHour::NothingDosed, &Start::Fresh);
+            let doser = fresh_doser(&settings);
             assert_eq!(doser.is_ok(), (0..=most).contains(&level), "{settings:?}");
         }
     }
@@ -267,10 +280,7 @@ fn bad_settings_and_targets_are_refused() {
     for mistake in mistakes {
         let mut settings = settings();
         mistake(&mut settings);
-        assert!(
-            Doser::new(&settings, PastHour::NothingDosed, &Start::Fresh).is_err(),
-            "{settings:?}"
-        );
+        assert!(fresh_doser(&settings).is_err(), "{settings:?}");
     }
 
     let pool = Pool::new(0, 9000);
@@ -280,6 +290,14 @@ fn bad_settings_and_targets_are_refused() {
     });
     assert!(block_on(new_doser().dose(&targets, &mut Log::default(), &pool, &pool)).is_err());
     assert!(pool.runs().is_empty());
+}
+
+#[test]
+fn a_doser_that_is_refused_stops_no_pump() {
+    let mut settings = settings();
+    settings.max_pulses = 0;
+    let error = Doser::new(&settings, PastHour::Unknown, &Start::Fresh, &Untouched).unwrap_err();
+    assert_eq!(error.kind, ErrorKind::InvalidArgument);
 }
 
 #[test]
@@ -298,7 +316,7 @@ fn a_cap_with_no_room_for_a_step_and_its_margin_is_refused_with_the_reason() {
                 pump.hourly_cap_ml = cap;
                 pump.has_cutoff = has_cutoff;
 
-                let error = Doser::new(&settings, PastHour::NothingDosed, &Start::Fresh).err();
+                let error = fresh_doser(&settings).err();
                 let is_too_small = !has_cutoff && 0 < cap && cap < least_cap;
                 assert_eq!(error.is_some(), is_too_small, "{settings:?}");
                 if let Some(error) = error {
@@ -326,7 +344,7 @@ fn an_overfeed_limit_with_no_room_for_a_step_and_its_margin_is_refused_with_the_
                 pump.has_cutoff = has_cutoff;
                 pump.overfeed_limit_ml = limit;
 
-                let error = Doser::new(&settings, PastHour::NothingDosed, &Start::Fresh).err();
+                let error = fresh_doser(&settings).err();
                 let least = if has_cutoff { step } else { step + margin };
                 assert_eq!(error.is_some(), limit < least, "{settings:?}");
                 if let Some(error) = error {
@@ -349,7 +367,7 @@ fn a_margin_that_no_overfeed_limit_can_cover_is_refused() {
         overfeed_limit_ml: i64::MAX,
         ..settings.chlorine
     };
-    let error = Doser::new(&settings, PastHour::NothingDosed, &Start::Fresh).unwrap_err();
+    let error = fresh_doser(&settings).unwrap_err();
     assert!(error.to_string().contains("overfeed_limit_ml"), "{error}");
 }
 
@@ -360,7 +378,7 @@ fn a_negative_tolerance_is_refused_with_the_reason() {
         chlorine.chlorine.tolerance = tolerance;
         acid.acid.tolerance = tolerance;
         for settings in [chlorine, acid] {
-            let error = Doser::new(&settings, PastHour::NothingDosed, &Start::Fresh).err();
+            let error = fresh_doser(&settings).err();
             assert_eq!(error.is_some(), tolerance < 0, "{settings:?}");
             if let Some(error) = error {
                 let why = "tolerance can't be negative";
@@ -373,7 +391,7 @@ fn a_negative_tolerance_is_refused_with_the_reason() {
 #[test]
 fn a_doser_that_has_just_restarted_gives_nothing() {
     let pool = Pool::new(0, 9000);
-    let mut doser = Doser::new(&settings(), PastHour::Unknown, &Start::Fresh).unwrap();
+    let mut doser = restarted_doser(&Start::Fresh).unwrap();
     let report = block_on(doser.dose(&TARGETS, &mut Log::default(), &pool, &pool)).unwrap();
     assert_eq!(report.ending, Ending::HourlyCap);
     assert!(pool.runs().is_empty());
@@ -385,7 +403,7 @@ fn a_restart_keeps_the_saved_counts_and_lockouts() {
         chlorine: count(700, true),
         acid: count(600, false),
     };
-    let mut doser = Doser::new(&settings(), PastHour::Unknown, &Start::Saved(saved)).unwrap();
+    let mut doser = restarted_doser(&Start::Saved(saved)).unwrap();
     assert_eq!(doser.counts().unwrap(), saved);
 
     let pool = Pool::new(0, 9000);
@@ -402,7 +420,7 @@ fn a_negative_count_is_refused_with_the_reason() {
         let (odd, zero) = (count(ml, false), count(0, false));
         for (chlorine, acid) in [(odd, zero), (zero, odd)] {
             let start = Start::Saved(Counts { chlorine, acid });
-            let error = Doser::new(&settings(), PastHour::Unknown, &start).err();
+            let error = restarted_doser(&start).err();
             assert_eq!(error.is_some(), ml < 0);
             if let Some(error) = error {
                 let why = "a count can't be negative";
@@ -420,8 +438,7 @@ fn pools_that_are_dosed_at_the_same_time_each_keep_to_their_own_cap() {
             scope.spawn(move || {
                 let mut settings = settings();
                 settings.chlorine.hourly_cap_ml = cap;
-                let mut doser =
-                    Doser::new(&settings, PastHour::NothingDosed, &Start::Fresh).unwrap();
+                let mut doser = fresh_doser(&settings).unwrap();
                 let (pool, sensors) = (Pool::new(0, 7400), stuck_at(0, 7400, 0));
                 start.wait();
 
@@ -454,7 +471,7 @@ fn thousands_of_pulses_in_one_hour_all_count_against_the_cap() {
     settings.chlorine.max_pulse_ml = 10;
     settings.chlorine.hourly_cap_ml = 50_000;
     settings.chlorine.overfeed_limit_ml = i64::MAX;
-    let mut doser = Doser::new(&settings, PastHour::NothingDosed, &Start::Fresh).unwrap();
+    let mut doser = fresh_doser(&settings).unwrap();
     let (sensors, mut log) = (stuck_at(0, 7400, 0), Log::default());
 
     let report = block_on(doser.dose(&TARGETS, &mut log, &InstantPumps, &sensors)).unwrap();

@@ -187,7 +187,8 @@ impl Pumps for Rig {
         if Rc::strong_count(&self.running) > 1 {
             self.note("still running".into());
         }
-        let is_first = !self.calls.borrow().last().unwrap().starts_with("stop");
+        let is_first =
+            !matches!(self.calls.borrow().last(), Some(call) if call.starts_with("stop"));
         self.note(format!("stop {chemical:?}"));
         if is_first && self.has(Trouble::StopGlitch) {
             return Err("bus busy".into());
@@ -208,7 +209,8 @@ impl PulseLog for &Rig {
 }
 
 fn new_doser(settings: Settings) -> Doser {
-    Doser::new(&settings, PastHour::NothingDosed, &Start::Fresh).unwrap()
+    let pumps = Pool::new(2000, 7400);
+    Doser::new(&settings, PastHour::NothingDosed, &Start::Fresh, &pumps).unwrap()
 }
 
 #[test]
@@ -476,4 +478,48 @@ fn a_pump_that_was_left_on_past_its_timeout_is_logged_as_timed_out() {
         "run Acid 50, stop Acid, log Acid 50 Aborted(TimedOut)"
     );
     assert_eq!(report.ending, Ending::PulseAborted);
+}
+
+/// Pumps that a crash left on. Each has `Nothing` or a trouble with its `stop`.
+struct LeftOn {
+    chlorine: Rig,
+    acid: Rig,
+}
+
+impl Pumps for LeftOn {
+    async fn run(&self, _: Chemical, _: i64, _: Micros) -> Result<PumpsRun, BoxError> {
+        unreachable!("a pump was run")
+    }
+
+    fn stop(&self, chemical: Chemical) -> Result<(), BoxError> {
+        match chemical {
+            Chemical::Chlorine => self.chlorine.stop(chemical),
+            Chemical::Acid => self.acid.stop(chemical),
+        }
+    }
+}
+
+#[test]
+fn a_new_doser_stops_both_pumps_and_is_not_made_if_a_stop_fails() {
+    use Trouble::*;
+    let troubles = [Nothing, StopGlitch, StopError, StopPanic];
+    for past_hour in [PastHour::NothingDosed, PastHour::Unknown] {
+        for (chlorine, acid) in troubles.iter().flat_map(|&a| troubles.map(|b| (a, b))) {
+            let pumps = LeftOn {
+                chlorine: Rig::with_all(&[], &[chlorine]),
+                acid: Rig::with_all(&[], &[acid]),
+            };
+            let made = catch_unwind(AssertUnwindSafe(|| {
+                Doser::new(&settings(), past_hour, &Start::Fresh, &pumps)
+            }));
+
+            let is_fine = chlorine == Nothing && acid == Nothing;
+            assert_eq!(matches!(made, Ok(Ok(_))), is_fine);
+
+            // Chlorine goes first, and acid is told twice if either fails.
+            let stops = [pumps.chlorine, pumps.acid].map(|rig| rig.calls.take().len());
+            let wanted = [chlorine == Nothing, is_fine].map(|is_once| if is_once { 1 } else { 2 });
+            assert_eq!(stops, wanted, "{chlorine:?} and {acid:?}");
+        }
+    }
 }
