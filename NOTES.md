@@ -15,6 +15,7 @@ None.
 9. **The reset.** No reset lets the pool exceed an hourly cap, or shortens a mixing delay.
 10. **Leaving out.** A chemical's pump never runs in a cycle that leaves it out.
 11. **Unsafe water.** No pulse is sized from a reading of unsafe water.
+12. **Lost flow.** After a sensor fault, no reading is trusted until a whole mixing delay after a later good one.
 
 ## Other rules
 - A chemical is needed only if the reading is short of its target by more than the tolerance, and by at least a step. That goes for the turns and the endings too. A pulse still aims at the target itself.
@@ -40,7 +41,8 @@ None.
 - Nothing lowers chlorine or raises pH, so safe water that's past a target ends a cycle with `NothingNeeded`, unless a chemical is locked out.
 - A cycle's last finished pulse is also slept through and followed by a reading, so the ending describes mixed water.
 - A reading from before the water had mixed is retried after a sleep as long as its age. A fault, a timeout, an impossible reading or one older than `max_reading_age` ends the cycle with no retry.
-- An answer that's seen after its timeout, because a callback blocked or the cycle wasn't polled, counts as a timeout. A late fault or impossible reading is still reported as one.
+- A reading's age is waited on top of the delay that follows a sensor fault, as it is after a pulse. That delay doesn't move when a pulse stops counting against its cap.
+- An answer that's seen after its timeout, because a callback blocked or the cycle wasn't polled, counts as a timeout. A late fault or impossible reading is still reported as one, and such a fault starts the mixing delay again like any other.
 - `max_reading_age` limits the age that a reading states. The time that its answer took, up to `callback_timeout`, isn't added to that.
 - Readings, targets and safe levels go from 0 to 100 ppm and from pH 0 to 14. Volumes are whole milliliters, up to 1,000,000,000. Tolerances, overfeed limits and counts have no upper bound.
 - Settings last as long as their doser, and targets are given for each cycle.

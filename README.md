@@ -20,7 +20,7 @@ Add `stet_doser = { path = "dist/rust" }` to your dependencies, and implement th
 
 | Callback | What it has to do |
 |-|-|
-| `Sensors::read` | Return the levels and their age, which includes the water's trip to the probes |
+| `Sensors::read` | Return the levels and their age, which includes the water's trip to the probes. Return `Fault` if flow has stopped since the last read |
 | `Pumps::run` | Give the volume and no more, and return when that's over. A pump with no cutoff may stay on until `stop` |
 | `Pumps::stop` | Switch the pump off, and cancel any command that's still on its way |
 | `PulseLog::record` | Keep a pulse. It gets each one, even from a cycle that never returns its report |
@@ -71,6 +71,13 @@ A trusted reading above `max_safe_chlorine_ppb` or below `min_safe_ph_milli` giv
 - **Tell someone at once.** The library only withholds its own pulses, so a stuck relay goes on pumping.
 - **Dosing resumes by itself** once a trusted reading is safe. A level that's exactly at its setting is safe.
 - **Targets aren't checked against the safe levels.** With one that's beyond them, the pool is dosed until it's unsafe.
+
+## When circulation stops
+Still water doesn't mix. So after any `Fault` from the sensors, the next reading that would have been trusted isn't. It starts the mixing delay again from when it came, and the cycle sleeps and reads again. That holds across cycles, dropped ones and resets. A timeout, or a stale or impossible reading, neither causes this nor clears it.
+
+- **Report a fault if flow has stopped at any time since the last read,** even if it's back. The library has no other way to know. A read that timed out or was dropped before it answered has told it nothing, so report the fault on the next.
+- **Sensors that fault on every other read get no dosing,** since each good reading only starts the delay again.
+- **A new doser knows of no earlier fault.** With `PastHour::Unknown` it waits a mixing delay anyway.
 
 ## Leaving one chemical out
 While a drum is changed or a pump's tube is replaced, give each cycle just the other chemical's target:

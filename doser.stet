@@ -192,7 +192,7 @@ export fn Doser.dose(edit self, targets: Targets) waits -> Report {
 
   // The next cycle's wait counts from no earlier than this one's last stop.
   claim after Pumps.stop returned _ {
-    any Clock.monotonic returned stopped { @ledger.last_end is some(end) and end >= stopped }
+    any Clock.monotonic returned stopped { @ledger.mixing_since is some(end) and end >= stopped }
   }
 
   // **The size.** The volume that the pump is given doesn't overshoot from the latest reading.
@@ -397,19 +397,21 @@ export fn Doser.dose(edit self, targets: Targets) waits -> Report {
     invariant @turn == whose_turn(old @turn)
     invariant sensors.read_trusted never failed
     invariant log.size <= @settings.max_pulses and @settings == old @settings
-    invariant if old @ledger.last_end is some(first) {
-      @ledger.last_end is some(end) and end >= first
+    invariant if old @ledger.mixing_since is some(first) {
+      @ledger.mixing_since is some(end) and end >= first
     }
 
     invariant after Pumps.stop returned _ {
-      any Clock.monotonic returned stopped { @ledger.last_end is some(end) and end >= stopped }
+      any Clock.monotonic returned stopped { @ledger.mixing_since is some(end) and end >= stopped }
     }
 
     // The prover can do without this, but only by a long search.
     invariant after Pumps.run(chemical) returned _ { Pumps.stop(chemical) called }
 
     trusted = sensors.read_trusted(
-      @ledger, @settings.max_reading_age, @settings.callback_timeout,
+      edit @ledger,
+      @settings.max_reading_age,
+      @settings.callback_timeout,
     ) catch e {
       ending: Ending = match e {
         SensorProblem(problem) => :sensors_failed(problem)

@@ -31,8 +31,12 @@ pub type Ledger {
   pub readonly mixing_delay: Duration,
   // If it's set, doses that aren't in this ledger may have been given up to this time.
   pub readonly unknown_until: MonotonicTime?,
-  // When the latest dose ended, or may have.
-  pub readonly last_end: MonotonicTime?,
+  // When the mixing delay last started. That's when the latest dose ended, or may have, unless it
+  // has been started again since.
+  pub readonly mixing_since: MonotonicTime?,
+  // Whether the water may have stopped circulating since then, so that the delay has to start
+  // again.
+  pub readonly may_have_stalled: Bool = false,
   // The doses that may still count against a cap.
   recent: List<Dose> = [],
   // Every dose that there's ever been, which is what the rules are about.
@@ -51,11 +55,13 @@ pub type Ledger {
     }
   }
   // The stored fields agree with the history.
-  claim @last_end == (@history.last()?.end else @unknown_until)
-  claim every dose in @history { @last_end is some(end) and dose.start <= dose.end <= end }
-  claim every dose in @recent { @last_end is some(end) and dose.start <= end }
+  claim if (@history.last()?.end else @unknown_until) is some(end) {
+    @mixing_since is some(since) and end <= since
+  }
+  claim every dose in @history { @mixing_since is some(end) and dose.start <= dose.end <= end }
+  claim every dose in @recent { @mixing_since is some(end) and dose.start <= end }
   claim every chemical: Chemical, from: MonotonicTime {
-    if @last_end is not some(end) or end - from <= 1h {
+    if @mixing_since is not some(end) or end - from <= 1h {
       given_in_hour(@recent, chemical, from) == given_in_hour(@history, chemical, from)
     }
   }
@@ -67,7 +73,7 @@ pub fn Ledger.new(
 ) -> Ledger {
   require mixing_delay > 0s
 
-  Ledger { caps, mixing_delay, unknown_until, last_end: unknown_until }
+  Ledger { caps, mixing_delay, unknown_until, mixing_since: unknown_until }
 }
 
 fn still_counts(dose: Dose, now: MonotonicTime) -> Bool { now - dose.end <= 1h }
@@ -75,17 +81,27 @@ fn still_counts(dose: Dose, now: MonotonicTime) -> Bool { now - dose.end <= 1h }
 // Whether the water had finished mixing by the time `age` before `now`.
 pub fn Ledger.had_mixed(self, now: MonotonicTime, age: Duration = 0s) -> Bool {
   claim result
-    == (@last_end is not some(end)
+    == (@mixing_since is not some(end)
       or (now - end).micros() >= @mixing_delay.micros() + max(age.micros(), 0))
 
-  end = @last_end else return true
+  end = @mixing_since else return true
   now - end >= @mixing_delay and now - end - @mixing_delay >= age
 }
 
 // Returns how long it is from `now` until the water has mixed, or 0 if it already has.
 pub fn Ledger.mixing_left(self, now: MonotonicTime) -> Duration {
-  end = @last_end else return 0s
+  end = @mixing_since else return 0s
   max(@mixing_delay - (now - end), 0s)
+}
+
+pub fn Ledger.note_stall(edit self) { @may_have_stalled = true }
+
+// Starts the mixing delay again, now that the water is known to be circulating.
+pub fn Ledger.restart_mixing(edit self, now: MonotonicTime) {
+  proved require @had_mixed(now)
+
+  @mixing_since = now
+  @may_have_stalled = false
 }
 
 // Returns how much of a chemical a dose that starts `now` may give.
@@ -126,6 +142,6 @@ pub fn Ledger.record(edit self, dose: Dose) {
 
   @recent.push(dose)
   @recent.retain(each => still_counts(each, dose.end))
-  @last_end = dose.end
+  @mixing_since = dose.end
   @history = proof_only(@history + [dose])
 }

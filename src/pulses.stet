@@ -144,13 +144,13 @@ pub fn give(edit ledger: Ledger, plan: Plan, grace: Duration) -> Pulse {
 
   // The ledger counts it in full with its margin, up to a time that the clock showed once the pump
   // had stopped.
-  claim ledger.last_end is some(end)
+  claim ledger.mixing_since is some(end)
     and ledger.history
       == old ledger.history + [
         Dose { chemical: plan.chemical, ml: Int(plan.size.ml + plan.margin), start: plan.at, end },
       ]
   claim after Pumps.stop returned _ {
-    last Clock.monotonic returned now and ledger.last_end == max(plan.at, now)
+    last Clock.monotonic returned now and ledger.mixing_since == max(plan.at, now)
   }
 
   claim ledger.caps == old ledger.caps and ledger.mixing_delay == old ledger.mixing_delay

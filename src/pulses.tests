@@ -35,7 +35,7 @@ fn give_acid() -> (Outcome, Int) {
   expect pulse == Pulse { chemical: :acid, ml: 60, started, outcome: pulse.outcome }
   expect Pumps.stop.calls.map(call => call.args.chemical) == [:acid]
   expect PulseLog.record.calls.map(call => call.args.pulse) == [pulse]
-  end = ledger.last_end else panic("the pulse wasn't counted")
+  end = ledger.mixing_since else panic("the pulse wasn't counted")
   expect ledger.room(:acid, end + 10m) == 140
   (pulse.outcome, (end - at).seconds())
 }

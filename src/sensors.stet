@@ -19,6 +19,7 @@ pub data Reading {
 // The pool's chlorine and pH probes.
 pub port Sensors {
   // Returns the latest reading, or `fault` with the reason that there's none, such as no flow.
+  // It has to be a fault if the flow has stopped at any time since the last answer.
   read() readonly within forever -> reading(Reading) | fault(Text)
     guarded claim if result is :reading(reading) {
       0 <= reading.chlorine_ppb <= max_chlorine_ppb
@@ -44,7 +45,8 @@ pub data Canceled {}
 pub data Trusted { levels: Levels, at: MonotonicTime }
 
 // Sleeps through what's left of the mixing delay, and then reads until the sensors have caught up.
-pub fn read_trusted(ledger: Ledger, max_age: Duration, timeout: Duration) -> Trusted {
+// After a fault, the first reading that would have done only starts the delay again.
+pub fn read_trusted(edit ledger: Ledger, max_age: Duration, timeout: Duration) -> Trusted {
   // **The reading.** The answer is the sensors' latest, and it's of water that had mixed.
   claim if succeeds {
     last Sensors.read returned :reading(reading)
@@ -56,7 +58,9 @@ pub fn read_trusted(ledger: Ledger, max_age: Duration, timeout: Duration) -> Tru
 
   claim if succeeds { last read(asked) returned _ and result.at == asked }
   claim if succeeds { came_within(timeout) }
-  claim before Sensors.read { last Clock.monotonic returned now and ledger.had_mixed(now) }
+  claim before Sensors.read {
+    last Clock.monotonic returned now and (old ledger).had_mixed(now)
+  }
 
   // It gives up on the sensors only for what they've just done.
   claim if fails SensorProblem(problem) { is_latest_problem(problem, max_age, timeout) }
@@ -69,15 +73,21 @@ pub fn read_trusted(ledger: Ledger, max_age: Duration, timeout: Duration) -> Tru
       continue
     }
 
-    Reading { chlorine_ppb, ph_milli, age_ms } = read(now, timeout)
-    age = Duration.from_ms(age_ms)
-    if age > max_age { fail SensorProblem.stale_reading }
-    if ledger.had_mixed(now, age) {
-      return Trusted { levels: Levels { chlorine_ppb, ph_milli }, at: now }
+    Reading { chlorine_ppb, ph_milli, age_ms } = read(now, timeout) catch :fault(why) {
+      ledger.note_stall()
+      fail SensorProblem.fault(why)
     }
 
-    // The pool has mixed by now, and the sensors are this far behind it.
-    sleep(age)
+    age = Duration.from_ms(age_ms)
+    if age > max_age { fail SensorProblem.stale_reading }
+    if not ledger.had_mixed(now, age) {
+      // The pool has mixed by now, and the sensors are this far behind it.
+      sleep(age)
+    } else if ledger.may_have_stalled {
+      ledger.restart_mixing(max(now, Clock.monotonic()))
+    } else {
+      return Trusted { levels: Levels { chlorine_ppb, ph_milli }, at: now }
+    }
   }
 }
 

@@ -25,9 +25,9 @@ fn just_dosed() -> Ledger {
 
 // Returns how many seconds after a dose a reading is trusted.
 fn seconds_to_trust() -> Int {
-  ledger = just_dosed()
+  var ledger = just_dosed()
   began = Clock.monotonic()
-  trusted = read_trusted(ledger, max_age: 5m, timeout: 10s)
+  trusted = read_trusted(edit ledger, max_age: 5m, timeout: 10s)
   expect trusted.levels == Levels { chlorine_ppb: 1500, ph_milli: 7600 }
   (trusted.at - began).seconds()
 }
@@ -35,7 +35,8 @@ fn seconds_to_trust() -> Int {
 test "with no earlier dose, the first reading is trusted at once" {
   Sensors.lag = 5m
   began = Clock.monotonic()
-  trusted = read_trusted(Ledger(Caps { chlorine: 1, acid: 1 }, 10m), 5m, 10s)
+  var ledger = Ledger(Caps { chlorine: 1, acid: 1 }, 10m)
+  trusted = read_trusted(edit ledger, 5m, 10s)
   expect trusted.at == began and Sensors.read.calls.size == 1
 }
 

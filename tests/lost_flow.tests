@@ -4,7 +4,8 @@ import sim
 import tasks
 import /doser { Doser }
 import /src/pulses { Pumps }
-import /src/sensors { Sensors }
+import /src/sensors { Reading, Sensors }
+import /src/sizing { Chemical }
 import ./rig { Rig, both, cycle, settings, water }
 
 with Sensors, Pumps = Rig {}
@@ -22,4 +23,72 @@ test "a dose isn't given twice if circulation stops as it mixes" {
   began = Clock.monotonic()
   expect cycle(edit doser, both, [water(2000, 7550), water(2000, 7400)]) == "nothing_needed"
   expect Clock.monotonic() - began == 600s
+}
+
+fn doser_after_fault() -> Doser {
+  sim.set_max_delay(0ms)
+  var doser = Doser(settings, :nothing_dosed, :fresh)
+  Sensors.read.answer_next(:fault("no flow"))
+  expect cycle(edit doser, both, []) == no_flow
+  doser
+}
+
+// Returns how long a cycle takes on water that needs nothing.
+fn time_to_trust(edit doser: Doser) -> Duration {
+  began = Clock.monotonic()
+  expect cycle(edit doser, both, [water(2000, 7400)]) == "nothing_needed"
+  Clock.monotonic() - began
+}
+
+test "a fault outlasts a stale reading, and the new delay outlasts a canceled cycle" {
+  var doser = doser_after_fault()
+  expect cycle(edit doser, both, [Reading { ..water(2000, 7500), age_ms: 300_001 }])
+    == "sensors_failed(stale_reading)"
+  _ = tasks.sleep(1000s)
+  expect tasks.limit_waits(300s, () => cycle(edit doser, both, [water(2000, 7500)])) == "canceled"
+
+  began = Clock.now()
+  Sensors.readings = [water(2000, 7500), water(2000, 7400)]
+  report = doser.dose(both)
+  expect report.pulses.map(pulse => (pulse.chemical, pulse.ml, pulse.started - began))
+    == [(:acid, 100, 300s)]
+  expect report.ending is :nothing_needed and Sensors.read.calls.size == 5
+}
+
+test "a fault costs one mixing delay, whatever other problems or resets follow it" {
+  var doser = doser_after_fault()
+  Sensors.read.answer_next(each(:malformed, :timed_out, :fault("no flow")))
+  expect cycle(edit doser, both, []).starts_with("sensors_failed")
+  doser.reset(each(Chemical.all))
+  _ = tasks.sleep(24h)
+  expect time_to_trust(edit doser) == 10m
+  expect time_to_trust(edit doser) == 0s
+}
+
+test "an impossible reading or a timeout costs no mixing delay" {
+  sim.set_max_delay(0ms)
+  var doser = Doser(settings, :nothing_dosed, :fresh)
+  Sensors.read.answer_next(each(:malformed, :timed_out))
+  expect cycle(edit doser, both, []).starts_with("sensors_failed")
+  expect time_to_trust(edit doser) == 0s
+}
+
+test "the reading that starts the delay again judges no count, and calls no water unsafe" {
+  var doser = Doser(settings, :nothing_dosed, :fresh)
+  for answer in [Sensors.read.reading(water(2000, 7500)), :fault("no flow")] {
+    Sensors.read.answer_next(answer)
+  }
+
+  expect cycle(edit doser, both, []) == "acid 100 finished(target), {no_flow}"
+  expect tasks.limit_waits(5m, () => cycle(edit doser, both, [water(2000, 3000)])) == "canceled"
+  expect doser.counts().acid.ml == 105
+}
+
+test "sensors that fault on every other read get no dosing" {
+  var doser = doser_after_fault()
+  for _ in 0..10 {
+    Sensors.read.answer_next(:reading(water(0, 8000)))
+    Sensors.read.answer_next(:fault("no flow"))
+    expect cycle(edit doser, both, []) == no_flow
+  }
 }

@@ -216,6 +216,9 @@ type Model {
   // What has been given since a reading last didn't need its chemical.
   unanswered: List<Given> = [],
   locked: List<Chemical> = [],
+  // Whether a fault is still to be followed by a good reading, and when the latest of those came.
+  has_fault: Bool = false,
+  recovered: Duration = -1000h,
   turn: Chemical = :acid,
   reads: Int = 0,
   runs: Int = 0,
@@ -238,6 +241,7 @@ fn Model.restart(edit self, start: Start?) {
   })
 
   @turn = :acid
+  @has_fault = false
   if start is none { return }
   for chemical in Chemical.all { @reset(chemical) }
   if start is some(:saved(counts)) {
@@ -266,7 +270,8 @@ fn Model.patience(self, cycle: Cycle, reply: Reply) -> Duration {
 }
 
 fn Model.read(edit self, cycle: Cycle) -> Reading {
-  mixed = @given.last().map(dose => dose.stopped + @settings.mixing_delay) else -1000h
+  stopped = @given.last().map(dose => dose.stopped) else -1000h
+  mixed = max(stopped, @recovered) + @settings.mixing_delay
   if not @wait(max(mixed - @now, 0s)) { fail Ended { why: "canceled" } }
 
   loop {
@@ -278,11 +283,18 @@ fn Model.read(edit self, cycle: Cycle) -> Reading {
     waited = @patience(cycle, reply)
     if not @wait(waited) { fail Ended { why: "canceled" } }
     if reply.is_fault and waited == reply.takes {
+      @has_fault = true
       fail Ended { why: `sensors_failed(fault("no flow"))` }
     }
 
     if reply.takes > @settings.callback_timeout { fail Ended { why: "sensors_failed(no_answer)" } }
     if age > @settings.max_reading_age { fail Ended { why: "sensors_failed(stale_reading)" } }
+    if shows_mixed_water and @has_fault {
+      @has_fault = false
+      @recovered = @now
+      return @read(cycle)
+    }
+
     if shows_mixed_water { return reading }
     if not @wait(age) { fail Ended { why: "canceled" } }
   }

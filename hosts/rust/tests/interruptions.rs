@@ -458,6 +458,37 @@ fn the_future_is_dropped_between_pulses_and_the_doser_remembers() {
     }
 }
 
+struct NoFlow;
+
+impl Sensors for NoFlow {
+    async fn read(&self) -> Result<SensorsRead, BoxError> {
+        Ok(SensorsRead::Fault("no flow".into()))
+    }
+}
+
+#[test]
+fn the_delay_that_follows_a_sensor_fault_outlasts_a_dropped_future() {
+    for drops_before_reading in [true, false] {
+        let mut doser = new_doser(Settings {
+            mixing_delay: Duration::from_secs(1).into(),
+            ..settings()
+        });
+        let rig = Rig::new(Trouble::Yield);
+        let report = block_on(doser.dose(&TARGETS, &mut &rig, &rig, &NoFlow)).unwrap();
+        assert!(matches!(report.ending, Ending::SensorsFailed(_)));
+
+        let began = Instant::now();
+        rig.drop_cycle_when(&mut doser, || {
+            drops_before_reading || rig.read_at.get().is_some()
+        });
+        assert_eq!(rig.calls(), "");
+
+        let report = block_on(Rig::new(Trouble::Fault).dose(&mut doser)).unwrap();
+        assert_eq!(report.pulses[0].ml, 50);
+        assert!(began.elapsed() >= Duration::from_secs(1));
+    }
+}
+
 #[test]
 fn no_pulse_is_sized_from_a_reading_that_was_left_waiting_past_its_timeout() {
     let rig = Rig::new(Trouble::Yield);
