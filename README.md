@@ -119,6 +119,7 @@ Below, a chemical that's left out is never *needed*. A cap or an overfeed limit 
 - **The size.** A pulse is only given if the latest reading needs its chemical. It's a positive multiple of the pump's resolution, and no more than `max_pulse_ml` or than it takes to reach the target. One more step would break the limit that a finished pulse names.
 - **The wait.** No pulse starts until the mixing delay has passed since either pump was last stopped.
 - **The reading.** A pulse is sized from the latest reading, and only if its stated age shows that it's of water that had finished mixing. That age is no more than `max_reading_age`, and the sensors answered within `callback_timeout`.
+- **Lost flow.** After a sensor fault, in any cycle, no reading is trusted until a later one that would have been has started the mixing delay again. A trusted reading's stated age then shows that it's of water from a whole delay after that one came. No other sensor problem starts the delay again.
 - **Unsafe water.** No pump is run if the latest reading is beyond either safe level.
 - **The log and the pump.** After every run, that pump is told to stop, and the pulse is then put once in the log and once in the report. It's logged as finished exactly when the library sees the pump's `Done` within its run time plus `callback_timeout`. So a pulse that was on time is logged as aborted if the cycle is polled too late. A fault is logged in the pump's own words.
 - **The overfeed limit.** The volumes that a pump is asked for, with their margins and any saved count, fit in its overfeed limit. The sum starts again only at a reset, or when the chemical has a target and a trusted reading doesn't need it, even if that reading is wrong.

@@ -22,6 +22,9 @@ claim never uses Sensors.read except [sensors.read]
 // Nothing sleeps between a reading and its pulse, or between a run and its stop.
 claim never uses tasks.Tasks.sleep except [sensors.read_trusted]
 
+// Only a good reading can clear a sensor fault.
+claim never uses Ledger.restart_mixing except [sensors.read_trusted]
+
 // What the doser has to know about one pool.
 pub data Settings {
   chlorine: Pump,
@@ -234,6 +237,21 @@ export fn Doser.dose(edit self, targets: Targets) waits -> Report {
       }
   }
 
+  // **Lost flow.** No pulse follows a fault, in this cycle or an earlier one, until the delay has
+  // started again, and the reading is of water from a whole delay after that.
+  claim before Pumps.run {
+    Sensors.read never returned :fault(_)
+      and (not (old @ledger).may_have_stalled or Ledger.restart_mixing called)
+      and last Sensors.read returned :reading(reading)
+      and last sensors.read(asked) returned _
+      and every Ledger.restart_mixing(_, since) returned _ {
+        asked - since - (old @settings).mixing_delay >= Duration.from_ms(reading.age_ms)
+      }
+  }
+
+  // The next cycle knows of a fault that's still to be cleared, and of the new delay.
+  claim sensors.follows_faults(old @ledger, @ledger)
+
   // `asked` is from before the sensors were. A later time would make a slow answer look newer than
   // it is.
   claim before sensors.read(asked) { last Clock.monotonic returned now and asked == now }
@@ -397,9 +415,8 @@ export fn Doser.dose(edit self, targets: Targets) waits -> Report {
     invariant @turn == whose_turn(old @turn)
     invariant sensors.read_trusted never failed
     invariant log.size <= @settings.max_pulses and @settings == old @settings
-    invariant if old @ledger.mixing_since is some(first) {
-      @ledger.mixing_since is some(end) and end >= first
-    }
+    invariant sensors.follows_faults(old @ledger, @ledger)
+    invariant Sensors.read never returned :fault(_)
 
     invariant after Pumps.stop returned _ {
       any Clock.monotonic returned stopped { @ledger.mixing_since is some(end) and end >= stopped }

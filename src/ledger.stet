@@ -88,6 +88,10 @@ pub fn Ledger.had_mixed(self, now: MonotonicTime, age: Duration = 0s) -> Bool {
   now - end >= @mixing_delay and now - end - @mixing_delay >= age
 }
 
+pub spec fn Ledger.mixes_from_at_least(self, time: MonotonicTime) -> Bool {
+  @mixing_since is some(since) and since >= time
+}
+
 // Returns how long it is from `now` until the water has mixed, or 0 if it already has.
 pub fn Ledger.mixing_left(self, now: MonotonicTime) -> Duration {
   end = @mixing_since else return 0s

@@ -155,6 +155,7 @@ pub fn give(edit ledger: Ledger, plan: Plan, grace: Duration) -> Pulse {
 
   claim ledger.caps == old ledger.caps and ledger.mixing_delay == old ledger.mixing_delay
   claim ledger.unknown_until == old ledger.unknown_until
+  claim ledger.may_have_stalled == old ledger.may_have_stalled
 
   Plan { chemical, size, margin, time, at } = plan
 

@@ -62,10 +62,34 @@ pub fn read_trusted(edit ledger: Ledger, max_age: Duration, timeout: Duration) -
     last Clock.monotonic returned now and (old ledger).had_mixed(now)
   }
 
+  // **Lost flow.** Nothing is trusted until a fault has been cleared by starting the delay again.
+  claim follows_faults(old ledger, ledger)
+  claim if succeeds {
+    not ledger.may_have_stalled and Sensors.read never returned :fault(_)
+  }
+
+  // Only a reading that would have been trusted does that, and from no earlier than it came.
+  claim before Ledger.restart_mixing(_, since) {
+    (old ledger).may_have_stalled
+      and last Sensors.read returned :reading(reading)
+      and last read(asked) returned _
+      and came_within(timeout)
+      and Duration.from_ms(reading.age_ms) <= max_age
+      and (old ledger).had_mixed(asked, Duration.from_ms(reading.age_ms))
+      and after Sensors.read returned _ {
+        any Clock.monotonic returned came { came <= since }
+      }
+  }
+
+  claim keeps_doses(old ledger, ledger)
+
   // It gives up on the sensors only for what they've just done.
   claim if fails SensorProblem(problem) { is_latest_problem(problem, max_age, timeout) }
 
   loop {
+    invariant follows_faults(old ledger, ledger) and keeps_doses(old ledger, ledger)
+    invariant Sensors.read never returned :fault(_)
+
     // The time is taken first, since a slow answer would otherwise look newer than it is.
     now = Clock.monotonic()
     if not ledger.had_mixed(now) {
@@ -73,7 +97,7 @@ pub fn read_trusted(edit ledger: Ledger, max_age: Duration, timeout: Duration) -
       continue
     }
 
-    Reading { chlorine_ppb, ph_milli, age_ms } = read(now, timeout) catch :fault(why) {
+    Reading { chlorine_ppb, ph_milli, age_ms } = read(now, timeout) catch SensorProblem.fault(why) {
       ledger.note_stall()
       fail SensorProblem.fault(why)
     }
@@ -89,6 +113,23 @@ pub fn read_trusted(edit ledger: Ledger, max_age: Duration, timeout: Duration) -
       return Trusted { levels: Levels { chlorine_ppb, ph_milli }, at: now }
     }
   }
+}
+
+// Whether the ledger has a stall just if there's a fault that hasn't been cleared, and its mixing
+// delay counts from no earlier than it did, or than any time that it was started again.
+pub spec fn follows_faults(earlier: Ledger, later: Ledger) -> Bool {
+  later.may_have_stalled
+      == (Sensors.read returned :fault(_)
+        or (earlier.may_have_stalled and Ledger.restart_mixing never called))
+    and (earlier.mixing_since is not some(first) or later.mixes_from_at_least(first))
+    and every Ledger.restart_mixing(_, since) returned _ { later.mixes_from_at_least(since) }
+}
+
+spec fn keeps_doses(earlier: Ledger, later: Ledger) -> Bool {
+  later.history == earlier.history
+    and later.caps == earlier.caps
+    and later.mixing_delay == earlier.mixing_delay
+    and later.unknown_until == earlier.unknown_until
 }
 
 // Whether the clock showed, once the sensors had answered, that the latest read was within its
