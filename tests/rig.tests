@@ -39,8 +39,8 @@ pub const both = Targets.both(Levels { chlorine_ppb: 2000, ph_milli: 7400 })
 pub const chlorine_only = Targets.chlorine_only(2000)
 pub const ph_only = Targets.ph_only(7400)
 
-// Sensors that show each of `readings` and then repeat the last, and pumps that are on time.
-pub shared type Rig { pub readings: List<Reading> = [] }
+// Sensors that show each of `readings` and then repeat the last, and pumps whose runs are on time.
+pub shared type Rig { pub readings: List<Reading> = [], pub stop_takes: Duration = 0s }
 
 pub Rig is Sensors {
   fn read(edit self) -> Sensors.read {
@@ -54,7 +54,7 @@ pub Rig is Pumps {
     :done
   }
 
-  fn stop(self, _chemical: Chemical) {}
+  fn stop(self, _chemical: Chemical) { Sim.delay(@stop_takes.ms()) }
 }
 
 with Sensors, Pumps = Rig {}
