@@ -61,6 +61,7 @@ async fn cycle(doser: &mut Doser, log: &mut impl PulseLog, pool: &(impl Pumps + 
 - **Size and bound a cycle with five more settings.** `ml_per_unit` and `max_pulse_ml` size a pulse, `max_reading_age` and `callback_timeout` say when to give up on a callback, and `max_pulses` ends a cycle whose readings never move.
 - **A reading's age is waited on top of the mixing delay.** If your delay already covers the sensors' lag, report an age of 0.
 - **Say whether each pump has a cutoff of its own.** One on a plain relay doesn't, and may be on for `callback_timeout` beyond its run time. Its *margin* is what it pumps in that time, rounded up to a milliliter: 9 ml of chlorine and 5 ml of acid above. Each of its pulses counts against the cap and the overfeed limit as its volume plus the margin, however it ends. The pump, the log and the report get the volume alone, and the margin doesn't count against the target or `max_pulse_ml`. A cap that's above 0 but below one step plus the margin is refused.
+- **A late stop is counted.** If a pump with no cutoff gives more than its volume plus the margin, from the start of its run until `Pumps::stop` returns, the pulse counts as all of that, rounded up to a milliliter. A limit that's been passed has no room. The log and the report still show the volume that was asked for.
 - **To cancel a cycle, drop its future.** The pump is stopped, the pulse is logged as aborted, and the doser can be used again.
 - **Report hardware trouble as `Fault(why)`.** An `Err` or a panic from a callback also stops the pump and logs the pulse, but it can close the doser. You then need a new one, with `PastHour::Unknown` and your saved counts.
 - **If `Pumps::stop` fails twice, the pump may still be on.** The library doesn't try again, so it's then for your controller to cut the power.
@@ -95,7 +96,7 @@ doser.dose(&Targets::ChlorineOnly(2000), log, pool, pool).await?; // The acid pu
 ## The overfeed lockout
 A stuck probe and an empty drum look alike: the doser gives and gives, and the reading doesn't come good. A chemical is *needed* if its level is short of the target by more than its `tolerance`, and by at least a step. A *trusted* reading is one that a pulse could be sized from, if the water is safe.
 
-Each chemical has a *count* of its pulses and their margins, which a trusted reading sets to 0 if that chemical has a target and isn't needed. Pulses have to fit in what the count has left of `overfeed_limit_ml`. If a trusted reading still needs the chemical when no step fits, it's locked out. It then gets no pulse and keeps its count, while the other goes on.
+Each chemical has a *count* of its pulses, with their margins or late stops, which a trusted reading sets to 0 if that chemical has a target and isn't needed. Pulses have to fit in what the count has left of `overfeed_limit_ml`. If a trusted reading still needs the chemical when no step fits, it's locked out. It then gets no pulse and keeps its count, while the other goes on.
 
 - **Tell someone when a report's `counts` show a lockout.** Cycles end with `LockedOut` in place of `NothingNeeded` or `HourlyCap`, but they can still end in other ways, so go by `counts`.
 - **Call `doser.reset(chemical)` once a person has looked.** It unlocks that chemical and sets its count to 0. The caps and the mixing delay stay as they were.
@@ -153,7 +154,7 @@ Below, a chemical that's left out is never *needed*. A cap or an overfeed limit 
 
 **Taken on trust.** A pump gives no more than its `ml_per_minute`, and one that's said to have a cutoff stops at its volume.
 
-**Time that the library can't limit isn't counted.** A pump with no cutoff can exceed its cap or its overfeed limit by what it pumps while a callback blocks the thread, the cycle's future isn't polled or is woken late, or `Pumps::stop` is slow or fails. So keep polling, don't block, and stop a pump promptly.
+**Time that the library can't limit is only counted afterward.** A pump with no cutoff can exceed its cap or its overfeed limit by what it pumps while a callback blocks the thread, the cycle's future isn't polled or is woken late, or `Pumps::stop` is slow. That holds back the next pulses, but it's already in the pool. So keep polling, don't block, and stop a pump promptly. If the stop fails, the doser is closed, and nothing is counted.
 
 **A crash during a run leaves the pump on until the next `Doser::new`,** so call that early. The pulse isn't logged or counted. With `panic = "abort"`, a callback's panic is such a crash.
 

@@ -6,7 +6,7 @@ must not panic
 import tasks
 import ./src/ledger { Caps, Dose, Ledger }
 import ./src/overfeed { Count, Counts }
-import ./src/pulses { Plan, Pulse, PulseLog, Pumps }
+import ./src/pulses { Given, Plan, Pulse, PulseLog, Pumps }
 import ./src/sensors { Canceled, Reading, SensorProblem, Sensors, Trusted }
 import ./src/sizing { Chemical, ChlorinePpb, Levels, Ml, PhMilli, Pump, Targets }
 
@@ -468,9 +468,8 @@ export fn Doser.dose(edit self, targets: Targets) waits -> Report {
     prove if plan.chemical is :chlorine { has_runs(@settings, :chlorine, targets, most) }
     prove if plan.chemical is :acid { has_runs(@settings, :acid, targets, most) }
     prove has_runs(@settings, plan.chemical, targets, most) by { cases plan.chemical }
-    pulse = pulses.give(edit @ledger, plan, @settings.callback_timeout)
-    count = @counts.of(plan.chemical)
-    @counts.set(plan.chemical, Count { ..count, ml: Int(count.ml + plan.size.ml + plan.margin) })
+    Given { pulse, overrun } = pulses.give(edit @ledger, plan, @settings.callback_timeout)
+    @counts.set(plan.chemical, @counts.of(plan.chemical).plus(plan.size.ml + plan.margin + overrun))
     @turn = other(plan.chemical)
     log.push(pulse)
     prove has_runs(@settings, :chlorine, targets, @counts.chlorine.ml)
@@ -785,7 +784,7 @@ fn Doser.plan(self, chemical: Chemical, trusted: Trusted, targets: Targets) -> P
   room = Int(max(@ledger.room(chemical, trusted.at) - margin, 0))
   overfeed_room = Int(max(@counts.of(chemical).room(pump.overfeed_limit_ml) - margin, 0))
   size = pump.size_pulse(shortfall, overfeed_room, room)
-  Plan { chemical, size, margin, time: pump.run_time(size.ml), at: trusted.at }
+  Plan { chemical, pump, size, margin, time: pump.run_time(size.ml), at: trusted.at }
 }
 
 fn other(chemical: Chemical) -> Chemical {

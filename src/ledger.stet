@@ -3,7 +3,15 @@
 import ./sizing { Chemical, Ml }
 
 // A volume that went into the pool, or may have, at some time from `start` to `end`.
-pub data Dose { chemical: Chemical, ml: Ml, start: MonotonicTime, end: MonotonicTime }
+pub data Dose {
+  chemical: Chemical,
+  // What was allowed for before it started.
+  ml: Ml,
+  // What it gave on top of that, because its pump was stopped late. No cap can limit this.
+  overrun: i128 = 0,
+  start: MonotonicTime,
+  end: MonotonicTime,
+} where overrun >= 0
 
 pub data Caps { chlorine: Ml, acid: Ml }
 
@@ -23,6 +31,14 @@ pub spec fn given_in_hour(doses: [Dose], chemical: Chemical, from: MonotonicTime
   doses.sum(dose => {
     is_in_hour = dose.end >= from and dose.start - from <= 1h
     if dose.chemical == chemical and is_in_hour { dose.ml } else { 0 }
+  })
+}
+
+// The same, with the doses' overruns.
+pub spec fn counted_in_hour(doses: [Dose], chemical: Chemical, from: MonotonicTime) -> Int {
+  doses.sum(dose => {
+    is_in_hour = dose.end >= from and dose.start - from <= 1h
+    if dose.chemical == chemical and is_in_hour { dose.ml + dose.overrun } else { 0 }
   })
 }
 
@@ -62,7 +78,7 @@ pub type Ledger {
   claim every dose in @recent { @mixing_since is some(end) and dose.start <= end }
   claim every chemical: Chemical, from: MonotonicTime {
     if @mixing_since is not some(end) or end - from <= 1h {
-      given_in_hour(@recent, chemical, from) == given_in_hour(@history, chemical, from)
+      counted_in_hour(@recent, chemical, from) == counted_in_hour(@history, chemical, from)
     }
   }
 
@@ -118,19 +134,20 @@ pub fn Ledger.room(self, chemical: Chemical, now: MonotonicTime) -> Ml {
     == if @unknown_until is some(restart) and now - restart <= 1h {
       0
     } else {
-      @caps.of(chemical) - given_in_hour(@history, chemical, now - 1h)
+      max(@caps.of(chemical) - counted_in_hour(@history, chemical, now - 1h), 0)
     }
 
   if @unknown_until is some(restart) and now - restart <= 1h { return 0 }
 
   var room: Ml = @caps.of(chemical)
   for at, dose in @recent {
-    invariant room == @caps.of(chemical) - given_in_hour(@recent[..at], chemical, now - 1h)
+    invariant room
+      == max(@caps.of(chemical) - counted_in_hour(@recent[..at], chemical, now - 1h), 0)
 
     if dose.chemical == chemical and still_counts(dose, now) {
-      prove given_in_hour(@recent[..at + 1], chemical, now - 1h)
-        <= given_in_hour(@recent, chemical, now - 1h)
-      room -= dose.ml
+      // A cap that's been passed has no room.
+      left = room - dose.ml
+      room = if dose.overrun >= left { 0 } else { Int(left - dose.overrun) }
     }
   }
 

@@ -35,7 +35,7 @@ test "a year of doses leaves just the last hour's in memory" {
   expect ledger.recent.size == 5
 }
 
-data Step { chemical: Chemical, wanted: u8, idle_minutes: u8, run_minutes: u8 }
+data Step { chemical: Chemical, wanted: u8, overrun: u8?, idle_minutes: u8, run_minutes: u8 }
 
 test "the room is what a plain list of every dose leaves" (steps: List<Step>) {
   var ledger = new_ledger(), all = List<Dose>(), now = Clock.monotonic()
@@ -43,12 +43,22 @@ test "the room is what a plain list of every dose leaves" (steps: List<Step>) {
     now += 10m + 1m * step.idle_minutes
     var room = if step.chemical is :chlorine { 500 } else { 200 }
     for dose in all {
-      if dose.chemical == step.chemical and dose.end + 1h >= now { room -= dose.ml }
+      if dose.chemical == step.chemical and dose.end + 1h >= now {
+        room -= dose.ml + Int(dose.overrun)
+      }
     }
 
+    room = max(room, 0)
     expect ledger.room(step.chemical, now) == room
     end = now + 1m * step.run_minutes
-    dose = Dose { chemical: step.chemical, ml: min(Int(step.wanted), room), start: now, end }
+    dose = Dose {
+      chemical: step.chemical,
+      ml: min(Int(step.wanted), room),
+      overrun: i128(step.overrun else 0),
+      start: now,
+      end,
+    }
+
     ledger.record(dose)
     all.push(dose)
     now = end

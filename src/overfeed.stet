@@ -5,7 +5,7 @@ import ./sizing { Chemical }
 
 // How much of a chemical has been given with no sign that it was enough.
 pub data Count {
-  // The volumes and margins of its pulses, since a trusted reading last didn't need it.
+  // What its pulses counted as, since a trusted reading last didn't need it.
   ml: Int,
   // If it's locked out, it gets no pulse and keeps its count, whatever the sensors show.
   is_locked_out: Bool,
@@ -16,6 +16,14 @@ pub const cleared = Count { ml: 0, is_locked_out: false }
 // Returns how much more may be counted, margins included.
 pub fn Count.room(self, limit: Int) -> Int {
   if @is_locked_out or @ml >= limit { 0 } else { limit - @ml }
+}
+
+// Returns the count after a pulse. A late stop can take it past any limit, so it stops at the
+// largest count, which leaves no room under any.
+pub fn Count.plus(self, ml: i128) -> Count {
+  proved require ml >= 0
+
+  Count { ..self, ml: if ml > Int.max_value() - @ml { Int.max_value() } else { Int(@ml + ml) } }
 }
 
 // Returns the count after a trusted reading. `least` is what the smallest pulse would add to it.

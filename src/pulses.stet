@@ -2,7 +2,7 @@
 
 import tasks
 import ./ledger { Dose, Ledger }
-import ./sizing { Chemical, Limit, Ml, PulseSize }
+import ./sizing { Chemical, Limit, Ml, PulseSize, Pump }
 
 // The two dosing pumps.
 pub port Pumps {
@@ -27,7 +27,7 @@ pub port PulseLog {
 pub data Pulse {
   chemical: Chemical,
   // What the pump was asked for. All of it counts against the cap and the overfeed limit, even if
-  // the run was aborted, and so does the margin of a pump with no cutoff.
+  // the run was aborted, and so does the margin or the late stop of a pump with no cutoff.
   ml: Ml,
   started: Moment,
   outcome: Outcome,
@@ -70,15 +70,17 @@ fn OpenRun.new(chemical: Chemical, ml: Ml) -> OpenRun {
   OpenRun { unlogged, running: Running { chemical }, spare: Running { chemical } }
 }
 
-fn OpenRun.close(take self, take outcome: Outcome) -> Pulse {
+// Returns the pulse, and the time when its stop returned.
+fn OpenRun.close(take self, take outcome: Outcome) -> (Pulse, MonotonicTime) {
   OpenRun { unlogged, running, spare } = take self
   spare.cancel_cleanup()
   _ = take running  // This stops the pump. If that fails, it's started once more.
+  stopped = Clock.monotonic()
 
   pulse = Pulse { chemical: unlogged.chemical, ml: unlogged.ml, started: unlogged.started, outcome }
   unlogged.cancel_cleanup()
   as_cleanup(() => PulseLog.record(pulse))
-  pulse
+  (pulse, stopped)
 }
 
 // Tells both pumps to stop. If either stop fails, it's tried again, and the other is still told.
@@ -94,18 +96,22 @@ pub fn stop_both() {
 }
 
 // A pulse that was decided on at the time `at`, and takes `time` to pump. The pump may give up to
-// `margin` milliliters more than it's asked for.
+// `margin` milliliters more than it's asked for, if it's stopped on time.
 pub data Plan {
   chemical: Chemical,
+  pump: Pump,
   size: PulseSize,
   margin: i128,
   time: Duration,
   at: MonotonicTime,
 } where margin >= 0
 
+// A pulse that's over, and what its pump gave beyond its volume and its margin.
+pub data Given { pulse: Pulse, overrun: i128 } where overrun >= 0
+
 // Gives a pulse that the ledger allows. The pump gets `grace` beyond its time to say that it's
 // done.
-pub fn give(edit ledger: Ledger, plan: Plan, grace: Duration) -> Pulse {
+pub fn give(edit ledger: Ledger, plan: Plan, grace: Duration) -> Given {
   proved require ledger.had_mixed(plan.at)
   proved require plan.size.ml + plan.margin <= ledger.room(plan.chemical, plan.at)
 
@@ -118,7 +124,7 @@ pub fn give(edit ledger: Ledger, plan: Plan, grace: Duration) -> Pulse {
   // **The pump** and **the log.**
   claim after Pumps.run(chemical) returned _ { Pumps.stop(chemical) called }
   claim if succeeds {
-    PulseLog.record.calls.map(call => call.args.pulse) == [result]
+    PulseLog.record.calls.map(call => call.args.pulse) == [result.pulse]
   }
 
   // The pump is off before the log is written, so a slow log can't keep it running.
@@ -126,14 +132,14 @@ pub fn give(edit ledger: Ledger, plan: Plan, grace: Duration) -> Pulse {
     after Pumps.stop returned _ { PulseLog.record called }
   }
 
-  claim result.chemical == plan.chemical and result.ml == plan.size.ml
+  claim result.pulse.chemical == plan.chemical and result.pulse.ml == plan.size.ml
 
   // It's finished if the pump said so in time, by the clock's readings on either side of the run.
   claim before Pumps.run { Clock.monotonic.calls.size == 1 }
-  claim (result.outcome is :finished(_))
+  claim (result.pulse.outcome is :finished(_))
     == (Pumps.run returned :done and took_at_most(plan.time + grace))
-  claim if result.outcome is :finished(limit) { limit == plan.size.limit }
-  claim if result.outcome is :aborted(reason) {
+  claim if result.pulse.outcome is :finished(limit) { limit == plan.size.limit }
+  claim if result.pulse.outcome is :aborted(reason) {
     last Pumps.run returned answer and match reason {
       :pump_fault(why) => answer is :fault(said) and said == why
       :timed_out => answer is :timed_out | :canceled | :done
@@ -147,7 +153,13 @@ pub fn give(edit ledger: Ledger, plan: Plan, grace: Duration) -> Pulse {
   claim ledger.mixing_since is some(end)
     and ledger.history
       == old ledger.history + [
-        Dose { chemical: plan.chemical, ml: Int(plan.size.ml + plan.margin), start: plan.at, end },
+        Dose {
+          chemical: plan.chemical,
+          ml: Int(plan.size.ml + plan.margin),
+          overrun: result.overrun,
+          start: plan.at,
+          end,
+        },
       ]
   claim after Pumps.stop returned _ {
     last Clock.monotonic returned now and ledger.mixing_since == max(plan.at, now)
@@ -157,14 +169,14 @@ pub fn give(edit ledger: Ledger, plan: Plan, grace: Duration) -> Pulse {
   claim ledger.unknown_until == old ledger.unknown_until
   claim ledger.may_have_stalled == old ledger.may_have_stalled
 
-  Plan { chemical, size, margin, time, at } = plan
+  Plan { chemical, pump, size, margin, time, at } = plan
 
   // The timer rounds up to a whole millisecond, which a margin doesn't cover.
   patience = if margin > 0 { (time + grace).round_down(1ms) } else { time + grace }
   run = OpenRun(chemical, size.ml)
   began = Clock.monotonic()
   answer = tasks.limit_waits(patience, () => Pumps.run(chemical, size.ml, time))
-  pulse = run.close(match answer {
+  (pulse, stopped) = run.close(match answer {
     // An answer gets past the time limit if the callback blocks, or the cycle isn't polled. The
     // pump may have been on for all of that time.
     :done if Clock.monotonic() - began > time + grace => :aborted(:timed_out)
@@ -174,14 +186,10 @@ pub fn give(edit ledger: Ledger, plan: Plan, grace: Duration) -> Pulse {
     :malformed => :aborted(:callback_failed)
   })
 
-  ledger.record(Dose {
-    chemical,
-    ml: Int(size.ml + margin),
-    start: at,
-    end: max(at, Clock.monotonic()),
-  })
-
-  pulse
+  ml = Int(size.ml + margin)
+  overrun = max(pump.left_on_for(stopped - began) - ml, 0)
+  ledger.record(Dose { chemical, ml, overrun, start: at, end: max(at, Clock.monotonic()) })
+  Given { pulse, overrun }
 }
 
 // Whether the clock's first two readings are no further apart than this.

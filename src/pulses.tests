@@ -15,6 +15,17 @@ FakePumps is Pumps {
 
 with Pumps = FakePumps {}
 
+const pump = Pump {
+  ml_per_minute: 60,
+  resolution_ml: 5,
+  ml_per_unit: 1000,
+  max_pulse_ml: 60,
+  hourly_cap_ml: 200,
+  has_cutoff: true,
+  tolerance: 0,
+  overfeed_limit_ml: 200,
+}
+
 // Gives a one-minute pulse, and checks what has to follow however it ends. Returns its outcome, and
 // how many seconds the ledger says that it lasted.
 fn give_acid() -> (Outcome, Int) {
@@ -24,13 +35,14 @@ fn give_acid() -> (Outcome, Int) {
   started = Clock.now()
   plan = Plan {
     chemical: :acid,
+    pump,
     size: PulseSize { ml: 60, limit: :max_pulse },
     margin: 0,
     time: 1m,
     at,
   }
 
-  pulse = give(edit ledger, plan, grace: 5s)
+  pulse = give(edit ledger, plan, grace: 5s).pulse
 
   expect pulse == Pulse { chemical: :acid, ml: 60, started, outcome: pulse.outcome }
   expect Pumps.stop.calls.map(call => call.args.chemical) == [:acid]

@@ -49,6 +49,7 @@ pub data Pump {
   hourly_cap_ml: Ml,
   // Whether it stops by itself at the volume that it's asked for. One on a plain relay doesn't, so
   // each of its pulses also counts a margin against the cap: what it pumps in `callback_timeout`.
+  // If it's on for longer than that covers, all that it pumps until its stop returns is counted.
   has_cutoff: Bool,
   // How far the water may be short of its target before the chemical is needed. It's in the units
   // of its level, so 0.2 ppm is 200, and 0.05 pH is 50.
@@ -70,8 +71,14 @@ pub fn Pump.margin(self, timeout: Duration) -> i128 {
     (result - 1) * 60_000_000 < timeout.micros() * @ml_per_minute <= result * 60_000_000
   }
 
+  @left_on_for(timeout)
+}
+
+// Returns what a pump with no cutoff gives in this time, rounded up to a milliliter. Being left on
+// adds nothing if it has one.
+pub fn Pump.left_on_for(self, time: Duration) -> i128 {
   if @has_cutoff { return 0 }
-  (i128(timeout.micros()) * @ml_per_minute + 59_999_999).floor_div(60_000_000)
+  (i128(time.micros()) * @ml_per_minute + 59_999_999).floor_div(60_000_000)
 }
 
 // Returns what its smallest pulse counts as.

@@ -31,6 +31,7 @@ data Cycle {
   samples: List<Sample>,
   // These times are on top of a pump's run time.
   pump_replies: List<Reply>,
+  stop_takes: Duration,
 }
 
 fn Cycle.given_targets(self) -> Targets {
@@ -93,6 +94,8 @@ fn any_cycle(edit rng: random.Rng, settings: Settings) -> Cycle {
     left_out: if rng.below(3) == 0 { pick(edit rng, Chemical.all) } else { none },
     samples: List.filled_by(1 + rng.below(4), _ => any_sample(edit rng, settings)),
     pump_replies: List.filled_by(1 + rng.below(4), _ => any_reply(edit rng, settings)),
+    // A stop blocks too.
+    stop_takes: if is_canceled { 0s } else { pick(edit rng, [0s, 0s, 0s, 2s, 7s, 20m]) },
   }
 }
 
@@ -162,7 +165,10 @@ Controller is Pumps {
     if reply.is_fault { :fault("jammed") } else { :done }
   }
 
-  fn stop(edit self, chemical: Chemical) { @note("stop {chemical}") }
+  fn stop(edit self, chemical: Chemical) {
+    @note("stop {chemical}")
+    if @cycle is some(cycle) { Sim.delay(cycle.stop_takes.ms()) }
+  }
 }
 
 Controller is PulseLog {
@@ -358,8 +364,14 @@ fn Model.give(edit self, cycle: Cycle, chemical: Chemical, step: Step) -> Bool {
   }
 
   @note("stop {chemical}")
+  @now += cycle.stop_takes
   @note("log {chemical} {step.ml} {outcome}, begun {@now - started} ago")
-  counted = step.ml + margin(@pump(chemical), @settings.callback_timeout)
+  pump = @pump(chemical)
+  var counted = step.ml + margin(pump, @settings.callback_timeout)
+  while not pump.has_cutoff and 1m * counted < (@now - started) * pump.ml_per_minute {
+    counted += 1
+  }
+
   dose = Given { chemical, ml: counted, stopped: @now }
   @given.push(dose)
   @unanswered.push(dose)
@@ -443,6 +455,7 @@ fn compare(seed: Int) -> List<Text> {
       tasks.limit_waits(cycle.canceled_after, () => doser.dose(cycle.given_targets()))
     }
 
+    Sensors.cycle = none
     Sensors.note("end {report.ending}")
     ending = model.dose(cycle)
     model.note("end {ending}")

@@ -27,6 +27,8 @@ enum Trouble {
     StopPanic,
     /// Only the first `stop` returns an error.
     StopGlitch,
+    /// `stop` blocks for longer than the 5 seconds that a dropped cycle's cleanups share.
+    StopSlow,
     LogError,
     LogPanic,
     ReadHang,
@@ -192,6 +194,9 @@ impl Pumps for Rig {
         self.note(format!("stop {chemical:?}"));
         if is_first && self.has(Trouble::StopGlitch) {
             return Err("bus busy".into());
+        }
+        if self.has(Trouble::StopSlow) {
+            thread::sleep(Duration::from_millis(5500));
         }
         self.may_fail(Trouble::StopError, Trouble::StopPanic)?;
         self.pumps_on.borrow_mut().retain(|&on| on != chemical);
@@ -509,6 +514,52 @@ fn a_pump_that_was_left_on_past_its_timeout_is_logged_as_timed_out() {
         "run Acid 50, stop Acid, log Acid 50 Aborted(TimedOut)"
     );
     assert_eq!(report.ending, Ending::PulseAborted);
+}
+
+/// Its acid pump has no cutoff, and gives 100 ml a second.
+fn doser_on_relay() -> Doser {
+    let mut settings = settings();
+    settings.callback_timeout = Duration::from_secs(2).into();
+    settings.acid.has_cutoff = false;
+    settings.acid.ml_per_minute = 6000;
+    settings.acid.overfeed_limit_ml = i64::MAX;
+    new_doser(settings)
+}
+
+/// Checks that a run which was on for `least` counts for that, and has used up the cap.
+fn expect_counted(doser: &mut Doser, least: Duration, most: Duration) {
+    let ml = doser.counts().unwrap().acid.ml as u128;
+    assert!(
+        (least.as_millis() / 10..=most.as_millis() / 10 + 1).contains(&ml),
+        "{ml}"
+    );
+    let report = block_on(Rig::new(Trouble::Nothing).dose(doser)).unwrap();
+    assert_eq!((report.ending, report.pulses), (Ending::HourlyCap, vec![]));
+}
+
+#[test]
+fn a_pump_with_no_cutoff_is_counted_while_the_cycle_is_not_polled() {
+    let (rig, mut doser) = (Rig::new(Trouble::Hang), doser_on_relay());
+    let (began, pause) = (Instant::now(), Duration::from_secs(4));
+    {
+        let mut cycle = pin!(rig.dose(&mut doser));
+        poll_until(cycle.as_mut(), || rig.has_begun_last_run());
+        thread::sleep(pause);
+        assert_eq!(block_on(cycle).unwrap().pulses[0].ml, 50);
+    }
+    expect_counted(&mut doser, pause, began.elapsed());
+}
+
+#[test]
+fn a_slow_stop_is_counted_when_the_future_is_dropped() {
+    let rig = Rig::with_all(&[NEEDS_ACID], &[Trouble::Hang, Trouble::StopSlow]);
+    let (began, mut doser) = (Instant::now(), doser_on_relay());
+    rig.drop_cycle_when(&mut doser, || rig.has_begun_last_run());
+    assert_eq!(
+        rig.calls(),
+        "run Acid 50, stop Acid, log Acid 50 Aborted(Canceled)"
+    );
+    expect_counted(&mut doser, Duration::from_millis(5500), began.elapsed());
 }
 
 /// Pumps that a crash left on. Each has `Nothing` or a trouble with its `stop`.
