@@ -116,14 +116,15 @@ Each chemical has a *count* of its pulses, with their margins or late stops, whi
 These hold for any settings, and whatever the sensors and pumps answer. They cover one doser, across all its cycles, as long as each cycle returns its report. What happens after a dropped future, or a callback's error or panic, is only tested.
 
 Below, a chemical that's left out is never *needed*. A cap or an overfeed limit has *room* if one step and the pump's margin both fit.
-- **The cap.** In any rolling hour, the volumes that a pump is asked for, with their margins, add up to no more than its cap. A margin covers all that a pump with no cutoff can give in `callback_timeout`. That the pump is stopped by then is only tested. With `PastHour::Unknown`, a doser asks for nothing in its first hour.
+- **The cap.** In any rolling hour, the volumes that a pump is asked for, with their margins, add up to no more than its cap. A margin covers all that a pump with no cutoff can give in `callback_timeout`. That the pump is told to stop by then is only tested. With `PastHour::Unknown`, a doser asks for nothing in its first hour.
+- **Late stops.** A pulse from a pump with no cutoff counts as its volume and margin, or as what the pump gives from before its run until its stop has returned, whichever is more. No pulse starts unless it fits in its cap, with its margin, beside all that was counted in the hour before it.
 - **The size.** A pulse is only given if the latest reading needs its chemical. It's a positive multiple of the pump's resolution, and no more than `max_pulse_ml` or than it takes to reach the target. One more step would break the limit that a finished pulse names.
 - **The wait.** No pulse starts until the mixing delay has passed since either pump was last stopped.
 - **The reading.** A pulse is sized from the latest reading, and only if its stated age shows that it's of water that had finished mixing. That age is no more than `max_reading_age`, and the sensors answered within `callback_timeout`.
 - **Lost flow.** After a sensor fault, in any cycle, no reading is trusted until a later one that would have been has started the mixing delay again. A trusted reading's stated age then shows that it's of water from a whole delay after that one came. No other sensor problem starts the delay again.
 - **Unsafe water.** No pump is run if the latest reading is beyond either safe level.
 - **The log and the pump.** After every run, that pump is told to stop, and the pulse is then put once in the log and once in the report. It's logged as finished exactly when the library sees the pump's `Done` within its run time plus `callback_timeout`. So a pulse that was on time is logged as aborted if the cycle is polled too late. A fault is logged in the pump's own words.
-- **The overfeed limit.** The volumes that a pump is asked for, with their margins and any saved count, fit in its overfeed limit. The sum starts again only at a reset, or when the chemical has a target and a trusted reading doesn't need it, even if that reading is wrong.
+- **The overfeed limit.** Each pulse and its margin fit in the overfeed limit, beside any saved count and all that earlier pulses counted, late stops included. The sum starts again only at a reset, or when the chemical has a target and a trusted reading doesn't need it, even if that reading is wrong.
 - **The lockout.** A locked chemical's pump isn't run, and only a reset of that chemical unlocks it or changes its count. A chemical is locked out only if a trusted reading needed it, and its overfeed limit has no room.
 - **The counts.** Every report has the doser's own counts and lockouts, and a cycle with no trusted reading changes none of them. If a cycle ends with one of the first five endings below, its last reading has been applied to each unlocked chemical that had a target. One that isn't needed has a count of 0, and one that's needed is locked out if its overfeed limit has no room.
 - **Leaving out.** A chemical's pump isn't run in a cycle that leaves it out, and its count and lockout stay as they were.
@@ -147,7 +148,7 @@ Below, a chemical that's left out is never *needed*. A cap or an overfeed limit 
 
 **Only tested:**
 - **How long each wait lasts:** that the library gives up on a callback just when its time is up, and sleeps no longer than it should. A reading of water that hadn't mixed is retried after a sleep as long as its age, which can be longer than the water needs. tests/model.tests compares every call and its time with a plain model, on generated settings.
-- **What a pump with no cutoff really gives.** Generated tests add up how long it's on, and hold that to its cap and its overfeed limit.
+- **What a pump with no cutoff really gives.** Generated tests add up how long it's on, and hold that to its cap and its overfeed limit. With late stops, they check that no later pulse starts unless it fits. That a slow log isn't counted is only tested.
 - **A dropped future, or a callback's error or panic:** that the right pump is stopped and its pulse is logged. After a drop, the doser still keeps to its caps, its mixing delay and its counts. If a new doser's stop fails, both pumps are still told (hosts/rust/tests).
 - Which limit a pulse names in a tie, that `doser.counts()` agrees with the report, and that a count is no higher than it should be when a cycle has cleared it and then dosed again.
 - That a cycle ends and gets within its tolerances, that it says `Canceled` only if it was, whether an unanswered run is logged as timed out or as canceled, and a pulse's `started` time.

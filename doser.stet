@@ -193,6 +193,10 @@ export fn Doser.dose(edit self, targets: Targets) waits -> Report {
   // What it counts for a run is no less than the pool can get from it.
   claim covers_runs(@settings, @ledger.history[(old @ledger.history).size..])
 
+  // **Late stops.** Each run is timed at its own pump's rate, and the ledger gets its overrun.
+  claim before pulses.give(_, plan) { plan.pump == (old @settings).pump(plan.chemical) }
+  claim has_overruns(@ledger.history[(old @ledger.history).size..])
+
   // The next cycle's wait counts from no earlier than this one's last stop.
   claim after Pumps.stop returned _ {
     any Clock.monotonic returned stopped { @ledger.mixing_since is some(end) and end >= stopped }
@@ -302,7 +306,11 @@ export fn Doser.dose(edit self, targets: Targets) waits -> Report {
   }
 
   claim before Pumps.run(chemical, ml) {
-    has_runs(old @settings, chemical, targets, (old @settings).most_before(chemical, ml))
+    most = (old @settings).most_before(chemical, ml)
+    match chemical {
+      :chlorine => has_runs(old @settings, :chlorine, targets, most)
+      :acid => has_runs(old @settings, :acid, targets, most)
+    }
   }
 
   // **The count** that's carried out has all of those runs, so that holds across cycles too.
@@ -389,6 +397,7 @@ export fn Doser.dose(edit self, targets: Targets) waits -> Report {
     invariant volumes(@ledger.history)
       == volumes(old @ledger.history) + runs_with_margins(@settings)
     invariant covers_runs(@settings, @ledger.history[(old @ledger.history).size..])
+    invariant has_overruns(@ledger.history[(old @ledger.history).size..])
     invariant only_adds_to(old @ledger.history, @ledger.history)
     invariant log.map(pulse => (pulse.chemical, pulse.ml)) == runs_made()
     invariant PulseLog.record.calls.map(call => call.args.pulse) == log
@@ -467,7 +476,6 @@ export fn Doser.dose(edit self, targets: Targets) waits -> Report {
     prove @counts.of(plan.chemical).ml <= most
     prove if plan.chemical is :chlorine { has_runs(@settings, :chlorine, targets, most) }
     prove if plan.chemical is :acid { has_runs(@settings, :acid, targets, most) }
-    prove has_runs(@settings, plan.chemical, targets, most) by { cases plan.chemical }
     Given { pulse, overrun } = pulses.give(edit @ledger, plan, @settings.callback_timeout)
     @counts.set(plan.chemical, @counts.of(plan.chemical).plus(plan.size.ml + plan.margin + overrun))
     @turn = other(plan.chemical)
@@ -510,13 +518,27 @@ spec fn covers_runs(settings: Settings, doses: [Dose]) -> Bool {
   }
 }
 
-// What the runs of a chemical add up to, with their margins.
+// Whether each dose has the overrun of its pulse.
+spec fn has_overruns(doses: [Dose]) -> Bool {
+  doses.size == pulses.give.calls.size and every i in 0..doses.size {
+    pulses.give.calls[i].result is some(given) and doses[i].overrun == given.overrun
+  }
+}
+
+// What the runs of a chemical add up to, with their margins and their overruns.
 spec fn counted(settings: Settings, chemical: Chemical) -> Int {
-  Pumps.run.calls.sum(call => if call.args.chemical == chemical {
+  planned = Pumps.run.calls.sum(call => if call.args.chemical == chemical {
     call.args.ml + settings.margin(chemical)
   } else {
     0
   })
+
+  overruns = pulses.give.calls.sum(call => match call.result {
+    some(given) if given.pulse.chemical == chemical => given.overrun
+    else => 0
+  })
+
+  planned + overruns
 }
 
 spec fn is_left_out(chemical: Chemical, targets: Targets) -> Bool {
@@ -543,13 +565,15 @@ spec fn adds_runs(
   first: Int,
   ml: Int,
 ) -> Bool {
-  not is_never_met(settings, chemical, targets) or ml == first + counted(settings, chemical)
+  not is_never_met(settings, chemical, targets)
+    or ml == min(first + counted(settings, chemical), Int.max_value())
 }
 
 // Whether `ml` covers every run since a trusted reading last showed that the chemical isn't needed.
 spec fn has_runs(settings: Settings, chemical: Chemical, targets: Targets, ml: Int) -> Bool {
   after sensors.read_trusted returned _ {
-    not is_never_met(settings, chemical, targets) or ml >= counted(settings, chemical)
+    not is_never_met(settings, chemical, targets)
+      or ml >= min(counted(settings, chemical), Int.max_value())
   }
 }
 

@@ -62,6 +62,13 @@ pub type Ledger {
   claim every chemical: Chemical, from: MonotonicTime {
     given_in_hour(@history, chemical, from) <= @caps.of(chemical)
   }
+  // **Late stops.** Each dose fits beside all that was counted in the hour before it.
+  claim every i in 0..@history.size {
+    dose = @history[i]
+    dose.ml == 0
+      or dose.ml + counted_in_hour(@history[..i], dose.chemical, dose.start - 1h)
+        <= @caps.of(dose.chemical)
+  }
   // **The wait.**
   claim every i in 1..@history.size { @history[i].start - @history[i - 1].end >= @mixing_delay }
   // Both rules hold across a restart, whatever was given before it.

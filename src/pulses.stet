@@ -165,6 +165,15 @@ pub fn give(edit ledger: Ledger, plan: Plan, grace: Duration) -> Given {
     last Clock.monotonic returned now and ledger.mixing_since == max(plan.at, now)
   }
 
+  // **Late stops.** The overrun is the rest of what the pump gives, from the clock's reading before
+  // the run to its first one after the stop.
+  claim Clock.monotonic.calls[0].result is some(began)
+    and after Pumps.stop returned _ {
+      Clock.monotonic.calls[0].result is some(stopped)
+        and result.overrun
+          == max(plan.pump.left_on_for(stopped - began) - plan.size.ml - plan.margin, 0)
+    }
+
   claim ledger.caps == old ledger.caps and ledger.mixing_delay == old ledger.mixing_delay
   claim ledger.unknown_until == old ledger.unknown_until
   claim ledger.may_have_stalled == old ledger.may_have_stalled

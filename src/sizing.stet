@@ -77,6 +77,12 @@ pub fn Pump.margin(self, timeout: Duration) -> i128 {
 // Returns what a pump with no cutoff gives in this time, rounded up to a milliliter. Being left on
 // adds nothing if it has one.
 pub fn Pump.left_on_for(self, time: Duration) -> i128 {
+  claim if @has_cutoff {
+    result == 0
+  } else {
+    (result - 1) * 60_000_000 < time.micros() * @ml_per_minute <= result * 60_000_000
+  }
+
   if @has_cutoff { return 0 }
   (i128(time.micros()) * @ml_per_minute + 59_999_999).floor_div(60_000_000)
 }
