@@ -5,26 +5,36 @@ import tasks
 import /doser { Doser, Settings }
 import /src/pulses { Pumps }
 import /src/sensors { Reading, Sensors }
-import /src/sizing { Chemical, Levels, Ml, Pump }
+import /src/sizing { Chemical, Levels, Ml, Pump, Targets }
 
-// A pool that uses chlorine at a steady rate, and whose pH stays on target.
+// The chlorine limit that README.md advises for a pool that uses 4.1 liters a day.
+const advised_limit_ml = 700
+
+// A pool that uses chlorine at a steady rate while it has any, and whose pH stays on target.
 shared type Pool {
   began: MonotonicTime = MonotonicTime.distant_past(),
   first_ppb: Int = 0,
   ml_per_day: Int = 0,
   given_ml: Int = 0,
+  has_flow: Bool = true,
+}
+
+// How far the pool's chlorine is above 0, or would be below it.
+fn Pool.balance_ppb(self) -> Int {
+  used_ml = @ml_per_day * (Clock.monotonic() - @began).seconds() / 86_400
+  @first_ppb + 2 * (@given_ml - used_ml)
 }
 
 Pool is Sensors {
   fn read(self) -> Sensors.read {
-    used_ml = @ml_per_day * (Clock.monotonic() - @began).seconds() / 86_400
-    chlorine_ppb = max(@first_ppb + 2 * (@given_ml - used_ml), 0)
-    :reading(Reading { chlorine_ppb, ph_milli: 7400, age_ms: 0 })
+    if not @has_flow { return :fault("no flow") }
+    :reading(Reading { chlorine_ppb: max(@balance_ppb(), 0), ph_milli: 7400, age_ms: 0 })
   }
 }
 
 Pool is Pumps {
   fn run(edit self, _chemical: Chemical, ml: Ml, time: Duration) -> Pumps.run {
+    @first_ppb += max(-@balance_ppb(), 0)
     Sim.delay(time.ms())
     @given_ml += ml
     :done
@@ -35,8 +45,9 @@ Pool is Pumps {
 
 with Sensors, Pumps = Pool {}
 
-// Doses the pool for a day, with ten minutes between cycles.
-fn is_locked_out_in_a_day(first_ppb: Int, ml_per_day: Int, tolerance: Int, limit_ml: Int) -> Bool {
+const targets = Targets.both(Levels { chlorine_ppb: 2000, ph_milli: 7400 })
+
+fn new_doser(first_ppb: Int, ml_per_day: Int, tolerance: Int, limit_ml: Int) -> Doser {
   pump = Pump {
     ml_per_minute: 100,
     resolution_ml: 10,
@@ -64,13 +75,46 @@ fn is_locked_out_in_a_day(first_ppb: Int, ml_per_day: Int, tolerance: Int, limit
   Sensors.first_ppb = first_ppb
   Sensors.ml_per_day = ml_per_day
   Sensors.given_ml = 0
-  var doser = Doser(settings, :nothing_dosed, :fresh)
-  while Clock.monotonic() - Sensors.began < 24h {
-    _ = doser.dose(:both(Levels { chlorine_ppb: 2000, ph_milli: 7400 }))
+  Doser(settings, :nothing_dosed, :fresh)
+}
+
+// Runs cycles for this long, with ten minutes between them.
+fn dose_for(edit doser: Doser, time: Duration, chosen: Targets = targets) {
+  end = Clock.monotonic() + time
+  while Clock.monotonic() < end {
+    _ = doser.dose(chosen)
     _ = tasks.sleep(10m)
   }
+}
 
+fn is_locked_out_in_a_day(first_ppb: Int, ml_per_day: Int, tolerance: Int, limit_ml: Int) -> Bool {
+  var doser = new_doser(first_ppb, ml_per_day, tolerance, limit_ml)
+  dose_for(edit doser, 24h)
   doser.counts().chlorine.is_locked_out
+}
+
+// Why the pool gets no chlorine for a while.
+type Pause = no_flow | left_out | no_cycles
+
+// Doses README.md's pool for a while, pauses, and then doses it for a day.
+fn is_locked_out_after(pause: Pause, length: Duration, limit_ml: Int, lead: Duration = 6h) -> Bool {
+  var doser = new_doser(2000, ml_per_day: 4100, tolerance: 200, limit_ml: limit_ml)
+  dose_for(edit doser, lead)
+  Sensors.has_flow = pause is not :no_flow
+  match pause {
+    :no_flow => dose_for(edit doser, length)
+    :left_out => dose_for(edit doser, length, :ph_only(7400))
+    :no_cycles => _ = tasks.sleep(length)
+  }
+
+  Sensors.has_flow = true
+  dose_for(edit doser, 24h)
+  doser.counts().chlorine.is_locked_out
+}
+
+test "the advised limit covers a night with no circulation, and four hours with chlorine left out" {
+  expect not is_locked_out_after(:no_flow, 8h, advised_limit_ml)
+  expect not is_locked_out_after(:left_out, 4h, advised_limit_ml)
 }
 
 test "an ordinary day locks nothing out" {
