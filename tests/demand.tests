@@ -133,3 +133,7 @@ test "a pool that starts with no chlorine needs a larger limit" {
   expect is_locked_out_in_a_day(0, ml_per_day: 4100, tolerance: 200, limit_ml: 700)
   expect not is_locked_out_in_a_day(0, ml_per_day: 4100, tolerance: 200, limit_ml: 1500)
 }
+
+test "the advised limit covers any time without dosing" (pause: Pause, length: u8, lead: u8) {
+  expect not is_locked_out_after(pause, 10m * length, advised_limit_ml, lead: 1m * lead)
+}
