@@ -34,7 +34,7 @@ fn new_doser(start: &Start, pumps: &impl Pumps) -> Result<Doser, CallError> {
         // ml_per_unit is the volume that moves your pool by 1 ppm, or by 1 pH.
         chlorine: Pump {
             ml_per_minute: 100, resolution_ml: 10, ml_per_unit: 500, max_pulse_ml: 300, hourly_cap_ml: 1000,
-            has_cutoff: false, tolerance: 200, overfeed_limit_ml: 700, // 200 is 0.2 ppm
+            has_cutoff: false, tolerance: 200, overfeed_limit_ml: 1500, // 200 is 0.2 ppm
         },
         acid: Pump {
             ml_per_minute: 50, resolution_ml: 5, ml_per_unit: 1000, max_pulse_ml: 150, hourly_cap_ml: 400,
@@ -89,6 +89,7 @@ doser.dose(&Targets::ChlorineOnly(2000), log, pool, pool).await?; // The acid pu
 ```
 
 - **`NothingNeeded` then speaks only for the chemical that had a target.** The other may be far from where it should be, and never causes `HourlyCap` or `PulseLimit`. If either is locked out, the cycle still says `LockedOut` in place of `NothingNeeded` or `HourlyCap`.
+- **The overfeed limit has to cover the time that it's left out,** or catching up afterward locks it out.
 - **The choice lasts for that cycle alone.** Let a cycle that's under way end, or drop it, before anyone opens the pump.
 - **Both probes are still checked,** so an impossible value from either ends the cycle.
 - **The chemical that's left out keeps its overfeed count and any lockout,** whatever its probe shows. If its old drum ran dry, call `doser.reset(chemical)` once the new one is in. Don't make up a target such as 0 ppm, which clears the count with no sign that the dosing worked.
@@ -105,10 +106,12 @@ Each chemical has a *count* of its pulses, with their margins or late stops, whi
 
 **Choosing a tolerance.** Make it well above what the pool uses, on a busy day, from the water that a pulse is sized from to the next trusted reading, plus the probe's noise and one step. That time is the pulse, the mixing delay and the reading's age. The pool above, at 4.1 liters of chlorine a day, uses about 0.07 ppm in 12 minutes, so 0.2 ppm works and 0.05 ppm locks it out. The water can sit a whole tolerance short of its target, so go no higher than you can accept.
 
-**Choosing a limit.** Make it more than the largest honest correction: the worst shortfall times `ml_per_unit`, plus what the pool uses meanwhile, plus a margin for each pulse. Keep it below what the pool could safely take when it needed nothing, since a stuck probe gets all of it. The 700 ml above is 1.4 ppm. That covers an ordinary day, but to bring that pool up from 0 ppm takes a reset, or a limit of about 1,500 ml.
+**Choosing a limit.** It has to cover the longest time without dosing, such as a night with circulation off, a drum change or a gap between cycles. The worst shortfall is the tolerance plus all that the pool uses in that time, and in the mixing delay that follows a fault. Make the limit more than that shortfall times `ml_per_unit`, plus what the pool uses while it's corrected, plus a margin for each pulse. That goes for acid too, by how far your pH drifts. Keep it below what the pool could safely take when it needed nothing, since a stuck probe gets all of it.
+
+The 1,500 ml above is 3 ppm. It brings that pool up from 0 ppm, so it covers a night or longer. A limit of 700 ml would cover three hours without dosing, and lock the pool out after four.
 
 **Its limits.** Readings can't tell a broken probe from a hungry pool.
-- Heavy demand for hours, or a tolerance below what the pool uses between readings, locks out a working system.
+- Heavy demand for hours, a longer time without dosing than the limit covers, or a tolerance below what the pool uses between readings, locks out a working system.
 - A bad probe that wanders into the tolerance clears the count, and so does a lowered target. One that's stuck within the tolerance gets no dosing and no lockout.
 - A crash loses what was counted since the controller last saved, and any lockout since then. So does a callback's `Err` or panic that closes the doser, which then has no counts to give. If that happens on every run, the saved count never grows. To prevent it, have `Pumps::run` save each volume before it starts the pump. Add those since the last saved counts, with their margins, to the counts that you restart from. The log isn't enough, since it misses a run that a crash cuts short.
 

@@ -8,7 +8,7 @@ import /src/sensors { Reading, Sensors }
 import /src/sizing { Chemical, Levels, Ml, Pump, Targets }
 
 // The chlorine limit that README.md advises for a pool that uses 4.1 liters a day.
-const advised_limit_ml = 700
+const advised_limit_ml = 1500
 
 // A pool that uses chlorine at a steady rate while it has any, and whose pH stays on target.
 shared type Pool {
@@ -117,7 +117,7 @@ test "the advised limit covers a night with no circulation, and four hours with 
   expect not is_locked_out_after(:left_out, 4h, advised_limit_ml)
 }
 
-test "an ordinary day locks nothing out" {
+test "a day of dosing around the clock locks nothing out" {
   expect not is_locked_out_in_a_day(2000, ml_per_day: 4100, tolerance: 200, limit_ml: 700)
 }
 
@@ -136,4 +136,10 @@ test "a pool that starts with no chlorine needs a larger limit" {
 
 test "the advised limit covers any time without dosing" (pause: Pause, length: u8, lead: u8) {
   expect not is_locked_out_after(pause, 10m * length, advised_limit_ml, lead: 1m * lead)
+}
+
+test "a limit of 700 ml covers three hours without dosing, and not four" {
+  pause = each(Pause.all)
+  expect not is_locked_out_after(pause, 3h, limit_ml: 700)
+  expect is_locked_out_after(pause, 4h, limit_ml: 700)
 }

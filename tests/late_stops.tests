@@ -1,4 +1,4 @@
-// Pumps that are on for longer than their margins cover, with README.md's settings.
+// Pumps that are on for longer than their margins cover.
 
 import sim
 import tasks

@@ -1,4 +1,4 @@
-// Cycles that have only one target, with README.md's settings.
+// Cycles that have only one target.
 
 import /doser { Doser, Settings }
 import /src/overfeed { Count, Counts }

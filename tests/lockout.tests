@@ -1,4 +1,4 @@
-// The tolerance and the overfeed lockout, with README.md's settings and pumps that have a cutoff.
+// The tolerance and the overfeed lockout, with rig.tests's settings and pumps that have a cutoff.
 
 import sim
 import tasks

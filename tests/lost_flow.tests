@@ -1,4 +1,4 @@
-// What follows a fault from the sensors, with README.md's settings.
+// What follows a fault from the sensors.
 
 import sim
 import tasks

@@ -1,4 +1,5 @@
-// README.md's settings and targets, and a rig that answers as a test tells it to.
+// README.md's settings and targets, and a rig that answers as a test tells it to. Chlorine's
+// overfeed limit is lower here, so that one cycle can reach it.
 
 import sim
 import /doser { Doser, Settings }

@@ -1,4 +1,4 @@
-// Water that has too much chlorine or too low a pH, with README.md's settings.
+// Water that has too much chlorine or too low a pH.
 
 import /doser { Doser, Settings }
 import /src/overfeed { Count, Counts }
