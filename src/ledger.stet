@@ -148,13 +148,15 @@ pub fn Ledger.room(self, chemical: Chemical, now: MonotonicTime) -> Ml {
 
   var room: Ml = @caps.of(chemical)
   for at, dose in @recent {
-    invariant room
-      == max(@caps.of(chemical) - counted_in_hour(@recent[..at], chemical, now - 1h), 0)
+    invariant room == @caps.of(chemical) - counted_in_hour(@recent[..at], chemical, now - 1h)
 
     if dose.chemical == chemical and still_counts(dose, now) {
+      prove counted_in_hour(@recent[..at + 1], chemical, now - 1h)
+        <= counted_in_hour(@recent, chemical, now - 1h)
+
       // A cap that's been passed has no room.
-      left = room - dose.ml
-      room = if dose.overrun >= left { 0 } else { Int(left - dose.overrun) }
+      if dose.overrun > room - dose.ml { return 0 }
+      room -= dose.ml + Int(dose.overrun)
     }
   }
 
