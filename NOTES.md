@@ -29,7 +29,7 @@ None.
 - Every report gives both counts and lockouts, and the controller can ask for them between cycles, even after dropping one.
 - A reset unlocks one chemical and sets its count to 0, locked or not. It changes nothing else, not even the turn.
 - A new doser starts fresh, or from saved counts and lockouts. A negative count is refused. One above the limit leaves no room, but it takes a trusted reading to lock it out or clear it.
-- A new doser stops chlorine first. If that stop fails, acid is told twice, even if its own stop works.
+- A new doser stops chlorine first. If that stop fails, acid is told twice, even if its own stop works. With `PastHour::NothingDosed`, those stops start no mixing delay.
 - A negative tolerance is refused. So is an overfeed limit below one step plus the margin, even for a pump whose cap is 0.
 - An aborted pulse counts in full against the cap, is followed by a full mixing delay, and ends its cycle.
 - If `Pumps::run` or `Pumps::stop` returns an error or panics, `Pumps::stop` is called twice in all. The pulse is logged as `Aborted(CallbackFailed)` whatever the pump said, and the doser is closed. A closed doser gives no counts, so as in a crash, what was counted since the last save is lost.
@@ -43,7 +43,7 @@ None.
 - Nothing lowers chlorine or raises pH, so safe water that's past a target ends a cycle with `NothingNeeded`, unless a chemical is locked out.
 - A cycle's last finished pulse is also slept through and followed by a reading, so the ending describes mixed water.
 - A reading from before the water had mixed is retried after a sleep as long as its age. A fault, a timeout, an impossible reading or one older than `max_reading_age` ends the cycle with no retry.
-- A reading's age is waited on top of the delay that follows a sensor fault, as it is after a pulse. That delay doesn't move when a pulse stops counting against its cap.
+- A reading's age is waited on top of the delay that follows a sensor fault, as it is after a pulse. Starting the delay again doesn't make a pulse count against its cap for longer.
 - An answer that's seen after its timeout, because a callback blocked or the cycle wasn't polled, counts as a timeout. A late fault or impossible reading is still reported as one, and such a fault starts the mixing delay again like any other.
 - `max_reading_age` limits the age that a reading states. The time that its answer took, up to `callback_timeout`, isn't added to that.
 - Readings, targets and safe levels go from 0 to 100 ppm and from pH 0 to 14. Volumes are whole milliliters, up to 1,000,000,000. Tolerances, overfeed limits and counts have no upper bound, though a count stops at `i64::MAX`, where no limit has room.

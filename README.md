@@ -78,7 +78,7 @@ Still water doesn't mix. So after any `Fault` from the sensors, the next reading
 
 - **Report a fault if flow has stopped at any time since the last read,** even if it's back. The library has no other way to know. A read that timed out or was dropped before it answered has told it nothing, so report the fault on the next.
 - **Sensors that fault on every other read get no dosing,** since each good reading only starts the delay again.
-- **A new doser knows of no earlier fault.** With `PastHour::Unknown` it waits a mixing delay anyway.
+- **A new doser knows of no earlier fault.** With `PastHour::Unknown` it waits a mixing delay anyway. If your controller has restarted and can't tell whether flow stopped meanwhile, report a fault on its first read.
 
 ## Leaving one chemical out
 While a drum is changed or a pump's tube is replaced, give each cycle just the other chemical's target:
@@ -106,7 +106,7 @@ Each chemical has a *count* of its pulses, with their margins or late stops, whi
 
 **Choosing a tolerance.** Make it well above what the pool uses, on a busy day, from the water that a pulse is sized from to the next trusted reading, plus the probe's noise and one step. That time is the pulse, the mixing delay and the reading's age. The pool above, at 4.1 liters of chlorine a day, uses about 0.07 ppm in 12 minutes, so 0.2 ppm works and 0.05 ppm locks it out. The water can sit a whole tolerance short of its target, so go no higher than you can accept.
 
-**Choosing a limit.** It has to cover the longest time without dosing, such as a night with circulation off, a drum change or a gap between cycles. The worst shortfall is the tolerance plus all that the pool uses in that time, and in the mixing delay that follows a fault. Make the limit more than that shortfall times `ml_per_unit`, plus what the pool uses while it's corrected, plus a margin for each pulse. That goes for acid too, by how far your pH drifts. Keep it below what the pool could safely take when it needed nothing, since a stuck probe gets all of it.
+**Choosing a limit.** It has to cover the longest time without dosing, such as a night with circulation off, a drum change or a gap between cycles. The worst shortfall is the tolerance plus all that the pool uses in that time, and in the mixing delay that follows a fault. For chlorine, that's at most the whole target. Make the limit more than that shortfall times `ml_per_unit`, plus what the pool uses while it's corrected, plus a margin for each pulse. That goes for acid too, by how far your pH drifts. Keep it below what the pool could safely take when it needed nothing, since a stuck probe gets all of it.
 
 The 1,500 ml above is 3 ppm. It brings that pool up from 0 ppm, so it covers a night or longer. A limit of 700 ml would cover three hours without dosing, and lock the pool out after four.
 
@@ -122,7 +122,7 @@ Below, a chemical that's left out is never *needed*. A cap or an overfeed limit 
 - **The cap.** In any rolling hour, the volumes that a pump is asked for, with their margins, add up to no more than its cap. A margin covers all that a pump with no cutoff can give in `callback_timeout`. That the pump is told to stop by then is only tested. With `PastHour::Unknown`, a doser asks for nothing in its first hour.
 - **Late stops.** A pulse from a pump with no cutoff counts as its volume and margin, or as what the pump gives from before its run until its stop has returned, whichever is more. No pulse starts unless it fits in its cap, with its margin, beside all that was counted in the hour before it.
 - **The size.** A pulse is only given if the latest reading needs its chemical. It's a positive multiple of the pump's resolution, and no more than `max_pulse_ml` or than it takes to reach the target. One more step would break the limit that a finished pulse names.
-- **The wait.** No pulse starts until the mixing delay has passed since either pump was last stopped.
+- **The wait.** No pulse starts until the mixing delay has passed since either pump was last stopped after a run.
 - **The reading.** A pulse is sized from the latest reading, and only if its stated age shows that it's of water that had finished mixing. That age is no more than `max_reading_age`, and the sensors answered within `callback_timeout`.
 - **Lost flow.** After a sensor fault, in any cycle, no reading is trusted until a later one that would have been has started the mixing delay again. A trusted reading's stated age then shows that it's of water from a whole delay after that one came. No other sensor problem starts the delay again.
 - **Unsafe water.** No pump is run if the latest reading is beyond either safe level.

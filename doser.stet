@@ -228,7 +228,7 @@ export fn Doser.dose(edit self, targets: Targets) waits -> Report {
     }
   }
 
-  // **The wait** and **the reading,** as the clock saw them. Since any pump was stopped, there's
+  // **The wait** and **the reading,** as the clock saw them. Since any run was stopped, there's
   // been time for the water to mix, and then to reach the sensors.
   claim before Pumps.run {
     last Sensors.read returned :reading(reading)
