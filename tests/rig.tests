@@ -1,5 +1,4 @@
-// README.md's settings and targets, and a rig that answers as a test tells it to. Chlorine's
-// overfeed limit is lower here, so that one cycle can reach it.
+// README.md's settings and targets, and a rig that answers as a test tells it to.
 
 import sim
 import /doser { Doser, Settings }
@@ -7,7 +6,7 @@ import /src/pulses { Pumps }
 import /src/sensors { Reading, Sensors }
 import /src/sizing { Chemical, Levels, Ml, Pump, Targets }
 
-pub const settings = Settings {
+pub const readme_settings = Settings {
   chlorine: Pump {
     ml_per_minute: 100,
     resolution_ml: 10,
@@ -16,7 +15,7 @@ pub const settings = Settings {
     hourly_cap_ml: 1000,
     has_cutoff: false,
     tolerance: 200,
-    overfeed_limit_ml: 700,
+    overfeed_limit_ml: 1500,
   },
   acid: Pump {
     ml_per_minute: 50,
@@ -36,26 +35,43 @@ pub const settings = Settings {
   max_pulses: 20,
 }
 
+// Chlorine's overfeed limit is lower here, so that one cycle can reach it.
+pub const settings = Settings {
+  ..readme_settings,
+  chlorine: Pump { ..readme_settings.chlorine, overfeed_limit_ml: 700 },
+}
+
 pub const both = Targets.both(Levels { chlorine_ppb: 2000, ph_milli: 7400 })
 pub const chlorine_only = Targets.chlorine_only(2000)
 pub const ph_only = Targets.ph_only(7400)
 
 // Sensors that show each of `readings` and then repeat the last, and pumps whose runs are on time.
-pub shared type Rig { pub readings: List<Reading> = [], pub stop_takes: Duration = 0s }
+pub shared type Rig {
+  pub readings: List<Reading> = [],
+  pub read_at: List<MonotonicTime> = [],
+  // If it's set, each run reports a fault after this long.
+  pub jams_after: Duration? = none,
+  pub stop_takes: Duration = 0s,
+  // If it's set, one stop takes this long instead.
+  pub next_stop_takes: Duration? = none,
+}
 
 pub Rig is Sensors {
   fn read(edit self) -> Sensors.read {
+    @read_at.push(Clock.monotonic())
     :reading(if @readings.size > 1 { @readings.remove(0) } else { @readings[0] })
   }
 }
 
 pub Rig is Pumps {
   fn run(self, _chemical: Chemical, _ml: Ml, time: Duration) -> Pumps.run {
-    Sim.delay(time.ms())
-    :done
+    Sim.delay((@jams_after else time).ms())
+    if @jams_after is none { :done } else { :fault("jammed") }
   }
 
-  fn stop(self, _chemical: Chemical) { Sim.delay(@stop_takes.ms()) }
+  fn stop(edit self, _chemical: Chemical) {
+    Sim.delay((@next_stop_takes.take() else @stop_takes).ms())
+  }
 }
 
 with Sensors, Pumps = Rig {}
