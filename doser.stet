@@ -193,9 +193,9 @@ export fn Doser.dose(edit self, targets: Targets) waits -> Report {
   // What it counts for a run is no less than the pool can get from it.
   claim covers_runs(@settings, @ledger.history[(old @ledger.history).size..])
 
-  // **Late stops.** Each run is timed at its own pump's rate, and the ledger gets its overrun.
+  // **Late stops.** Each run is timed at its own pump's rate, and the ledger gets its count.
   claim before pulses.give(_, plan) { plan.pump == (old @settings).pump(plan.chemical) }
-  claim has_overruns(@ledger.history[(old @ledger.history).size..])
+  claim has_counted_ml(@ledger.history[(old @ledger.history).size..])
 
   // The next cycle's wait counts from no earlier than this one's last stop.
   claim after Pumps.stop returned _ {
@@ -296,12 +296,12 @@ export fn Doser.dose(edit self, targets: Targets) waits -> Report {
   claim after Pumps.run(chemical) returned _ { Pumps.stop(chemical) called }
   claim result.pulses.size <= @settings.max_pulses
 
-  // **The overfeed limit,** going by the runs and the readings alone. Until a trusted reading
+  // **The overfeed limit,** going by the pulses and the readings alone. Until a trusted reading
   // shows that a chemical isn't needed, its runs fit in its limit. That holds from any reading on,
   // and from the start of the cycle with the count that was carried in.
   claim before Pumps.run(chemical, ml) {
     not is_never_met(old @settings, chemical, targets)
-      or (old @counts).of(chemical).ml + counted(old @settings, chemical)
+      or (old @counts).of(chemical).ml + counted(chemical)
         <= (old @settings).most_before(chemical, ml)
   }
 
@@ -397,7 +397,7 @@ export fn Doser.dose(edit self, targets: Targets) waits -> Report {
     invariant volumes(@ledger.history)
       == volumes(old @ledger.history) + runs_with_margins(@settings)
     invariant covers_runs(@settings, @ledger.history[(old @ledger.history).size..])
-    invariant has_overruns(@ledger.history[(old @ledger.history).size..])
+    invariant has_counted_ml(@ledger.history[(old @ledger.history).size..])
     invariant only_adds_to(old @ledger.history, @ledger.history)
     invariant log.map(pulse => (pulse.chemical, pulse.ml)) == runs_made()
     invariant PulseLog.record.calls.map(call => call.args.pulse) == log
@@ -476,8 +476,8 @@ export fn Doser.dose(edit self, targets: Targets) waits -> Report {
     prove @counts.of(plan.chemical).ml <= most
     prove if plan.chemical is :chlorine { has_runs(@settings, :chlorine, targets, most) }
     prove if plan.chemical is :acid { has_runs(@settings, :acid, targets, most) }
-    Given { pulse, overrun } = pulses.give(edit @ledger, plan, @settings.callback_timeout)
-    @counts.set(plan.chemical, @counts.of(plan.chemical).plus(plan.size.ml + plan.margin + overrun))
+    Given { pulse, counted_ml } = pulses.give(edit @ledger, plan, @settings.callback_timeout)
+    @counts.set(plan.chemical, @counts.of(plan.chemical).plus(counted_ml))
     @turn = other(plan.chemical)
     log.push(pulse)
     prove has_runs(@settings, :chlorine, targets, @counts.chlorine.ml)
@@ -513,32 +513,24 @@ spec fn covers_runs(settings: Settings, doses: [Dose]) -> Bool {
     pump = settings.pump(run.chemical)
     micros_on = run.time.micros() + settings.callback_timeout.micros()
     doses[i].chemical == run.chemical
-      and doses[i].ml >= run.ml
-      and (pump.has_cutoff or doses[i].ml * 60_000_000 >= micros_on * pump.ml_per_minute)
+      and doses[i].reserved_ml >= run.ml
+      and (pump.has_cutoff or doses[i].reserved_ml * 60_000_000 >= micros_on * pump.ml_per_minute)
   }
 }
 
-// Whether each dose has the overrun of its pulse.
-spec fn has_overruns(doses: [Dose]) -> Bool {
+// Whether each dose counts as its pulse did.
+spec fn has_counted_ml(doses: [Dose]) -> Bool {
   doses.size == pulses.give.calls.size and every i in 0..doses.size {
-    pulses.give.calls[i].result is some(given) and doses[i].overrun == given.overrun
+    pulses.give.calls[i].result is some(given) and doses[i].counted_ml == given.counted_ml
   }
 }
 
-// What the runs of a chemical add up to, with their margins and their overruns.
-spec fn counted(settings: Settings, chemical: Chemical) -> Int {
-  planned = Pumps.run.calls.sum(call => if call.args.chemical == chemical {
-    call.args.ml + settings.margin(chemical)
-  } else {
-    0
-  })
-
-  overruns = pulses.give.calls.sum(call => match call.result {
-    some(given) if given.pulse.chemical == chemical => given.overrun
+// What the pulses of a chemical have counted as.
+spec fn counted(chemical: Chemical) -> Int {
+  pulses.give.calls.sum(call => match call.result {
+    some(given) if given.pulse.chemical == chemical => given.counted_ml
     else => 0
   })
-
-  planned + overruns
 }
 
 spec fn is_left_out(chemical: Chemical, targets: Targets) -> Bool {
@@ -566,14 +558,13 @@ spec fn adds_runs(
   ml: Int,
 ) -> Bool {
   not is_never_met(settings, chemical, targets)
-    or ml == min(first + counted(settings, chemical), Int.max_value())
+    or ml == min(first + counted(chemical), Int.max_value())
 }
 
 // Whether `ml` covers every run since a trusted reading last showed that the chemical isn't needed.
 spec fn has_runs(settings: Settings, chemical: Chemical, targets: Targets, ml: Int) -> Bool {
   after sensors.read_trusted returned _ {
-    not is_never_met(settings, chemical, targets)
-      or ml >= min(counted(settings, chemical), Int.max_value())
+    not is_never_met(settings, chemical, targets) or ml >= min(counted(chemical), Int.max_value())
   }
 }
 
@@ -638,7 +629,7 @@ spec fn whose_turn(first: Chemical) -> Chemical {
 }
 
 spec fn volumes(doses: [Dose]) -> [(Chemical, Int)] {
-  doses.map(dose => (dose.chemical, Int(dose.ml)))
+  doses.map(dose => (dose.chemical, Int(dose.reserved_ml)))
 }
 
 spec fn only_adds_to(earlier: [Dose], later: [Dose]) -> Bool {
@@ -780,7 +771,7 @@ fn Doser.decide(self, trusted: Trusted, targets: Targets) -> Decision {
 
   // The pulse is within the target, and with its margin it's within the overfeed limit.
   claim if result is :give(plan) {
-    plan.margin == @settings.margin(plan.chemical)
+    plan.pump == @settings.pump(plan.chemical)
       and @counts.of(plan.chemical).ml <= @settings.most_before(plan.chemical, plan.size.ml)
       and sizing.shortfall(plan.chemical, trusted.levels, targets) is some(shortfall)
       and plan.size.ml * 1000 <= shortfall * @settings.pump(plan.chemical).ml_per_unit
@@ -808,7 +799,7 @@ fn Doser.plan(self, chemical: Chemical, trusted: Trusted, targets: Targets) -> P
   room = Int(max(@ledger.room(chemical, trusted.at) - margin, 0))
   overfeed_room = Int(max(@counts.of(chemical).room(pump.overfeed_limit_ml) - margin, 0))
   size = pump.size_pulse(shortfall, overfeed_room, room)
-  Plan { chemical, pump, size, margin, time: pump.run_time(size.ml), at: trusted.at }
+  Plan { chemical, pump, size, time: pump.run_time(size.ml), at: trusted.at }
 }
 
 fn other(chemical: Chemical) -> Chemical {

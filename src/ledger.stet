@@ -5,13 +5,13 @@ import ./sizing { Chemical, Ml }
 // A volume that went into the pool, or may have, at some time from `start` to `end`.
 pub data Dose {
   chemical: Chemical,
-  // What was allowed for before it started.
-  ml: Ml,
-  // What it gave on top of that, because its pump was stopped late. No cap can limit this.
-  overrun: i128 = 0,
+  // What had to fit in the cap before it could start: its volume and its margin.
+  reserved_ml: Ml,
+  // What it counts as from then on. That's more only after a late stop, which no cap can limit.
+  counted_ml: i128,
   start: MonotonicTime,
   end: MonotonicTime,
-} where overrun >= 0
+} where counted_ml >= reserved_ml
 
 pub data Caps { chlorine: Ml, acid: Ml }
 
@@ -25,20 +25,20 @@ pub fn Caps.of(self, chemical: Chemical) -> Ml {
   }
 }
 
-// The total of a chemical in the hour that begins at `from`. A dose counts in full if any part of
-// it is in that hour, even just its first or last instant.
-pub spec fn given_in_hour(doses: [Dose], chemical: Chemical, from: MonotonicTime) -> Int {
+// What was reserved of a chemical in the hour that begins at `from`. All of a dose is in that hour
+// if any part of it is, even just its first or last instant.
+pub spec fn reserved_in_hour(doses: [Dose], chemical: Chemical, from: MonotonicTime) -> Int {
   doses.sum(dose => {
     is_in_hour = dose.end >= from and dose.start - from <= 1h
-    if dose.chemical == chemical and is_in_hour { dose.ml } else { 0 }
+    if dose.chemical == chemical and is_in_hour { dose.reserved_ml } else { 0 }
   })
 }
 
-// The same, with the doses' overruns.
+// The same, of what was counted.
 pub spec fn counted_in_hour(doses: [Dose], chemical: Chemical, from: MonotonicTime) -> Int {
   doses.sum(dose => {
     is_in_hour = dose.end >= from and dose.start - from <= 1h
-    if dose.chemical == chemical and is_in_hour { dose.ml + dose.overrun } else { 0 }
+    if dose.chemical == chemical and is_in_hour { dose.counted_ml } else { 0 }
   })
 }
 
@@ -60,13 +60,13 @@ pub type Ledger {
 } where mixing_delay > 0s
   // **The cap.**
   claim every chemical: Chemical, from: MonotonicTime {
-    given_in_hour(@history, chemical, from) <= @caps.of(chemical)
+    reserved_in_hour(@history, chemical, from) <= @caps.of(chemical)
   }
   // **Late stops.** Each dose fits beside all that was counted in the hour before it.
   claim every i in 0..@history.size {
     dose = @history[i]
-    dose.ml == 0
-      or dose.ml + counted_in_hour(@history[..i], dose.chemical, dose.start - 1h)
+    dose.reserved_ml == 0
+      or dose.reserved_ml + counted_in_hour(@history[..i], dose.chemical, dose.start - 1h)
         <= @caps.of(dose.chemical)
   }
   // **The wait.**
@@ -74,7 +74,7 @@ pub type Ledger {
   // Both rules hold across a restart, whatever was given before it.
   claim if @unknown_until is some(restart) {
     every dose in @history {
-      dose.start - restart >= @mixing_delay and (dose.start - restart > 1h or dose.ml == 0)
+      dose.start - restart >= @mixing_delay and (dose.start - restart > 1h or dose.reserved_ml == 0)
     }
   }
   // The stored fields agree with the history.
@@ -155,8 +155,8 @@ pub fn Ledger.room(self, chemical: Chemical, now: MonotonicTime) -> Ml {
         <= counted_in_hour(@recent, chemical, now - 1h)
 
       // A cap that's been passed has no room.
-      if dose.overrun > room - dose.ml { return 0 }
-      room -= dose.ml + Int(dose.overrun)
+      if dose.counted_ml > room { return 0 }
+      room -= Int(dose.counted_ml)
     }
   }
 
@@ -165,7 +165,7 @@ pub fn Ledger.room(self, chemical: Chemical, now: MonotonicTime) -> Ml {
 
 pub fn Ledger.record(edit self, dose: Dose) {
   proved require dose.start <= dose.end and @had_mixed(dose.start)
-  proved require dose.ml <= @room(dose.chemical, dose.start)
+  proved require dose.reserved_ml <= @room(dose.chemical, dose.start)
   claim @history == old @history + [dose]
   claim @caps == old @caps and @mixing_delay == old @mixing_delay
   claim @unknown_until == old @unknown_until

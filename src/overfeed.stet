@@ -13,17 +13,18 @@ pub data Count {
 
 pub const cleared = Count { ml: 0, is_locked_out: false }
 
-// Returns how much more may be counted, margins included.
+// Returns how much more its pulses may count as.
 pub fn Count.room(self, limit: Int) -> Int {
   if @is_locked_out or @ml >= limit { 0 } else { limit - @ml }
 }
 
 // Returns the count after a pulse. A late stop can take it past any limit, so it stops at the
 // largest count, which leaves no room under any.
-pub fn Count.plus(self, ml: i128) -> Count {
-  proved require ml >= 0
+pub fn Count.plus(self, counted_ml: i128) -> Count {
+  proved require counted_ml >= 0
 
-  Count { ..self, ml: if ml > Int.max_value() - @ml { Int.max_value() } else { Int(@ml + ml) } }
+  ml = if counted_ml > Int.max_value() - @ml { Int.max_value() } else { Int(@ml + counted_ml) }
+  Count { ..self, ml }
 }
 
 // Returns the count after a trusted reading. `least` is what the smallest pulse would add to it.

@@ -95,25 +95,19 @@ pub fn stop_both() {
   _ = take acid
 }
 
-// A pulse that was decided on at the time `at`, and takes `time` to pump. The pump may give up to
-// `margin` milliliters more than it's asked for, if it's stopped on time.
-pub data Plan {
-  chemical: Chemical,
-  pump: Pump,
-  size: PulseSize,
-  margin: i128,
-  time: Duration,
-  at: MonotonicTime,
-} where margin >= 0
+// A pulse that was decided on at the time `at`, and takes `time` to pump.
+pub data Plan { chemical: Chemical, pump: Pump, size: PulseSize, time: Duration, at: MonotonicTime }
 
-// A pulse that's over, and what its pump gave beyond its volume and its margin.
-pub data Given { pulse: Pulse, overrun: i128 } where overrun >= 0
+// A pulse that's over, and what it counts as against both its cap and its overfeed limit.
+pub data Given { pulse: Pulse, counted_ml: i128 } where counted_ml >= 0
 
 // Gives a pulse that the ledger allows. The pump gets `grace` beyond its time to say that it's
 // done.
 pub fn give(edit ledger: Ledger, plan: Plan, grace: Duration) -> Given {
-  proved require ledger.had_mixed(plan.at)
-  proved require plan.size.ml + plan.margin <= ledger.room(plan.chemical, plan.at)
+  spec with_margin = plan.size.ml + plan.pump.margin(grace)
+
+  proved require grace > 0s and ledger.had_mixed(plan.at)
+  proved require with_margin <= ledger.room(plan.chemical, plan.at)
 
   // The pump is run once, as planned.
   claim Pumps.run.calls.size == 1
@@ -148,15 +142,14 @@ pub fn give(edit ledger: Ledger, plan: Plan, grace: Duration) -> Given {
     }
   }
 
-  // The ledger counts it in full with its margin, up to a time that the clock showed once the pump
-  // had stopped.
+  // The ledger gets all of it, up to a time that the clock showed once the pump had stopped.
   claim ledger.mixing_since is some(end)
     and ledger.history
       == old ledger.history + [
         Dose {
           chemical: plan.chemical,
-          ml: Int(plan.size.ml + plan.margin),
-          overrun: result.overrun,
+          reserved_ml: Int(with_margin),
+          counted_ml: result.counted_ml,
           start: plan.at,
           end,
         },
@@ -165,23 +158,23 @@ pub fn give(edit ledger: Ledger, plan: Plan, grace: Duration) -> Given {
     last Clock.monotonic returned now and ledger.mixing_since == max(plan.at, now)
   }
 
-  // **Late stops.** The overrun is the rest of what the pump gives, from the clock's reading before
-  // the run to its first one after the stop.
+  // **Late stops.** It counts as its volume and its margin, or as all that the pump gives from the
+  // clock's reading before the run to its first one after the stop, whichever is more.
   claim Clock.monotonic.calls[0].result is some(began)
     and after Pumps.stop returned _ {
       Clock.monotonic.calls[0].result is some(stopped)
-        and result.overrun
-          == max(plan.pump.left_on_for(stopped - began) - plan.size.ml - plan.margin, 0)
+        and result.counted_ml == max(with_margin, plan.pump.left_on_for(stopped - began))
     }
 
   claim ledger.caps == old ledger.caps and ledger.mixing_delay == old ledger.mixing_delay
   claim ledger.unknown_until == old ledger.unknown_until
   claim ledger.may_have_stalled == old ledger.may_have_stalled
 
-  Plan { chemical, pump, size, margin, time, at } = plan
+  Plan { chemical, pump, size, time, at } = plan
+  reserved_ml = Int(size.ml + pump.margin(grace))
 
   // The timer rounds up to a whole millisecond, which a margin doesn't cover.
-  patience = if margin > 0 { (time + grace).round_down(1ms) } else { time + grace }
+  patience = if pump.has_cutoff { time + grace } else { (time + grace).round_down(1ms) }
   run = OpenRun(chemical, size.ml)
   began = Clock.monotonic()
   answer = tasks.limit_waits(patience, () => Pumps.run(chemical, size.ml, time))
@@ -195,10 +188,10 @@ pub fn give(edit ledger: Ledger, plan: Plan, grace: Duration) -> Given {
     :malformed => :aborted(:callback_failed)
   })
 
-  ml = Int(size.ml + margin)
-  overrun = max(pump.left_on_for(stopped - began) - ml, 0)
-  ledger.record(Dose { chemical, ml, overrun, start: at, end: max(at, Clock.monotonic()) })
-  Given { pulse, overrun }
+  counted_ml = max(i128(reserved_ml), pump.left_on_for(stopped - began))
+  end = max(at, Clock.monotonic())
+  ledger.record(Dose { chemical, reserved_ml, counted_ml, start: at, end })
+  Given { pulse, counted_ml }
 }
 
 // Whether the clock's first two readings are no further apart than this.

@@ -33,14 +33,7 @@ fn give_acid() -> (Outcome, Int) {
   var ledger = Ledger(Caps { chlorine: 500, acid: 200 }, 10m)
   at = Clock.monotonic()
   started = Clock.now()
-  plan = Plan {
-    chemical: :acid,
-    pump,
-    size: PulseSize { ml: 60, limit: :max_pulse },
-    margin: 0,
-    time: 1m,
-    at,
-  }
+  plan = Plan { chemical: :acid, pump, size: PulseSize { ml: 60, limit: :max_pulse }, time: 1m, at }
 
   pulse = give(edit ledger, plan, grace: 5s).pulse
 

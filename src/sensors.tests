@@ -19,7 +19,7 @@ fn just_dosed() -> Ledger {
   sim.set_max_delay(0ms)
   now = Clock.monotonic()
   var ledger = Ledger(Caps { chlorine: 100, acid: 100 }, 10m)
-  ledger.record(Dose { chemical: :acid, ml: 10, start: now, end: now })
+  ledger.record(Dose { chemical: :acid, reserved_ml: 10, counted_ml: 10, start: now, end: now })
   ledger
 }
 

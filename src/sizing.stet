@@ -54,22 +54,18 @@ pub data Pump {
   // How far the water may be short of its target before the chemical is needed. It's in the units
   // of its level, so 0.2 ppm is 200, and 0.05 pH is 50.
   tolerance: Int,
-  // The most that may be given, margins included, until a reading shows that it isn't needed. If
-  // more is needed than that, the chemical is locked out.
+  // The most that its pulses may count as, with their margins or late stops, until a trusted
+  // reading shows that it isn't needed. If more is needed than that, the chemical is locked out.
   overfeed_limit_ml: Int,
 }
   where resolution_ml <= max_pulse_ml, "a pulse can't be smaller than the pump's resolution",
     tolerance >= 0, "tolerance can't be negative"
 
-// Returns what a pulse counts against the cap and the overfeed limit on top of its volume, since
-// the pump may be on for `timeout` beyond its run time. That can be far more than either.
+// Returns what has to fit in the cap and the overfeed limit on top of a pulse's volume, since the
+// pump may be on for `timeout` beyond its run time. That can be far more than either.
 pub fn Pump.margin(self, timeout: Duration) -> i128 {
-  // It's what a pump with no cutoff gives in that time, rounded up to a milliliter.
-  claim if @has_cutoff {
-    result == 0
-  } else {
-    (result - 1) * 60_000_000 < timeout.micros() * @ml_per_minute <= result * 60_000_000
-  }
+  // Other claims call this, so they wouldn't notice if it held back more or less.
+  claim result == @left_on_for(timeout)
 
   @left_on_for(timeout)
 }
