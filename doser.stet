@@ -205,11 +205,11 @@ export fn Doser.dose(edit self, targets: Targets) waits -> Report {
   // **The size.** The volume that the pump is given doesn't overshoot from the latest reading.
   claim before Pumps.run(chemical, ml, time) {
     pump = (old self).settings.pump(chemical)
-    last Sensors.read returned :reading(reading)
-      and (old self).is_needed(chemical, reading, targets)
+    last sensors.read_trusted returned trusted
+      and (old @settings).is_needed(chemical, trusted.levels, targets)
       and 0 < ml <= pump.max_pulse_ml
       and ml % pump.resolution_ml == 0
-      and ml * 1000 <= needed_microliters((old self).settings, chemical, reading, targets)
+      and ml * 1000 <= (old @settings).microliters_short(chemical, trusted.levels, targets)
       and time == pump.run_time(ml)
   }
 
@@ -217,9 +217,9 @@ export fn Doser.dose(edit self, targets: Targets) waits -> Report {
   claim before pulses.give(book, plan) {
     pump = (old self).settings.pump(plan.chemical)
     larger = plan.size.ml + pump.resolution_ml
-    last Sensors.read returned :reading(reading) and match plan.size.limit {
+    last sensors.read_trusted returned trusted and match plan.size.limit {
       :target =>
-        larger * 1000 > needed_microliters((old self).settings, plan.chemical, reading, targets)
+        larger * 1000 > (old @settings).microliters_short(plan.chemical, trusted.levels, targets)
       :overfeed => last Doser.judged(chemical: plan.chemical) returned count
         and count.ml + larger + (old @settings).margin(plan.chemical) > pump.overfeed_limit_ml
       :hourly_cap => book.had_mixed(plan.at)
@@ -255,6 +255,15 @@ export fn Doser.dose(edit self, targets: Targets) waits -> Report {
 
   // The next cycle knows of a fault that's still to be cleared, and of the new delay.
   claim sensors.follows_faults(old @ledger, @ledger)
+
+  // The trusted reading that a pulse or an ending goes by is the sensors' latest answer.
+  claim before Pumps.run {
+    last sensors.read_trusted returned trusted and sensors.is_latest(trusted)
+  }
+
+  claim if goes_by_reading(result.ending) {
+    last sensors.read_trusted returned trusted and sensors.is_latest(trusted)
+  }
 
   // `asked` is from before the sensors were. A later time would make a slow answer look newer than
   // it is.
@@ -353,9 +362,9 @@ export fn Doser.dose(edit self, targets: Targets) waits -> Report {
   claim before pulses.give(book, plan) {
     turn = whose_turn(old @turn)
     step = (old self).settings.pump(turn).resolution_ml
-    last Sensors.read returned :reading(reading)
+    last sensors.read_trusted returned trusted
       and (plan.chemical == turn
-        or not (old self).is_needed(turn, reading, targets)
+        or not (old @settings).is_needed(turn, trusted.levels, targets)
         or (last Doser.judged(chemical: turn) returned count and count.is_locked_out)
         or (book.had_mixed(plan.at)
           and book.room(turn, plan.at) < step + (old @settings).margin(turn)))
@@ -374,7 +383,8 @@ export fn Doser.dose(edit self, targets: Targets) waits -> Report {
           and levels.chlorine_ppb == reading.chlorine_ppb
           and levels.ph_milli == reading.ph_milli
       } else {
-        result.ending == @ending_for(reading, targets, asked)
+        last sensors.read_trusted returned trusted
+          and result.ending == @ending_for(trusted, targets)
       }
   }
 
@@ -450,15 +460,6 @@ export fn Doser.dose(edit self, targets: Targets) waits -> Report {
     // Judging lowers a count only if this reading doesn't need its chemical, so it keeps its runs.
     prove has_runs(@settings, :chlorine, targets, @counts.chlorine.ml)
     prove has_runs(@settings, :acid, targets, @counts.acid.ml)
-    prove last Sensors.read returned :reading(reading)
-        and @is_needed(:chlorine, reading, targets)
-          == @settings.needs_step(:chlorine, trusted.levels, targets)
-        and @is_needed(:acid, reading, targets)
-          == @settings.needs_step(:acid, trusted.levels, targets) by {
-      unfold @settings.needs_step(:chlorine, trusted.levels, targets)
-      unfold @settings.needs_step(:acid, trusted.levels, targets)
-    }
-
     @judge(trusted, targets)
     prove has_runs(@settings, :chlorine, targets, @counts.chlorine.ml)
     prove has_runs(@settings, :acid, targets, @counts.acid.ml)
@@ -544,7 +545,7 @@ spec fn is_left_out(chemical: Chemical, targets: Targets) -> Bool {
 // Whether no trusted reading has shown that a chemical isn't needed. None can if it has no target.
 spec fn is_never_met(settings: Settings, chemical: Chemical, targets: Targets) -> Bool {
   every sensors.read_trusted returned trusted {
-    is_left_out(chemical, targets) or settings.needs_step(chemical, trusted.levels, targets)
+    is_left_out(chemical, targets) or settings.is_needed(chemical, trusted.levels, targets)
   }
 }
 
@@ -579,7 +580,7 @@ spec fn is_fair(
   first.is_locked_out
     or not count.is_locked_out
     or (not settings.step_fits(chemical, count) and any sensors.read_trusted returned trusted {
-      settings.needs_step(chemical, trusted.levels, targets)
+      settings.is_needed(chemical, trusted.levels, targets)
     })
 }
 
@@ -598,7 +599,7 @@ spec fn Doser.is_judged(self, chemical: Chemical, levels: Levels, targets: Targe
   count = @counts.of(chemical)
   count.is_locked_out
     or is_left_out(chemical, targets)
-    or if @settings.needs_step(chemical, levels, targets) {
+    or if @settings.is_needed(chemical, levels, targets) {
       @settings.step_fits(chemical, count)
     } else {
       count.ml == 0
@@ -636,43 +637,42 @@ spec fn only_adds_to(earlier: [Dose], later: [Dose]) -> Bool {
   earlier.size <= later.size and later[..earlier.size] == earlier
 }
 
-// How far a reading is short of its target. That's negative if it's been passed, and 0 for a
+// How far the water is short of its target. That's negative if it's been passed, and 0 for a
 // chemical that's left out, so that it's never needed.
-spec fn short_by(chemical: Chemical, reading: Reading, targets: Targets) -> Int {
+spec fn short_by(chemical: Chemical, levels: Levels, targets: Targets) -> Int {
   match (chemical, targets) {
-    (:chlorine, :both(wanted)) => wanted.chlorine_ppb - reading.chlorine_ppb
-    (:chlorine, :chlorine_only(ppb)) => ppb - reading.chlorine_ppb
-    (:acid, :both(wanted)) => reading.ph_milli - wanted.ph_milli
-    (:acid, :ph_only(milli)) => reading.ph_milli - milli
+    (:chlorine, :both(wanted)) => wanted.chlorine_ppb - levels.chlorine_ppb
+    (:chlorine, :chlorine_only(ppb)) => ppb - levels.chlorine_ppb
+    (:acid, :both(wanted)) => levels.ph_milli - wanted.ph_milli
+    (:acid, :ph_only(milli)) => levels.ph_milli - milli
     else => 0
   }
 }
 
-// The exact volume that would bring a reading to its target.
-spec fn needed_microliters(
-  settings: Settings,
+// The exact volume that would bring the water to its target.
+spec fn Settings.microliters_short(
+  self,
   chemical: Chemical,
-  reading: Reading,
+  levels: Levels,
   targets: Targets,
 ) -> Int {
-  short_by(chemical, reading, targets) * settings.pump(chemical).ml_per_unit
+  short_by(chemical, levels, targets) * @pump(chemical).ml_per_unit
 }
 
-spec fn Doser.is_needed(self, chemical: Chemical, reading: Reading, targets: Targets) -> Bool {
-  short_by(chemical, reading, targets) > @settings.pump(chemical).tolerance
-    and needed_microliters(@settings, chemical, reading, targets)
-      >= @settings.pump(chemical).resolution_ml * 1000
+// Whether the water is short of its target by more than the tolerance, and by at least a step.
+spec fn Settings.is_needed(self, chemical: Chemical, levels: Levels, targets: Targets) -> Bool {
+  opaque
+  short_by(chemical, levels, targets) > @pump(chemical).tolerance
+    and @microliters_short(chemical, levels, targets) >= @pump(chemical).resolution_ml * 1000
 }
 
 // Whether the smallest step of a chemical is needed, within its cap and not locked out.
-spec fn Doser.is_due(
-  self,
-  chemical: Chemical,
-  reading: Reading,
-  targets: Targets,
-  now: MonotonicTime,
-) -> Bool {
-  @is_needed(chemical, reading, targets) and @may_give(chemical, now)
+spec fn Doser.is_due(self, chemical: Chemical, trusted: Trusted, targets: Targets) -> Bool {
+  @settings.is_needed(chemical, trusted.levels, targets)
+    and not @counts.of(chemical).is_locked_out
+    and @ledger.had_mixed(trusted.at)
+    and @ledger.room(chemical, trusted.at)
+      >= @settings.pump(chemical).resolution_ml + @settings.margin(chemical)
 }
 
 spec fn goes_by_reading(ending: Ending) -> Bool {
@@ -680,31 +680,17 @@ spec fn goes_by_reading(ending: Ending) -> Bool {
 }
 
 // What a cycle has to say if it ends on this reading, and the water is safe.
-spec fn Doser.ending_for(self, reading: Reading, targets: Targets, now: MonotonicTime) -> Ending {
-  if @is_due(:chlorine, reading, targets, now) or @is_due(:acid, reading, targets, now) {
+spec fn Doser.ending_for(self, trusted: Trusted, targets: Targets) -> Ending {
+  if @is_due(:chlorine, trusted, targets) or @is_due(:acid, trusted, targets) {
     :pulse_limit
   } else if @counts.chlorine.is_locked_out or @counts.acid.is_locked_out {
     :locked_out
-  } else if @is_needed(:chlorine, reading, targets) or @is_needed(:acid, reading, targets) {
+  } else if @settings.is_needed(:chlorine, trusted.levels, targets)
+      or @settings.is_needed(:acid, trusted.levels, targets) {
     :hourly_cap
   } else {
     :nothing_needed
   }
-}
-
-spec fn Settings.needs_step(self, chemical: Chemical, levels: Levels, targets: Targets) -> Bool {
-  opaque
-  pump = @pump(chemical)
-  sizing.shortfall(chemical, levels, targets) is some(shortfall)
-    and shortfall > pump.tolerance
-    and shortfall * pump.ml_per_unit >= pump.resolution_ml * 1000
-}
-
-spec fn Doser.may_give(self, chemical: Chemical, now: MonotonicTime) -> Bool {
-  not @counts.of(chemical).is_locked_out
-    and @ledger.had_mixed(now)
-    and @ledger.room(chemical, now)
-      >= @settings.pump(chemical).resolution_ml + @settings.margin(chemical)
 }
 
 fn Doser.report(self, take log: List<Pulse>, take ending: Ending) -> Report {
@@ -727,7 +713,7 @@ fn Doser.judged(self, chemical: Chemical, trusted: Trusted, targets: Targets) ->
 
   claim if count.is_locked_out or is_left_out(chemical, targets) {
     result == count
-  } else if @settings.needs_step(chemical, trusted.levels, targets) {
+  } else if @settings.is_needed(chemical, trusted.levels, targets) {
     result.ml == count.ml and result.is_locked_out == not @settings.step_fits(chemical, count)
   } else {
     is_clear(result)
@@ -749,32 +735,17 @@ fn Doser.decide(self, trusted: Trusted, targets: Targets) -> Decision {
   proved require @is_judged(:chlorine, trusted.levels, targets)
   proved require @is_judged(:acid, trusted.levels, targets)
 
-  spec needs_chlorine = @settings.needs_step(:chlorine, trusted.levels, targets)
-  spec needs_acid = @settings.needs_step(:acid, trusted.levels, targets)
-  spec can_chlorine = needs_chlorine and @may_give(:chlorine, trusted.at)
-  spec can_acid = needs_acid and @may_give(:acid, trusted.at)
-
   // It gives a pulse whenever one is both needed and allowed.
   claim match result {
-    :give(plan) => if plan.chemical is :chlorine { can_chlorine } else { can_acid }
-    :end(ending) => not can_chlorine
-      and not can_acid
-      and ending
-        == if @counts.has_lockout() {
-          :locked_out
-        } else if needs_chlorine or needs_acid {
-          :hourly_cap
-        } else {
-          :nothing_needed
-        }
+    :give(plan) => @is_due(plan.chemical, trusted, targets)
+    :end(ending) => ending == @ending_for(trusted, targets) and ending is not :pulse_limit
   }
 
   // The pulse is within the target, and with its margin it's within the overfeed limit.
   claim if result is :give(plan) {
     plan.pump == @settings.pump(plan.chemical)
       and @counts.of(plan.chemical).ml <= @settings.most_before(plan.chemical, plan.size.ml)
-      and sizing.shortfall(plan.chemical, trusted.levels, targets) is some(shortfall)
-      and plan.size.ml * 1000 <= shortfall * @settings.pump(plan.chemical).ml_per_unit
+      and plan.size.ml * 1000 <= @settings.microliters_short(plan.chemical, trusted.levels, targets)
   }
 
   first = @plan(@turn, trusted, targets)

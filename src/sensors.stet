@@ -49,14 +49,12 @@ pub data Trusted { levels: Levels, at: MonotonicTime }
 pub fn read_trusted(edit ledger: Ledger, max_age: Duration, timeout: Duration) -> Trusted {
   // **The reading.** The answer is the sensors' latest, and it's of water that had mixed.
   claim if succeeds {
-    last Sensors.read returned :reading(reading)
-      and result.levels.chlorine_ppb == reading.chlorine_ppb
-      and result.levels.ph_milli == reading.ph_milli
+    is_latest(result)
+      and last Sensors.read returned :reading(reading)
       and Duration.from_ms(reading.age_ms) <= max_age
       and ledger.had_mixed(result.at, Duration.from_ms(reading.age_ms))
   }
 
-  claim if succeeds { last read(asked) returned _ and result.at == asked }
   claim if succeeds { came_within(timeout) }
   claim before Sensors.read {
     last Clock.monotonic returned now and (old ledger).had_mixed(now)
@@ -130,6 +128,15 @@ spec fn keeps_doses(earlier: Ledger, later: Ledger) -> Bool {
     and later.caps == earlier.caps
     and later.mixing_delay == earlier.mixing_delay
     and later.unknown_until == earlier.unknown_until
+}
+
+// Whether it has the levels of the sensors' latest answer, and the time when that was asked for.
+pub spec fn is_latest(trusted: Trusted) -> Bool {
+  last Sensors.read returned :reading(reading)
+    and trusted.levels.chlorine_ppb == reading.chlorine_ppb
+    and trusted.levels.ph_milli == reading.ph_milli
+    and last read(asked) returned _
+    and trusted.at == asked
 }
 
 // Whether the clock showed, once the sensors had answered, that the latest read was within its
