@@ -22,8 +22,8 @@ claim never uses Sensors.read except [sensors.read]
 // Nothing sleeps between a reading and its pulse, or between a run and its stop.
 claim never uses tasks.Tasks.sleep except [sensors.read_trusted]
 
-// Only a good reading can clear a sensor fault.
-claim never uses Ledger.restart_mixing except [sensors.read_trusted]
+// Only a good reading can show that the flow is back.
+claim never uses Ledger.note_flow_is_back except [sensors.read_trusted]
 
 // What the doser has to know about one pool.
 pub data Settings {
@@ -220,7 +220,7 @@ export fn Doser.dose(edit self, targets: Targets) waits -> Report {
     last sensors.read_trusted returned trusted and match plan.size.limit {
       :target =>
         larger * 1000 > (old @settings).microliters_short(plan.chemical, trusted.levels, targets)
-      :overfeed => last Doser.judged(chemical: plan.chemical) returned count
+      :overfeed => last Doser.next_count(chemical: plan.chemical) returned count
         and count.ml + larger + (old @settings).margin(plan.chemical) > pump.overfeed_limit_ml
       :hourly_cap => book.had_mixed(plan.at)
         and larger + (old @settings).margin(plan.chemical) > book.room(plan.chemical, plan.at)
@@ -241,20 +241,20 @@ export fn Doser.dose(edit self, targets: Targets) waits -> Report {
       }
   }
 
-  // **Lost flow.** No pulse follows a fault, in this cycle or an earlier one, until the delay has
-  // started again, and the reading is of water from a whole delay after that.
+  // **Lost flow.** No pulse follows a sensor fault, in this cycle or an earlier one, until the flow
+  // is back, and the reading is of water from a whole delay after that.
   claim before Pumps.run {
     Sensors.read never returned :fault(_)
-      and (not (old @ledger).may_have_stalled or Ledger.restart_mixing called)
+      and (not (old @ledger).has_lost_flow or Ledger.note_flow_is_back called)
       and last Sensors.read returned :reading(reading)
       and last sensors.read(asked) returned _
-      and every Ledger.restart_mixing(_, since) returned _ {
+      and every Ledger.note_flow_is_back(_, since) returned _ {
         asked - since - (old @settings).mixing_delay >= Duration.from_ms(reading.age_ms)
       }
   }
 
-  // The next cycle knows of a fault that's still to be cleared, and of the new delay.
-  claim sensors.follows_faults(old @ledger, @ledger)
+  // The next cycle knows if the flow is still lost, and of the new delay.
+  claim sensors.tracks_lost_flow(old @ledger, @ledger)
 
   // The trusted reading that a pulse or an ending goes by is the sensors' latest answer.
   claim before Pumps.run {
@@ -290,11 +290,14 @@ export fn Doser.dose(edit self, targets: Targets) waits -> Report {
   }
 
   // The limits that these two keep to are the controller's own.
-  claim before sensors.read_trusted(_, max_age, timeout) {
-    max_age == (old @settings).max_reading_age and timeout == (old @settings).callback_timeout
+  claim before sensors.read_trusted(_, max_reading_age, callback_timeout) {
+    max_reading_age == (old @settings).max_reading_age
+      and callback_timeout == (old @settings).callback_timeout
   }
 
-  claim before pulses.give(_, _, grace) { grace == (old @settings).callback_timeout }
+  claim before pulses.give(_, _, callback_timeout) {
+    callback_timeout == (old @settings).callback_timeout
+  }
 
   // **The log** and **the pump.**
   claim result.pulses.map(pulse => (pulse.chemical, pulse.ml)) == runs_made()
@@ -332,10 +335,12 @@ export fn Doser.dose(edit self, targets: Targets) waits -> Report {
   // **The lockout.** A pump isn't run if it was locked out before this cycle, or during it.
   claim before Pumps.run(chemical) {
     not (old @counts).of(chemical).is_locked_out
-      and every Doser.judged(_, each) returned count { each != chemical or not count.is_locked_out }
+      and every Doser.next_count(_, each) returned count {
+        each != chemical or not count.is_locked_out
+      }
   }
 
-  claim every Doser.judged(_, chemical) returned count {
+  claim every Doser.next_count(_, chemical) returned count {
     not count.is_locked_out or @counts.of(chemical) == count
   }
 
@@ -343,13 +348,13 @@ export fn Doser.dose(edit self, targets: Targets) waits -> Report {
   claim is_fair(@settings, :chlorine, targets, (old @counts).chlorine, @counts.chlorine)
   claim is_fair(@settings, :acid, targets, (old @counts).acid, @counts.acid)
 
-  // Nothing changes without a trusted reading, and the latest one has judged each that has a
-  // target.
+  // Nothing changes without a trusted reading, and the latest one has updated the count of each
+  // chemical that has a target.
   claim if sensors.read_trusted never returned _ { @counts == old @counts }
   claim if goes_by_reading(result.ending) {
     last sensors.read_trusted returned trusted
-      and @is_judged(:chlorine, trusted.levels, targets)
-      and @is_judged(:acid, trusted.levels, targets)
+      and @is_count_up_to_date(:chlorine, trusted.levels, targets)
+      and @is_count_up_to_date(:acid, trusted.levels, targets)
   }
 
   // **Leaving out.** A chemical with no target isn't pumped, and keeps its count and its lockout.
@@ -365,7 +370,7 @@ export fn Doser.dose(edit self, targets: Targets) waits -> Report {
     last sensors.read_trusted returned trusted
       and (plan.chemical == turn
         or not (old @settings).is_needed(turn, trusted.levels, targets)
-        or (last Doser.judged(chemical: turn) returned count and count.is_locked_out)
+        or (last Doser.next_count(chemical: turn) returned count and count.is_locked_out)
         or (book.had_mixed(plan.at)
           and book.room(turn, plan.at) < step + (old @settings).margin(turn)))
   }
@@ -426,7 +431,7 @@ export fn Doser.dose(edit self, targets: Targets) waits -> Report {
     invariant has_runs(@settings, :acid, targets, @counts.acid.ml)
     invariant is_fair(@settings, :chlorine, targets, (old @counts).chlorine, @counts.chlorine)
     invariant is_fair(@settings, :acid, targets, (old @counts).acid, @counts.acid)
-    invariant every Doser.judged(_, chemical) returned count {
+    invariant every Doser.next_count(_, chemical) returned count {
       not count.is_locked_out or @counts.of(chemical) == count
     }
 
@@ -434,7 +439,7 @@ export fn Doser.dose(edit self, targets: Targets) waits -> Report {
     invariant @turn == whose_turn(old @turn)
     invariant sensors.read_trusted never failed
     invariant log.size <= @settings.max_pulses and @settings == old @settings
-    invariant sensors.follows_faults(old @ledger, @ledger)
+    invariant sensors.tracks_lost_flow(old @ledger, @ledger)
     invariant Sensors.read never returned :fault(_)
 
     invariant after Pumps.stop returned _ {
@@ -457,10 +462,10 @@ export fn Doser.dose(edit self, targets: Targets) waits -> Report {
       return @report(log, ending)
     }
 
-    // Judging lowers a count only if this reading doesn't need its chemical, so it keeps its runs.
+    // Updating lowers a count only if this reading doesn't need its chemical, so it keeps its runs.
     prove has_runs(@settings, :chlorine, targets, @counts.chlorine.ml)
     prove has_runs(@settings, :acid, targets, @counts.acid.ml)
-    @judge(trusted, targets)
+    @update_counts(trusted, targets)
     prove has_runs(@settings, :chlorine, targets, @counts.chlorine.ml)
     prove has_runs(@settings, :acid, targets, @counts.acid.ml)
     if @settings.is_unsafe(trusted.levels) { return @report(log, :unsafe_water(trusted.levels)) }
@@ -595,7 +600,12 @@ spec fn Settings.step_fits(self, chemical: Chemical, count: Count) -> Bool {
 
 // Whether a chemical is locked out or left out, or is needed and has room for a step, or has a
 // count of 0.
-spec fn Doser.is_judged(self, chemical: Chemical, levels: Levels, targets: Targets) -> Bool {
+spec fn Doser.is_count_up_to_date(
+  self,
+  chemical: Chemical,
+  levels: Levels,
+  targets: Targets,
+) -> Bool {
   count = @counts.of(chemical)
   count.is_locked_out
     or is_left_out(chemical, targets)
@@ -697,18 +707,18 @@ fn Doser.report(self, take log: List<Pulse>, take ending: Ending) -> Report {
   Report { pulses: log, ending, counts: @counts }
 }
 
-// A trusted reading judges each chemical that has a target, whether or not a pulse can follow it.
-fn Doser.judge(edit self, trusted: Trusted, targets: Targets) {
-  claim @is_judged(:chlorine, trusted.levels, targets)
-    and @is_judged(:acid, trusted.levels, targets)
+// A trusted reading updates the counts whether or not a pulse can follow it.
+fn Doser.update_counts(edit self, trusted: Trusted, targets: Targets) {
+  claim @is_count_up_to_date(:chlorine, trusted.levels, targets)
+    and @is_count_up_to_date(:acid, trusted.levels, targets)
 
   @counts = Counts {
-    chlorine: @judged(:chlorine, trusted, targets),
-    acid: @judged(:acid, trusted, targets),
+    chlorine: @next_count(:chlorine, trusted, targets),
+    acid: @next_count(:acid, trusted, targets),
   }
 }
 
-fn Doser.judged(self, chemical: Chemical, trusted: Trusted, targets: Targets) -> Count {
+fn Doser.next_count(self, chemical: Chemical, trusted: Trusted, targets: Targets) -> Count {
   spec count = @counts.of(chemical)
 
   claim if count.is_locked_out or is_left_out(chemical, targets) {
@@ -724,16 +734,19 @@ fn Doser.judged(self, chemical: Chemical, trusted: Trusted, targets: Targets) ->
   shortfall = sizing.shortfall(chemical, trusted.levels, targets) else return @counts.of(chemical)
   pump = @settings.pump(chemical)
   is_needed = pump.is_needed(shortfall)
-  @counts.of(chemical)
-    .judged(is_needed, pump.least_counted(@settings.callback_timeout), pump.overfeed_limit_ml)
+  @counts.of(chemical).after_reading(
+    is_needed,
+    pump.least_counted(@settings.callback_timeout),
+    pump.overfeed_limit_ml,
+  )
 }
 
 type Decision = give(Plan) | end(Ending)
 
 fn Doser.decide(self, trusted: Trusted, targets: Targets) -> Decision {
   proved require @ledger.had_mixed(trusted.at)
-  proved require @is_judged(:chlorine, trusted.levels, targets)
-  proved require @is_judged(:acid, trusted.levels, targets)
+  proved require @is_count_up_to_date(:chlorine, trusted.levels, targets)
+  proved require @is_count_up_to_date(:acid, trusted.levels, targets)
 
   // It gives a pulse whenever one is both needed and allowed.
   claim match result {

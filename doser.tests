@@ -438,10 +438,10 @@ test "no run of events harms the pool" (events: Events, is_stuck: Bool, low: u8,
 }
 
 // A pump with no cutoff, whose cap is enough for a step that's on for its whole timeout.
-fn any_relay_pump(edit rng: random.Rng, timeout: Duration) -> Pump {
+fn any_relay_pump(edit rng: random.Rng, callback_timeout: Duration) -> Pump {
   ml_per_minute = 1 + rng.below(10.pow(1 + rng.below(6)))
   resolution_ml = 1 + rng.below(10)
-  least_cap = resolution_ml + (timeout.micros() * ml_per_minute).ceil_div(60_000_000)
+  least_cap = resolution_ml + (callback_timeout.micros() * ml_per_minute).ceil_div(60_000_000)
   Pump {
     ml_per_minute,
     resolution_ml,
@@ -460,19 +460,19 @@ test "pumps with no cutoff are never on for longer in an hour than their caps al
   Sensors.ph_milli = 9000
   Sensors.is_stuck = true
   var rng = random.new(seed)
-  timeout = 1us * (1 + rng.below(10.pow(3 + rng.below(6))))
+  callback_timeout = 1us * (1 + rng.below(10.pow(3 + rng.below(6))))
   chosen = Settings {
     ..settings,
-    chlorine: any_relay_pump(edit rng, timeout),
-    acid: any_relay_pump(edit rng, timeout),
+    chlorine: any_relay_pump(edit rng, callback_timeout),
+    acid: any_relay_pump(edit rng, callback_timeout),
     mixing_delay: 1s * (1 + rng.below(600)),
-    callback_timeout: timeout,
+    callback_timeout,
     max_pulses: 3,
   }
 
   var doser = new_doser(chosen)
   for _ in 0..20 {
-    Pumps.pump_late_by = if rng.below(2) == 0 { 24h } else { timeout * rng.below(10) / 10 }
+    Pumps.pump_late_by = if rng.below(2) == 0 { 24h } else { callback_timeout * rng.below(10) / 10 }
     Pumps.jams = rng.below(2)
     _ = doser.dose(targets)
     _ = tasks.sleep(1m * rng.below(10))
@@ -483,7 +483,9 @@ test "pumps with no cutoff are never on for longer in an hour than their caps al
   asked = Pumps.run.calls.map(call => call.args)
   expect Chemical.all.all(chemical => asked.any(run => run.chemical == chemical))
   expect runs.map(run => (run.chemical, run.ml))
-    == asked.filter(run => run.time + timeout >= 1ms).map(run => (run.chemical, Int(run.ml)))
+    == asked
+      .filter(run => run.time + callback_timeout >= 1ms)
+      .map(run => (run.chemical, Int(run.ml)))
 
   for at, run in runs {
     pump = if run.chemical is :chlorine { chosen.chlorine } else { chosen.acid }

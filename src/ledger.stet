@@ -47,12 +47,12 @@ pub type Ledger {
   pub readonly mixing_delay: Duration,
   // If it's set, doses that aren't in this ledger may have been given up to this time.
   pub readonly unknown_until: MonotonicTime?,
-  // When the mixing delay last started. That's when the latest dose ended, or may have, unless it
-  // has been started again since.
+  // When the mixing delay last started. That's when the latest dose ended, or may have, unless the
+  // flow has been lost and has come back since.
   pub readonly mixing_since: MonotonicTime?,
-  // Whether the water may have stopped circulating since then, so that the delay has to start
-  // again.
-  pub readonly may_have_stalled: Bool = false,
+  // Whether the sensors have reported a fault since then. Any fault is taken for lost flow, and
+  // still water doesn't mix.
+  pub readonly has_lost_flow: Bool = false,
   // The doses that may still count against a cap.
   recent: List<Dose> = [],
   // Every dose that there's ever been, which is what the rules are about.
@@ -121,14 +121,14 @@ pub fn Ledger.mixing_left(self, now: MonotonicTime) -> Duration {
   max(@mixing_delay - (now - end), 0s)
 }
 
-pub fn Ledger.note_stall(edit self) { @may_have_stalled = true }
+pub fn Ledger.note_lost_flow(edit self) { @has_lost_flow = true }
 
 // Starts the mixing delay again, now that the water is known to be circulating.
-pub fn Ledger.restart_mixing(edit self, now: MonotonicTime) {
+pub fn Ledger.note_flow_is_back(edit self, now: MonotonicTime) {
   proved require @had_mixed(now)
 
   @mixing_since = now
-  @may_have_stalled = false
+  @has_lost_flow = false
 }
 
 // Returns how much of a chemical a dose that starts `now` may give.

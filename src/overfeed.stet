@@ -28,7 +28,7 @@ pub fn Count.plus(self, counted_ml: i128) -> Count {
 }
 
 // Returns the count after a trusted reading. `least` is what the smallest pulse would add to it.
-pub fn Count.judged(self, is_needed: Bool, least: i128, limit: Int) -> Count {
+pub fn Count.after_reading(self, is_needed: Bool, least: i128, limit: Int) -> Count {
   if @is_locked_out { return self }
   if not is_needed { return cleared }
   Count { ml: @ml, is_locked_out: @room(limit) < least }

@@ -101,12 +101,12 @@ pub data Plan { chemical: Chemical, pump: Pump, size: PulseSize, time: Duration,
 // A pulse that's over, and what it counts as against both its cap and its overfeed limit.
 pub data Given { pulse: Pulse, counted_ml: i128 } where counted_ml >= 0
 
-// Gives a pulse that the ledger allows. The pump gets `grace` beyond its time to say that it's
-// done.
-pub fn give(edit ledger: Ledger, plan: Plan, grace: Duration) -> Given {
-  spec with_margin = plan.size.ml + plan.pump.margin(grace)
+// Gives a pulse that the ledger allows. The pump gets `callback_timeout` beyond its time to say
+// that it's done.
+pub fn give(edit ledger: Ledger, plan: Plan, callback_timeout: Duration) -> Given {
+  spec with_margin = plan.size.ml + plan.pump.margin(callback_timeout)
 
-  proved require grace > 0s and ledger.had_mixed(plan.at)
+  proved require callback_timeout > 0s and ledger.had_mixed(plan.at)
   proved require with_margin <= ledger.room(plan.chemical, plan.at)
 
   // The pump is run once, as planned.
@@ -131,7 +131,7 @@ pub fn give(edit ledger: Ledger, plan: Plan, grace: Duration) -> Given {
   // It's finished if the pump said so in time, by the clock's readings on either side of the run.
   claim before Pumps.run { Clock.monotonic.calls.size == 1 }
   claim (result.pulse.outcome is :finished(_))
-    == (Pumps.run returned :done and took_at_most(plan.time + grace))
+    == (Pumps.run returned :done and took_at_most(plan.time + callback_timeout))
   claim if result.pulse.outcome is :finished(limit) { limit == plan.size.limit }
   claim if result.pulse.outcome is :aborted(reason) {
     last Pumps.run returned answer and match reason {
@@ -168,20 +168,22 @@ pub fn give(edit ledger: Ledger, plan: Plan, grace: Duration) -> Given {
 
   claim ledger.caps == old ledger.caps and ledger.mixing_delay == old ledger.mixing_delay
   claim ledger.unknown_until == old ledger.unknown_until
-  claim ledger.may_have_stalled == old ledger.may_have_stalled
+  claim ledger.has_lost_flow == old ledger.has_lost_flow
 
   Plan { chemical, pump, size, time, at } = plan
-  reserved_ml = Int(size.ml + pump.margin(grace))
+  reserved_ml = Int(size.ml + pump.margin(callback_timeout))
+
+  time_limit = time + callback_timeout
 
   // The timer rounds up to a whole millisecond, which a margin doesn't cover.
-  patience = if pump.has_cutoff { time + grace } else { (time + grace).round_down(1ms) }
+  patience = if pump.has_cutoff { time_limit } else { time_limit.round_down(1ms) }
   run = OpenRun(chemical, size.ml)
   began = Clock.monotonic()
   answer = tasks.limit_waits(patience, () => Pumps.run(chemical, size.ml, time))
   (pulse, stopped) = run.close(match answer {
     // An answer gets past the time limit if the callback blocks, or the cycle isn't polled. The
     // pump may have been on for all of that time.
-    :done if Clock.monotonic() - began > time + grace => :aborted(:timed_out)
+    :done if Clock.monotonic() - began > time_limit => :aborted(:timed_out)
     :done => :finished(size.limit)
     :fault(why) => :aborted(:pump_fault(why))
     :timed_out | :canceled => :aborted(if tasks.is_canceled() { :canceled } else { :timed_out })

@@ -35,7 +35,7 @@ fn give_acid() -> (Outcome, Int) {
   started = Clock.now()
   plan = Plan { chemical: :acid, pump, size: PulseSize { ml: 60, limit: :max_pulse }, time: 1m, at }
 
-  pulse = give(edit ledger, plan, grace: 5s).pulse
+  pulse = give(edit ledger, plan, callback_timeout: 5s).pulse
 
   expect pulse == Pulse { chemical: :acid, ml: 60, started, outcome: pulse.outcome }
   expect Pumps.stop.calls.map(call => call.args.chemical) == [:acid]

@@ -45,34 +45,38 @@ pub data Canceled {}
 pub data Trusted { levels: Levels, at: MonotonicTime }
 
 // Sleeps through what's left of the mixing delay, and then reads until the sensors have caught up.
-// After a fault, the first reading that would have done only starts the delay again.
-pub fn read_trusted(edit ledger: Ledger, max_age: Duration, timeout: Duration) -> Trusted {
+// After lost flow, the first reading that would have done only starts the delay again.
+pub fn read_trusted(
+  edit ledger: Ledger,
+  max_reading_age: Duration,
+  callback_timeout: Duration,
+) -> Trusted {
   // **The reading.** The answer is the sensors' latest, and it's of water that had mixed.
   claim if succeeds {
     is_latest(result)
       and last Sensors.read returned :reading(reading)
-      and Duration.from_ms(reading.age_ms) <= max_age
+      and Duration.from_ms(reading.age_ms) <= max_reading_age
       and ledger.had_mixed(result.at, Duration.from_ms(reading.age_ms))
   }
 
-  claim if succeeds { came_within(timeout) }
+  claim if succeeds { came_within(callback_timeout) }
   claim before Sensors.read {
     last Clock.monotonic returned now and (old ledger).had_mixed(now)
   }
 
-  // **Lost flow.** Nothing is trusted until a fault has been cleared by starting the delay again.
-  claim follows_faults(old ledger, ledger)
+  // **Lost flow.** After a fault, nothing is trusted until the flow is known to be back.
+  claim tracks_lost_flow(old ledger, ledger)
   claim if succeeds {
-    not ledger.may_have_stalled and Sensors.read never returned :fault(_)
+    not ledger.has_lost_flow and Sensors.read never returned :fault(_)
   }
 
-  // Only a reading that would have been trusted does that, and from no earlier than it came.
-  claim before Ledger.restart_mixing(_, since) {
-    (old ledger).may_have_stalled
+  // Only a reading that would have been trusted shows that, and from no earlier than it came.
+  claim before Ledger.note_flow_is_back(_, since) {
+    (old ledger).has_lost_flow
       and last Sensors.read returned :reading(reading)
       and last read(asked) returned _
-      and came_within(timeout)
-      and Duration.from_ms(reading.age_ms) <= max_age
+      and came_within(callback_timeout)
+      and Duration.from_ms(reading.age_ms) <= max_reading_age
       and (old ledger).had_mixed(asked, Duration.from_ms(reading.age_ms))
       and after Sensors.read returned _ {
         any Clock.monotonic returned came { came <= since }
@@ -82,10 +86,12 @@ pub fn read_trusted(edit ledger: Ledger, max_age: Duration, timeout: Duration) -
   claim keeps_doses(old ledger, ledger)
 
   // It gives up on the sensors only for what they've just done.
-  claim if fails SensorProblem(problem) { is_latest_problem(problem, max_age, timeout) }
+  claim if fails SensorProblem(problem) {
+    is_latest_problem(problem, max_reading_age, callback_timeout)
+  }
 
   loop {
-    invariant follows_faults(old ledger, ledger) and keeps_doses(old ledger, ledger)
+    invariant tracks_lost_flow(old ledger, ledger) and keeps_doses(old ledger, ledger)
     invariant Sensors.read never returned :fault(_)
 
     // The time is taken first, since a slow answer would otherwise look newer than it is.
@@ -95,32 +101,33 @@ pub fn read_trusted(edit ledger: Ledger, max_age: Duration, timeout: Duration) -
       continue
     }
 
-    Reading { chlorine_ppb, ph_milli, age_ms } = read(now, timeout) catch SensorProblem.fault(why) {
-      ledger.note_stall()
+    reading = read(now, callback_timeout) catch SensorProblem.fault(why) {
+      ledger.note_lost_flow()
       fail SensorProblem.fault(why)
     }
 
+    Reading { chlorine_ppb, ph_milli, age_ms } = reading
     age = Duration.from_ms(age_ms)
-    if age > max_age { fail SensorProblem.stale_reading }
+    if age > max_reading_age { fail SensorProblem.stale_reading }
     if not ledger.had_mixed(now, age) {
       // The pool has mixed by now, and the sensors are this far behind it.
       sleep(age)
-    } else if ledger.may_have_stalled {
-      ledger.restart_mixing(max(now, Clock.monotonic()))
+    } else if ledger.has_lost_flow {
+      ledger.note_flow_is_back(max(now, Clock.monotonic()))
     } else {
       return Trusted { levels: Levels { chlorine_ppb, ph_milli }, at: now }
     }
   }
 }
 
-// Whether the ledger has a stall just if there's a fault that hasn't been cleared, and its mixing
-// delay counts from no earlier than it did, or than any time that it was started again.
-pub spec fn follows_faults(earlier: Ledger, later: Ledger) -> Bool {
-  later.may_have_stalled
+// Whether the ledger has lost flow just if the flow hasn't come back since a fault, and its mixing
+// delay counts from no earlier than it did, or than any time that the flow came back.
+pub spec fn tracks_lost_flow(earlier: Ledger, later: Ledger) -> Bool {
+  later.has_lost_flow
       == (Sensors.read returned :fault(_)
-        or (earlier.may_have_stalled and Ledger.restart_mixing never called))
+        or (earlier.has_lost_flow and Ledger.note_flow_is_back never called))
     and (earlier.mixing_since is not some(first) or later.mixes_from_at_least(first))
-    and every Ledger.restart_mixing(_, since) returned _ { later.mixes_from_at_least(since) }
+    and every Ledger.note_flow_is_back(_, since) returned _ { later.mixes_from_at_least(since) }
 }
 
 spec fn keeps_doses(earlier: Ledger, later: Ledger) -> Bool {
@@ -141,38 +148,39 @@ pub spec fn is_latest(trusted: Trusted) -> Bool {
 
 // Whether the clock showed, once the sensors had answered, that the latest read was within its
 // time.
-pub spec fn came_within(timeout: Duration) -> Bool {
+pub spec fn came_within(callback_timeout: Duration) -> Bool {
   last read(asked) returned _
     and after Sensors.read returned _ {
-      any Clock.monotonic returned now { now - asked <= timeout }
+      any Clock.monotonic returned now { now - asked <= callback_timeout }
     }
 }
 
 // Whether the sensors' latest answer had this problem.
 pub spec fn is_latest_problem(
   problem: SensorProblem,
-  max_age: Duration,
-  timeout: Duration,
+  max_reading_age: Duration,
+  callback_timeout: Duration,
 ) -> Bool {
   last Sensors.read returned answer and match problem {
     :fault(why) => answer is :fault(said) and said == why
     :impossible_reading => answer is :malformed
-    :stale_reading => answer is :reading(reading) and Duration.from_ms(reading.age_ms) > max_age
+    :stale_reading =>
+      answer is :reading(reading) and Duration.from_ms(reading.age_ms) > max_reading_age
     :no_answer => answer is :timed_out | :canceled
       or (answer is :reading(_)
         and last Clock.monotonic returned now
-        and any read(asked) failed _ { now - asked > timeout })
+        and any read(asked) failed _ { now - asked > callback_timeout })
   }
 }
 
 // Asks the sensors for a reading. The clock has just shown `asked`.
-fn read(asked: MonotonicTime, timeout: Duration) -> Reading {
+fn read(asked: MonotonicTime, callback_timeout: Duration) -> Reading {
   claim Sensors.read.calls.size == 1
 
-  match tasks.limit_waits(timeout, () => Sensors.read()) {
+  match tasks.limit_waits(callback_timeout, () => Sensors.read()) {
     // An answer gets past the time limit if the callback blocks, or the cycle isn't polled. It may
     // then be far older than it says.
-    :reading(_) if Clock.monotonic() - asked > timeout => fail SensorProblem.no_answer
+    :reading(_) if Clock.monotonic() - asked > callback_timeout => fail SensorProblem.no_answer
     :reading(reading) => reading
     :fault(why) => fail SensorProblem.fault(why)
     :malformed => fail SensorProblem.impossible_reading

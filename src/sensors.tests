@@ -27,7 +27,7 @@ fn just_dosed() -> Ledger {
 fn seconds_to_trust() -> Int {
   var ledger = just_dosed()
   began = Clock.monotonic()
-  trusted = read_trusted(edit ledger, max_age: 5m, timeout: 10s)
+  trusted = read_trusted(edit ledger, max_reading_age: 5m, callback_timeout: 10s)
   expect trusted.levels == Levels { chlorine_ppb: 1500, ph_milli: 7600 }
   (trusted.at - began).seconds()
 }

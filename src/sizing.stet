@@ -62,12 +62,12 @@ pub data Pump {
     tolerance >= 0, "tolerance can't be negative"
 
 // Returns what has to fit in the cap and the overfeed limit on top of a pulse's volume, since the
-// pump may be on for `timeout` beyond its run time. That can be far more than either.
-pub fn Pump.margin(self, timeout: Duration) -> i128 {
+// pump may be on for `callback_timeout` beyond its run time. That can be far more than either.
+pub fn Pump.margin(self, callback_timeout: Duration) -> i128 {
   // Other claims call this, so they wouldn't notice if it held back more or less.
-  claim result == @left_on_for(timeout)
+  claim result == @left_on_for(callback_timeout)
 
-  @left_on_for(timeout)
+  @left_on_for(callback_timeout)
 }
 
 // Returns what a pump with no cutoff gives in this time, rounded up to a milliliter. Being left on
@@ -84,11 +84,13 @@ pub fn Pump.left_on_for(self, time: Duration) -> i128 {
 }
 
 // Returns what its smallest pulse counts as.
-pub fn Pump.least_counted(self, timeout: Duration) -> i128 { @resolution_ml + @margin(timeout) }
+pub fn Pump.least_counted(self, callback_timeout: Duration) -> i128 {
+  @resolution_ml + @margin(callback_timeout)
+}
 
 // Whether its cap is above 0, but too small for a pump with no cutoff ever to run.
-pub fn Pump.is_cap_too_small(self, timeout: Duration) -> Bool {
-  not @has_cutoff and 0 < @hourly_cap_ml < @least_counted(timeout)
+pub fn Pump.is_cap_too_small(self, callback_timeout: Duration) -> Bool {
+  not @has_cutoff and 0 < @hourly_cap_ml < @least_counted(callback_timeout)
 }
 
 // What kept a pulse from being any larger.

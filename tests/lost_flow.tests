@@ -73,7 +73,7 @@ test "an impossible reading or a timeout costs no mixing delay" {
   expect time_to_trust(edit doser) == 0s
 }
 
-test "the reading that starts the delay again judges no count, and calls no water unsafe" {
+test "the reading that starts the delay again changes no count, and calls no water unsafe" {
   var doser = Doser(settings, :nothing_dosed, :fresh)
   for answer in [Sensors.read.reading(water(2000, 7500)), :fault("no flow")] {
     Sensors.read.answer_next(answer)

@@ -58,7 +58,7 @@ fn any_settings(edit rng: random.Rng) -> Settings {
   }
 }
 
-fn any_pump(edit rng: random.Rng, timeout: Duration) -> Pump {
+fn any_pump(edit rng: random.Rng, callback_timeout: Duration) -> Pump {
   var pump = Pump {
     ml_per_minute: pick(edit rng, [5, 30, 60]),
     resolution_ml: pick(edit rng, [1, 7, 10]),
@@ -71,7 +71,7 @@ fn any_pump(edit rng: random.Rng, timeout: Duration) -> Pump {
   }
 
   // A smaller limit or cap would be refused, which the Rust tests check.
-  least = pump.resolution_ml + margin(pump, timeout)
+  least = pump.resolution_ml + margin(pump, callback_timeout)
   pump.overfeed_limit_ml = max(pump.overfeed_limit_ml, least)
   if not pump.has_cutoff and pump.hourly_cap_ml > 0 {
     pump.hourly_cap_ml = max(pump.hourly_cap_ml, least)
@@ -124,8 +124,13 @@ fn any_sample(edit rng: random.Rng, settings: Settings) -> Sample {
 }
 
 fn any_reply(edit rng: random.Rng, settings: Settings) -> Reply {
-  timeout = settings.callback_timeout
-  takes = if rng.below(20) == 0 { timeout + 1s } else { pick(edit rng, [0s, 0s, 2s, timeout - 1s]) }
+  callback_timeout = settings.callback_timeout
+  takes = if rng.below(20) == 0 {
+    callback_timeout + 1s
+  } else {
+    pick(edit rng, [0s, 0s, 2s, callback_timeout - 1s])
+  }
+
   Reply { takes, is_fault: rng.below(20) == 0 }
 }
 
@@ -197,9 +202,9 @@ Blocking is Pumps {
 }
 
 // Adds a milliliter at a time, until that covers what a pump with no cutoff gives in its timeout.
-fn margin(pump: Pump, timeout: Duration) -> Int {
+fn margin(pump: Pump, callback_timeout: Duration) -> Int {
   var ml = 0
-  while not pump.has_cutoff and 1m * ml < timeout * pump.ml_per_minute { ml += 1 }
+  while not pump.has_cutoff and 1m * ml < callback_timeout * pump.ml_per_minute { ml += 1 }
   ml
 }
 
@@ -223,8 +228,8 @@ type Model {
   unanswered: List<Given> = [],
   locked: List<Chemical> = [],
   // Whether a fault is still to be followed by a good reading, and when the latest of those came.
-  has_fault: Bool = false,
-  recovered: Duration = -1000h,
+  has_lost_flow: Bool = false,
+  flow_back_at: Duration = -1000h,
   turn: Chemical = :acid,
   reads: Int = 0,
   runs: Int = 0,
@@ -247,7 +252,7 @@ fn Model.restart(edit self, start: Start?) {
   })
 
   @turn = :acid
-  @has_fault = false
+  @has_lost_flow = false
   if start is none { return }
   for chemical in Chemical.all { @reset(chemical) }
   if start is some(:saved(counts)) {
@@ -277,7 +282,7 @@ fn Model.patience(self, cycle: Cycle, reply: Reply) -> Duration {
 
 fn Model.read(edit self, cycle: Cycle) -> Reading {
   stopped = @given.last().map(dose => dose.stopped) else -1000h
-  mixed = max(stopped, @recovered) + @settings.mixing_delay
+  mixed = max(stopped, @flow_back_at) + @settings.mixing_delay
   if not @wait(max(mixed - @now, 0s)) { fail Ended { why: "canceled" } }
 
   loop {
@@ -289,15 +294,15 @@ fn Model.read(edit self, cycle: Cycle) -> Reading {
     waited = @patience(cycle, reply)
     if not @wait(waited) { fail Ended { why: "canceled" } }
     if reply.is_fault and waited == reply.takes {
-      @has_fault = true
+      @has_lost_flow = true
       fail Ended { why: `sensors_failed(fault("no flow"))` }
     }
 
     if reply.takes > @settings.callback_timeout { fail Ended { why: "sensors_failed(no_answer)" } }
     if age > @settings.max_reading_age { fail Ended { why: "sensors_failed(stale_reading)" } }
-    if shows_mixed_water and @has_fault {
-      @has_fault = false
-      @recovered = @now
+    if shows_mixed_water and @has_lost_flow {
+      @has_lost_flow = false
+      @flow_back_at = @now
       return @read(cycle)
     }
 
@@ -311,7 +316,7 @@ fn Model.count(self, chemical: Chemical) -> Int {
 }
 
 // Takes in what a trusted reading says about one chemical.
-fn Model.judge(edit self, chemical: Chemical, short_by: Int) {
+fn Model.update_count(edit self, chemical: Chemical, short_by: Int) {
   if @locked.has(chemical) { return }
   pump = @pump(chemical)
   least = pump.resolution_ml + margin(pump, @settings.callback_timeout)
@@ -390,12 +395,12 @@ fn Model.dose(edit self, cycle: Cycle) -> Text {
     chlorine_under = cycle.targets.chlorine_ppb - reading.chlorine_ppb
     var acid = not_needed, chlorine = not_needed
     if cycle.left_out != :acid {
-      @judge(:acid, ph_over)
+      @update_count(:acid, ph_over)
       acid = @size(:acid, ph_over, asked_at)
     }
 
     if cycle.left_out != :chlorine {
-      @judge(:chlorine, chlorine_under)
+      @update_count(:chlorine, chlorine_under)
       chlorine = @size(:chlorine, chlorine_under, asked_at)
     }
 
