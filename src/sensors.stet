@@ -59,6 +59,7 @@ pub fn read_trusted(
       and ledger.had_mixed(result.at, Duration.from_ms(reading.age_ms))
   }
 
+  claim if succeeds { ledger.had_mixed(result.at) }
   claim if succeeds { came_within(callback_timeout) }
   claim before Sensors.read {
     last Clock.monotonic returned now and (old ledger).had_mixed(now)
