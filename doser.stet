@@ -3,7 +3,7 @@
 // A panic would close the doser, and lose what it knows of the last hour.
 must not panic
 
-part src/rules
+part src/settings, src/rules
 
 import tasks
 import ./src/ledger { Caps, Dose, Ledger }
@@ -11,103 +11,6 @@ import ./src/overfeed { Count, Counts }
 import ./src/pulses { Given, Plan, Pulse, PulseLog, Pumps }
 import ./src/sensors { Canceled, Reading, SensorProblem, Sensors, Trusted }
 import ./src/sizing { Chemical, ChlorinePpb, Levels, Ml, PhMilli, Pump, Targets }
-
-// A pump is only ever run by the one function that counts and logs the run.
-claim never uses Pumps.run except [pulses.give]
-
-// The rules about readings are claims of `dose`, so no other export may give a pulse.
-claim never uses pulses.give except [Doser.dose]
-
-// The claims take the time of a reading from the call of this function.
-claim never uses Sensors.read except [sensors.read]
-
-// Nothing sleeps between a reading and its pulse, or between a run and its stop.
-claim never uses tasks.Tasks.sleep except [sensors.read_trusted]
-
-// Only a good reading can show that the flow is back.
-claim never uses Ledger.note_flow_is_back except [sensors.read_trusted]
-
-// What the doser has to know about one pool.
-pub data Settings {
-  chlorine: Pump,
-  acid: Pump,
-  // Water with more free chlorine than this is unsafe. It's in parts per billion, up to 100,000.
-  max_safe_chlorine_ppb: ChlorinePpb,
-  // Water with a lower pH than this is unsafe. It's in thousandths, up to 14,000.
-  min_safe_ph_milli: PhMilli,
-  // How long a pulse takes to spread through the pool, from when its pump stops.
-  mixing_delay: Duration,
-  // A reading that's older than this ends the cycle, since the sensors may have frozen.
-  max_reading_age: Duration,
-  // How long the sensors may take to answer, and how long a pump may take beyond its run time.
-  callback_timeout: Duration,
-  // The most pulses in one cycle, so that it ends even if the readings never move.
-  max_pulses: Int,
-}
-  where mixing_delay > 0s, "mixing_delay has to be more than 0",
-    max_reading_age >= 0s, "max_reading_age can't be negative",
-    callback_timeout > 0s, "callback_timeout has to be more than 0",
-    max_pulses >= 1, "max_pulses has to be at least 1",
-    not chlorine.is_cap_too_small(callback_timeout),
-    "chlorine has no cutoff, so hourly_cap_ml has to be 0, or at least resolution_ml plus what it pumps in callback_timeout",
-    not acid.is_cap_too_small(callback_timeout),
-    "acid has no cutoff, so hourly_cap_ml has to be 0, or at least resolution_ml plus what it pumps in callback_timeout",
-    chlorine.overfeed_limit_ml >= chlorine.least_counted(callback_timeout),
-    "chlorine's overfeed_limit_ml has to be at least resolution_ml, plus what it pumps in callback_timeout if it has no cutoff",
-    acid.overfeed_limit_ml >= acid.least_counted(callback_timeout),
-    "acid's overfeed_limit_ml has to be at least resolution_ml, plus what it pumps in callback_timeout if it has no cutoff"
-
-fn Settings.pump(self, chemical: Chemical) -> Pump {
-  // Other claims call this, so they wouldn't notice if it mixed the pumps up.
-  claim result == if chemical is :chlorine { @chlorine } else { @acid }
-
-  match chemical {
-    :chlorine => @chlorine
-    :acid => @acid
-  }
-}
-
-fn Settings.is_unsafe(self, levels: Levels) -> Bool {
-  levels.chlorine_ppb > @max_safe_chlorine_ppb or levels.ph_milli < @min_safe_ph_milli
-}
-
-// What one cycle did, and the counts that it left.
-pub data Report { pulses: List<Pulse>, ending: Ending, counts: Counts }
-
-// Why a cycle ended.
-pub type Ending =
-  // A trusted reading had these levels, and one is beyond its safe level. It gave no pulse.
-  | unsafe_water(Levels)
-  // Each level that had a target is past it, within its tolerance, or too close for the pump's
-  // smallest step. This says nothing about a chemical that was left out.
-  | nothing_needed
-  // More is needed, but only of a chemical whose cap is used up for now.
-  | hourly_cap
-  // A chemical is locked out, even if it was left out. The other isn't needed, was left out, is
-  // capped or is locked out too.
-  | locked_out
-  // More is needed, but the cycle has given `max_pulses`.
-  | pulse_limit
-  // The last pulse was aborted, and its outcome says why.
-  | pulse_aborted
-  | sensors_failed(SensorProblem)
-  // The cycle was canceled between pulses.
-  | canceled
-
-// What a new doser may assume about the time before it.
-pub type PastHour =
-  // Nothing was dosed in the last hour, and nothing is still mixing.
-  | nothing_dosed
-  // Anything may have been, as after a crash or a restart. The doser takes both caps to have just
-  // been used up, so it gives nothing for an hour.
-  | unknown
-
-// The counts and lockouts that a new doser starts from.
-pub type Start =
-  // Both counts are 0, and nothing is locked out. After a restart, this would serve as a reset.
-  | fresh
-  // They're as the controller last saved them, from a report or from `Doser.counts`.
-  | saved(Counts)
 
 // Doses one pool. It remembers the last hour's pulses from one cycle to the next, so keep the same
 // one for as long as the controller runs.
@@ -130,63 +33,10 @@ pub type Doser {
   // **The lockout.** Only a reset changes a chemical that's locked out.
   claim every method except [reset] { keeps_lockouts(old @counts, @counts) }
 
-// Tells both pumps to stop, since a crash may have left one on. If a stop fails, there's no doser.
-export fn Doser.new(settings: Settings, past_hour: PastHour, start: Start) -> Doser {
-  // **The restart.** No pump is still on from before, and the unknown hour counts from after that.
-  claim every chemical: Chemical { Pumps.stop(chemical) returned _ }
-  claim if past_hour is :unknown {
-    after Pumps.stop returned _ { Clock.monotonic called }
-  }
-
-  claim result.settings == settings and result.turn is :acid
-  claim match past_hour {
-    :nothing_dosed => result.ledger.unknown_until is none
-    :unknown => last Clock.monotonic returned now and result.ledger.unknown_until == now
-  }
-
-  claim match start {
-    :fresh => every chemical: Chemical { is_clear(result.counts.of(chemical)) }
-    :saved(saved) => result.counts == saved
-  }
-
-  pulses.stop_both()
-
-  caps = Caps { chlorine: settings.chlorine.hourly_cap_ml, acid: settings.acid.hourly_cap_ml }
-  unknown_until: MonotonicTime? = match past_hour {
-    :nothing_dosed => none
-    :unknown => Clock.monotonic()
-  }
-
-  counts = match start {
-    :fresh => Counts { chlorine: overfeed.cleared, acid: overfeed.cleared }
-    :saved(saved) => saved
-  }
-
-  Doser { settings, ledger: Ledger(caps, settings.mixing_delay, unknown_until), counts }
-}
-
-// Returns the counts as they are now, for a controller that has dropped a cycle and has no report.
-export fn Doser.counts(self) -> Counts { @counts }
-
-// Unlocks a chemical and sets its count to 0. Call this once a person has looked at its probe and
-// its drum. The last hour's pulses still count against the cap, and still have to mix.
-export fn Doser.reset(edit self, chemical: Chemical) {
-  // **The reset.** It changes nothing else, so the ledger still has the cap and the wait.
-  claim identical(self, Doser { ..old self, counts: @counts })
-  claim every each: Chemical {
-    if each == chemical {
-      is_clear(@counts.of(each))
-    } else {
-      @counts.of(each) == (old @counts).of(each)
-    }
-  }
-
-  @counts.set(chemical, overfeed.cleared)
-}
-
 // Runs one dosing cycle. It reads the sensors, gives a pulse, sleeps through the mixing delay and
 // reads again, until there's nothing more that it should or may give. It's safe to drop the future.
 export fn Doser.dose(edit self, targets: Targets) waits -> Report {
+  // src/rules.stet defines these under the same headings.
   spec first = old self
   spec settings = old @settings
 
@@ -294,10 +144,6 @@ export fn Doser.dose(edit self, targets: Targets) waits -> Report {
   }
 }
 
-fn Doser.report(self, take log: List<Pulse>, take ending: Ending) -> Report {
-  Report { pulses: log, ending, counts: @counts }
-}
-
 // A trusted reading updates the counts whether or not a pulse can follow it.
 fn Doser.update_counts(edit self, trusted: Trusted, targets: Targets) {
   claim @counts_are_up_to_date(trusted.levels, targets)
@@ -381,3 +227,116 @@ fn other(chemical: Chemical) -> Chemical {
     :acid => :chlorine
   }
 }
+
+// What one cycle did, and the counts that it left.
+pub data Report { pulses: List<Pulse>, ending: Ending, counts: Counts }
+
+// Why a cycle ended.
+pub type Ending =
+  // A trusted reading had these levels, and one is beyond its safe level. It gave no pulse.
+  | unsafe_water(Levels)
+  // Each level that had a target is past it, within its tolerance, or too close for the pump's
+  // smallest step. This says nothing about a chemical that was left out.
+  | nothing_needed
+  // More is needed, but only of a chemical whose cap is used up for now.
+  | hourly_cap
+  // A chemical is locked out, even if it was left out. The other isn't needed, was left out, is
+  // capped or is locked out too.
+  | locked_out
+  // More is needed, but the cycle has given `max_pulses`.
+  | pulse_limit
+  // The last pulse was aborted, and its outcome says why.
+  | pulse_aborted
+  | sensors_failed(SensorProblem)
+  // The cycle was canceled between pulses.
+  | canceled
+
+fn Doser.report(self, take log: List<Pulse>, take ending: Ending) -> Report {
+  Report { pulses: log, ending, counts: @counts }
+}
+
+// What a new doser may assume about the time before it.
+pub type PastHour =
+  // Nothing was dosed in the last hour, and nothing is still mixing.
+  | nothing_dosed
+  // Anything may have been, as after a crash or a restart. The doser takes both caps to have just
+  // been used up, so it gives nothing for an hour.
+  | unknown
+
+// The counts and lockouts that a new doser starts from.
+pub type Start =
+  // Both counts are 0, and nothing is locked out. After a restart, this would serve as a reset.
+  | fresh
+  // They're as the controller last saved them, from a report or from `Doser.counts`.
+  | saved(Counts)
+
+// Tells both pumps to stop, since a crash may have left one on. If a stop fails, there's no doser.
+export fn Doser.new(settings: Settings, past_hour: PastHour, start: Start) -> Doser {
+  // **The restart.** No pump is still on from before, and the unknown hour counts from after that.
+  claim every chemical: Chemical { Pumps.stop(chemical) returned _ }
+  claim if past_hour is :unknown {
+    after Pumps.stop returned _ { Clock.monotonic called }
+  }
+
+  claim result.settings == settings and result.turn is :acid
+  claim match past_hour {
+    :nothing_dosed => result.ledger.unknown_until is none
+    :unknown => last Clock.monotonic returned now and result.ledger.unknown_until == now
+  }
+
+  claim match start {
+    :fresh => every chemical: Chemical { is_clear(result.counts.of(chemical)) }
+    :saved(saved) => result.counts == saved
+  }
+
+  pulses.stop_both()
+
+  caps = Caps { chlorine: settings.chlorine.hourly_cap_ml, acid: settings.acid.hourly_cap_ml }
+  unknown_until: MonotonicTime? = match past_hour {
+    :nothing_dosed => none
+    :unknown => Clock.monotonic()
+  }
+
+  counts = match start {
+    :fresh => Counts { chlorine: overfeed.cleared, acid: overfeed.cleared }
+    :saved(saved) => saved
+  }
+
+  Doser { settings, ledger: Ledger(caps, settings.mixing_delay, unknown_until), counts }
+}
+
+// Returns the counts as they are now, for a controller that has dropped a cycle and has no report.
+export fn Doser.counts(self) -> Counts { @counts }
+
+// Unlocks a chemical and sets its count to 0. Call this once a person has looked at its probe and
+// its drum. The last hour's pulses still count against the cap, and still have to mix.
+export fn Doser.reset(edit self, chemical: Chemical) {
+  // **The reset.** It changes nothing else, so the ledger still has the cap and the wait.
+  claim identical(self, Doser { ..old self, counts: @counts })
+  claim every each: Chemical {
+    if each == chemical {
+      is_clear(@counts.of(each))
+    } else {
+      @counts.of(each) == (old @counts).of(each)
+    }
+  }
+
+  @counts.set(chemical, overfeed.cleared)
+}
+
+// The claims of `dose` rely on there being no other way to make these calls.
+
+// A pump is only ever run by the one function that counts and logs the run.
+claim never uses Pumps.run except [pulses.give]
+
+// The rules about readings are claims of `dose`, so no other export may give a pulse.
+claim never uses pulses.give except [Doser.dose]
+
+// The claims take the time of a reading from the call of this function.
+claim never uses Sensors.read except [sensors.read]
+
+// Nothing sleeps between a reading and its pulse, or between a run and its stop.
+claim never uses tasks.Tasks.sleep except [sensors.read_trusted]
+
+// Only a good reading can show that the flow is back.
+claim never uses Ledger.note_flow_is_back except [sensors.read_trusted]
