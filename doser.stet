@@ -133,8 +133,7 @@ export fn Doser.dose(edit self, targets: Targets) waits -> Report {
     // The count has the runs, and the pulse fits beside the count, so it fits beside the runs.
     spec most = @settings.most_before(plan.chemical, plan.size.ml)
     prove @counts.of(plan.chemical).ml <= most
-    prove if plan.chemical is :chlorine { unmet_pulses_fit_in(@settings, targets, :chlorine, most) }
-    prove if plan.chemical is :acid { unmet_pulses_fit_in(@settings, targets, :acid, most) }
+    prove unmet_pulses_fit_in(@settings, targets, plan.chemical, most)
     Given { pulse, counted_ml } = pulses.give(edit @ledger, plan, @settings.callback_timeout)
     @counts.set(plan.chemical, @counts.of(plan.chemical).plus(counted_ml))
     @turn = other(plan.chemical)

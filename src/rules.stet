@@ -268,18 +268,16 @@ spec fn fits_overfeed_limit(first: Doser, targets: Targets, chemical: Chemical, 
   most = first.settings.most_before(chemical, ml)
   (not was_never_met(first.settings, targets, chemical)
       or first.counts.of(chemical).ml + total_counted_ml(chemical) <= most)
-    and match chemical {
-      :chlorine => unmet_pulses_fit_in(first.settings, targets, :chlorine, most)
-      :acid => unmet_pulses_fit_in(first.settings, targets, :acid, most)
-    }
+    and unmet_pulses_fit_in(first.settings, targets, chemical, most)
 }
 
 // ## The counts
 // They carry all of those pulses into the next cycle, so the limit holds across cycles too.
 
 spec fn Doser.counts_hold_unmet_pulses(self, targets: Targets) -> Bool {
-  unmet_pulses_fit_in(@settings, targets, :chlorine, @counts.chlorine.ml)
-    and unmet_pulses_fit_in(@settings, targets, :acid, @counts.acid.ml)
+  every chemical: Chemical {
+    unmet_pulses_fit_in(@settings, targets, chemical, @counts.of(chemical).ml)
+  }
 }
 
 // Whether each count has had just the pulses added to it, unless a reading met its need. With no
