@@ -3,37 +3,18 @@ import sim
 import tasks
 import ./src/sensors { Reading }
 import ./src/sizing { Ml, max_ml }
+import ./tests/rig { both, new_doser, readme_settings, summary, with_cutoffs }
 
-// No overfeed limit is reached here, so that the caps are, and no water is unsafe. tests/ has the
-// lockout and unsafe water.
-const settings = Settings {
-  chlorine: Pump {
-    ml_per_minute: 100,
-    resolution_ml: 10,
-    ml_per_unit: 500,
-    max_pulse_ml: 300,
-    hourly_cap_ml: 1000,
-    has_cutoff: true,
-    tolerance: 0,
-    overfeed_limit_ml: Int.max_value(),
-  },
-  acid: Pump {
-    ml_per_minute: 50,
-    resolution_ml: 5,
-    ml_per_unit: 1000,
-    max_pulse_ml: 150,
-    hourly_cap_ml: 400,
-    has_cutoff: true,
-    tolerance: 0,
-    overfeed_limit_ml: Int.max_value(),
-  },
+// The caps are all that holds these pumps back. Every shortfall is needed, no overfeed limit is
+// reached, no water is unsafe, and the sensors may lag by more than a mixing delay.
+const settings = with_cutoffs(Settings {
+  ..readme_settings,
+  chlorine: Pump { ..readme_settings.chlorine, tolerance: 0, overfeed_limit_ml: Int.max_value() },
+  acid: Pump { ..readme_settings.acid, tolerance: 0, overfeed_limit_ml: Int.max_value() },
   max_safe_chlorine_ppb: 100_000,
   min_safe_ph_milli: 0,
-  mixing_delay: 10m,
   max_reading_age: 30m,
-  callback_timeout: 5s,
-  max_pulses: 20,
-}
+})
 
 const chlorine_on_relay = Settings {
   ..settings,
@@ -41,8 +22,6 @@ const chlorine_on_relay = Settings {
 }
 
 const acid_on_relay = Settings { ..settings, acid: Pump { ..settings.acid, has_cutoff: false } }
-
-const targets = Targets.both(Levels { chlorine_ppb: 2000, ph_milli: 7400 })
 
 // What the pool saw of a pump's run. It has no end until the pump is switched off.
 data Run { chemical: Chemical, ml: Int, start: MonotonicTime, end: MonotonicTime? = none }
@@ -106,18 +85,11 @@ FakePool is Pumps {
 
 with Sensors, Pumps = FakePool {}
 
-fn new_doser(chosen: Settings = settings) -> Doser { Doser(chosen, :nothing_dosed, :fresh) }
-
-fn Report.summary(self) -> Text {
-  lines = @pulses.map(pulse => "{pulse.chemical} {pulse.ml} {pulse.outcome}")
-  (lines + ["{@ending}"]).join(", ")
-}
-
 test "water that's at or past its targets gets nothing" {
   Sensors.chlorine_ppb = each(1981, 2000, 9000)
   Sensors.ph_milli = each(7404, 7400, 6000)
-  var doser = new_doser()
-  expect doser.dose(targets).summary() == "nothing_needed"
+  var doser = new_doser(settings)
+  expect summary(doser.dose(both)) == "nothing_needed"
   expect Pumps.run never called
 }
 
@@ -125,9 +97,9 @@ test "the chemicals take turns up to their targets, however far the sensors lag"
   Sensors.chlorine_ppb = 1210
   Sensors.ph_milli = 7622
   Sensors.lag = each(0s, 1s, 4m, 30m)
-  var doser = new_doser()
-  report = doser.dose(targets)
-  expect report.summary()
+  var doser = new_doser(settings)
+  report = doser.dose(both)
+  expect summary(report)
     == "acid 150 finished(max_pulse), chlorine 300 finished(max_pulse), "
       + "acid 70 finished(target), chlorine 90 finished(target), nothing_needed"
   expect Pumps.run.calls.map(call => call.args.time) == [3m, 3m, 84s, 54s]
@@ -138,23 +110,23 @@ test "stuck sensors get the cap and no more, until the hour has rolled on" {
   sim.set_max_delay(0ms)
   Sensors.chlorine_ppb = 0
   Sensors.is_stuck = true
-  var doser = new_doser()
-  expect doser.dose(targets).summary()
+  var doser = new_doser(settings)
+  expect summary(doser.dose(both))
     == "chlorine 300 finished(max_pulse), ".repeat(3)
       + "chlorine 100 finished(hourly_cap), hourly_cap"
 
   // It's now minute 50, and the first pulse ended in minute 3.
   _ = tasks.sleep(13m)
-  expect doser.dose(targets).summary() == "hourly_cap"
+  expect summary(doser.dose(both)) == "hourly_cap"
   _ = tasks.sleep(1s)
-  expect doser.dose(targets).pulses[0].ml == 300
+  expect doser.dose(both).pulses[0].ml == 300
 }
 
 test "a chemical that's capped doesn't hold up the other" {
   Sensors.chlorine_ppb = 1000
   Sensors.ph_milli = 8000
   var doser = new_doser(Settings { ..settings, acid: Pump { ..settings.acid, hourly_cap_ml: 0 } })
-  expect doser.dose(targets).summary()
+  expect summary(doser.dose(both))
     == "chlorine 300 finished(max_pulse), chlorine 200 finished(target), hourly_cap"
 }
 
@@ -162,9 +134,9 @@ test "a cycle ends at its limit on pulses, and the next takes up the turns" {
   Sensors.chlorine_ppb = 1800
   Sensors.ph_milli = 7600
   var doser = new_doser(Settings { ..settings, max_pulses: 1 })
-  expect doser.dose(targets).summary() == "acid 150 finished(max_pulse), pulse_limit"
-  expect doser.dose(targets).summary() == "chlorine 100 finished(target), pulse_limit"
-  expect doser.dose(targets).summary() == "acid 50 finished(target), nothing_needed"
+  expect summary(doser.dose(both)) == "acid 150 finished(max_pulse), pulse_limit"
+  expect summary(doser.dose(both)) == "chlorine 100 finished(target), pulse_limit"
+  expect summary(doser.dose(both)) == "acid 50 finished(target), nothing_needed"
 }
 
 test "a long cycle gives exactly max_pulses before it names that limit" {
@@ -172,18 +144,18 @@ test "a long cycle gives exactly max_pulses before it names that limit" {
   Sensors.is_stuck = true
   max_pulses = each(2, 20, 300)
   var doser = new_doser(Settings { ..settings, max_pulses })
-  expect doser.dose(targets).summary()
+  expect summary(doser.dose(both))
     == "chlorine 10 finished(target), ".repeat(max_pulses) + "pulse_limit"
 }
 
 test "an aborted pulse ends the cycle, and the next cycle waits for it to mix" {
   Sensors.ph_milli = 7450
   Pumps.run.answer_next(:fault("jammed"))
-  var doser = new_doser()
-  expect doser.dose(targets).summary() == `acid 50 aborted(pump_fault("jammed")), pulse_aborted`
+  var doser = new_doser(settings)
+  expect summary(doser.dose(both)) == `acid 50 aborted(pump_fault("jammed")), pulse_aborted`
 
   aborted_at = Clock.monotonic()
-  expect doser.dose(targets).summary() == "acid 50 finished(target), nothing_needed"
+  expect summary(doser.dose(both)) == "acid 50 finished(target), nothing_needed"
   expect Pumps.runs[0].start - aborted_at >= 10m
 }
 
@@ -192,34 +164,33 @@ test "a pump that always fails doesn't keep the other chemical from its target" 
   Sensors.ph_milli = 7450
   Pumps.blocked = :acid
   jam = `acid 50 aborted(pump_fault("blocked")), pulse_aborted`
-  var doser = new_doser()
-  expect doser.dose(targets).summary() == jam
+  var doser = new_doser(settings)
+  expect summary(doser.dose(both)) == jam
 
   for chlorine in ["300 finished(max_pulse)", "100 finished(target)"] {
-    expect doser.dose(targets).summary() == "chlorine {chlorine}, {jam}"
+    expect summary(doser.dose(both)) == "chlorine {chlorine}, {jam}"
   }
 }
 
 test "the pulses so far are reported when the sensors fail" {
   Sensors.read.answer_next(:reading(Reading { chlorine_ppb: 2000, ph_milli: 7450, age_ms: 0 }))
   Sensors.read.answer_next(:malformed)
-  var doser = new_doser()
-  expect doser.dose(targets).summary()
-    == "acid 50 finished(target), sensors_failed(impossible_reading)"
+  var doser = new_doser(settings)
+  expect summary(doser.dose(both)) == "acid 50 finished(target), sensors_failed(impossible_reading)"
 }
 
 test "the pulses so far are reported when the cycle is canceled as they mix" {
   Sensors.ph_milli = 7450
-  var doser = new_doser()
-  report = tasks.limit_waits(5m, () => doser.dose(targets))
-  expect report.summary() == "acid 50 finished(target), canceled"
+  var doser = new_doser(settings)
+  report = tasks.limit_waits(5m, () => doser.dose(both))
+  expect summary(report) == "acid 50 finished(target), canceled"
 }
 
 test "nothing is given on a reading that's just over max_reading_age" {
   Sensors.ph_milli = 7450
   Sensors.lag = 30m + 1ms
-  var doser = new_doser()
-  expect doser.dose(targets).summary() == "sensors_failed(stale_reading)"
+  var doser = new_doser(settings)
+  expect summary(doser.dose(both)) == "sensors_failed(stale_reading)"
 }
 
 test "the sensors and the pumps may take nearly all of callback_timeout" {
@@ -227,16 +198,16 @@ test "the sensors and the pumps may take nearly all of callback_timeout" {
   Sensors.ph_milli = 7450
   Sensors.read_takes = 5s - 1ms
   Pumps.pump_late_by = 5s - 1ms
-  var doser = new_doser()
-  expect doser.dose(targets).summary() == "acid 50 finished(target), nothing_needed"
+  var doser = new_doser(settings)
+  expect summary(doser.dose(both)) == "acid 50 finished(target), nothing_needed"
 }
 
 test "sensors that hang are given up on after callback_timeout" {
   sim.set_max_delay(0ms)
   Sensors.read_takes = each(5s + 1ms, 24h)
   began = Clock.monotonic()
-  var doser = new_doser()
-  expect doser.dose(targets).summary() == "sensors_failed(no_answer)"
+  var doser = new_doser(settings)
+  expect summary(doser.dose(both)) == "sensors_failed(no_answer)"
   expect Clock.monotonic() - began == 5s
 }
 
@@ -244,8 +215,8 @@ test "a pump that hangs is stopped callback_timeout after it should have finishe
   sim.set_max_delay(0ms)
   Sensors.ph_milli = 7450
   Pumps.pump_late_by = each(5s + 1ms, 24h)
-  var doser = new_doser()
-  expect doser.dose(targets).summary() == "acid 50 aborted(timed_out), pulse_aborted"
+  var doser = new_doser(settings)
+  expect summary(doser.dose(both)) == "acid 50 aborted(timed_out), pulse_aborted"
   expect Pumps.runs[0].end == Pumps.runs[0].start + 1m + 5s
 }
 
@@ -255,7 +226,7 @@ test "a pump with no cutoff stays within its cap if its runs hang or end late" {
   Sensors.is_stuck = true
   Pumps.pump_late_by = each(4s, 24h)
   var doser = new_doser(chlorine_on_relay)
-  for _ in 0..4 { _ = doser.dose(targets) }
+  for _ in 0..4 { _ = doser.dose(both) }
 
   // All four runs are within one hour, and a milliliter takes 600 ms.
   expect Pumps.runs.size == 4
@@ -268,18 +239,18 @@ test "a run that hangs counts with its margin, from one cycle to the next" {
   Pumps.pump_late_by = 24h
   var doser = new_doser(chlorine_on_relay)
   for ml in [300, 300, 300, 60] {
-    expect doser.dose(targets).summary() == "chlorine {ml} aborted(timed_out), pulse_aborted"
+    expect summary(doser.dose(both)) == "chlorine {ml} aborted(timed_out), pulse_aborted"
   }
 
-  expect doser.dose(targets).summary() == "hourly_cap"
+  expect summary(doser.dose(both)) == "hourly_cap"
 }
 
 test "a run that's on time counts with its margin too, and is asked for its volume alone" {
   Sensors.chlorine_ppb = 0
   Sensors.is_stuck = true
   var doser = new_doser(chlorine_on_relay)
-  report = doser.dose(targets)
-  expect report.summary()
+  report = doser.dose(both)
+  expect summary(report)
     == "chlorine 300 finished(max_pulse), ".repeat(3)
       + "chlorine 60 finished(hourly_cap), hourly_cap"
   expect Pumps.run.calls[3].args.ml == 60 and Pumps.run.calls[3].args.time == 36s
@@ -290,7 +261,7 @@ test "one pump's margin isn't held back from the other" {
   Sensors.chlorine_ppb = 0
   Sensors.is_stuck = true
   var doser = new_doser(acid_on_relay)
-  expect doser.dose(targets).summary()
+  expect summary(doser.dose(both))
     == "chlorine 300 finished(max_pulse), ".repeat(3)
       + "chlorine 100 finished(hourly_cap), hourly_cap"
 }
@@ -299,18 +270,18 @@ test "the acid pump has a margin of its own" {
   Sensors.ph_milli = 8000
   Sensors.is_stuck = true
   var doser = new_doser(acid_on_relay)
-  expect doser.dose(targets).summary()
+  expect summary(doser.dose(both))
     == "acid 150 finished(max_pulse), ".repeat(2) + "acid 85 finished(hourly_cap), hourly_cap"
 }
 
 test "a cap of one step and its margin gives one step, and a cap of 0 gives nothing" {
   Sensors.chlorine_ppb = 0
   Sensors.is_stuck = true
-  (hourly_cap_ml, summary) =
+  (hourly_cap_ml, expected) =
     each((19, "chlorine 10 finished(hourly_cap), hourly_cap"), (0, "hourly_cap"))
   chlorine = Pump { ..chlorine_on_relay.chlorine, hourly_cap_ml }
   var doser = new_doser(Settings { ..settings, chlorine })
-  expect doser.dose(targets).summary() == summary
+  expect summary(doser.dose(both)) == expected
 }
 
 test "a cap of 0 is allowed with the largest margin that an overfeed limit can cover" {
@@ -319,7 +290,7 @@ test "a cap of 0 is allowed with the largest margin that an overfeed limit can c
   callback_timeout = 1us * 553_402_322_211_286_547
   expect Int.max_value() - chlorine.least_counted(callback_timeout) == 13
   var doser = new_doser(Settings { ..settings, chlorine, callback_timeout })
-  expect doser.dose(targets).summary() == "hourly_cap"
+  expect summary(doser.dose(both)) == "hourly_cap"
 }
 
 test "a pump with no cutoff isn't left on for the rest of its timeout's last millisecond" {
@@ -332,7 +303,7 @@ test "a pump with no cutoff isn't left on for the rest of its timeout's last mil
     each((639_139, 951us, 58, 5ms), (70, 6s, 17, 14_571ms))
   acid = Pump { ..settings.acid, ml_per_minute, resolution_ml: 1, hourly_cap_ml, has_cutoff: false }
   var doser = new_doser(Settings { ..settings, acid, callback_timeout })
-  expect doser.dose(targets).pulses[0].outcome == :aborted(:timed_out)
+  expect doser.dose(both).pulses[0].outcome == :aborted(:timed_out)
   expect Pumps.runs[0].time_on() == time_on
 }
 
@@ -343,7 +314,7 @@ test "a pump with no cutoff isn't started if it would have to be stopped within 
   // One millisecond would be 14 ml.
   acid = Pump { ..acid_on_relay.acid, ml_per_minute: 860_242, resolution_ml: 6, hourly_cap_ml: 11 }
   var doser = new_doser(Settings { ..settings, acid, callback_timeout: 146us })
-  expect doser.dose(targets).summary() == "acid 6 aborted(timed_out), pulse_aborted"
+  expect summary(doser.dose(both)) == "acid 6 aborted(timed_out), pulse_aborted"
   expect Pumps.runs.is_empty()
 }
 
@@ -365,27 +336,27 @@ test "the unknown hour counts from after both stops" {
   Pumps.stop_takes = 1m
   var doser = Doser(settings, :unknown, :fresh)
   _ = tasks.sleep(1h)
-  expect doser.dose(targets).summary() == "hourly_cap"
+  expect summary(doser.dose(both)) == "hourly_cap"
   _ = tasks.sleep(1ms)
-  expect doser.dose(targets).summary() == "acid 50 finished(target), nothing_needed"
+  expect summary(doser.dose(both)) == "acid 50 finished(target), nothing_needed"
 }
 
 test "after a restart, nothing is given for an hour" {
   sim.set_max_delay(0ms)
   Sensors.ph_milli = 7450
   var doser = Doser(settings, :unknown, :fresh)
-  expect doser.dose(targets).summary() == "hourly_cap"  // This sleeps through one mixing delay.
+  expect summary(doser.dose(both)) == "hourly_cap"  // This sleeps through one mixing delay.
   _ = tasks.sleep(50m)
-  expect doser.dose(targets).summary() == "hourly_cap"
+  expect summary(doser.dose(both)) == "hourly_cap"
   _ = tasks.sleep(1ms)
-  expect doser.dose(targets).summary() == "acid 50 finished(target), nothing_needed"
+  expect summary(doser.dose(both)) == "acid 50 finished(target), nothing_needed"
 }
 
 test "after a restart, a mixing delay of over an hour is waited out too" {
   Sensors.ph_milli = 7450
   restarted = Clock.monotonic()
   var doser = Doser(Settings { ..settings, mixing_delay: 3h }, :unknown, :fresh)
-  expect doser.dose(targets).summary() == "acid 50 finished(target), nothing_needed"
+  expect summary(doser.dose(both)) == "acid 50 finished(target), nothing_needed"
   expect Pumps.runs[0].start - restarted >= 3h
 }
 
@@ -420,11 +391,11 @@ test "no run of events harms the pool" (events: Events, is_stuck: Bool, low: u8,
   Sensors.chlorine_ppb = 2000 - 7 * Int(low)
   Sensors.ph_milli = 7400 + 7 * Int(high)
   Sensors.is_stuck = is_stuck
-  var doser = new_doser()
+  var doser = new_doser(settings)
   for event in events {
     match event {
-      :cycle => _ = doser.dose(targets)
-      :cancel_after(n) => _ = tasks.limit_waits(10s * n, () => doser.dose(targets))
+      :cycle => _ = doser.dose(both)
+      :cancel_after(n) => _ = tasks.limit_waits(10s * n, () => doser.dose(both))
       :idle(n) => _ = tasks.sleep(30s * n)
       :lag(n) => Sensors.lag = 10s * n
       :jam => Pumps.jams += 1
@@ -474,7 +445,7 @@ test "pumps with no cutoff are never on for longer in an hour than their caps al
   for _ in 0..20 {
     Pumps.pump_late_by = if rng.below(2) == 0 { 24h } else { callback_timeout * rng.below(10) / 10 }
     Pumps.jams = rng.below(2)
-    _ = doser.dose(targets)
+    _ = doser.dose(both)
     _ = tasks.sleep(1m * rng.below(10))
   }
 
@@ -502,14 +473,14 @@ test "lost calls and late answers don't harm the pool, and it gets to its target
   Sensors.chlorine_ppb = 1500
   Sensors.ph_milli = 7500
   Sensors.lag = 2m
-  var doser = new_doser()
+  var doser = new_doser(settings)
 
   // A late request would start a pump after its `stop`, which `Pumps.stop` rules out. The library
   // couldn't tell that from a request that was lost.
-  simulate(except: [:late_request], () => { _ = doser.dose(targets) })
+  simulate(except: [:late_request], () => { _ = doser.dose(both) })
 
   _ = tasks.sleep(2h)
-  expect doser.dose(targets).ending is :nothing_needed
+  expect doser.dose(both).ending is :nothing_needed
   expect Pumps.total(:chlorine, Clock.monotonic()) == 250
   expect Pumps.total(:acid, Clock.monotonic()) == 100
   expect_no_harm()
@@ -523,7 +494,7 @@ test "a week of cycles on stuck sensors stays within the caps, and uses most of 
   var doser =
     new_doser(Settings { ..settings, chlorine: Pump { ..settings.chlorine, max_pulse_ml: 600 } })
   while Clock.monotonic() < end {
-    _ = doser.dose(targets)
+    _ = doser.dose(both)
     _ = tasks.sleep(1m)
   }
 

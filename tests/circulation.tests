@@ -7,7 +7,7 @@ import /doser { Doser }
 import /src/pulses { Pumps }
 import /src/sensors { Reading, Sensors }
 import /src/sizing { Chemical, Ml }
-import ./rig { both, settings }
+import ./rig { both, low_chlorine_limit, new_doser }
 
 data Span { from: MonotonicTime, to: MonotonicTime }
 data Given { chemical: Chemical, ml: Int, at: MonotonicTime }
@@ -79,7 +79,7 @@ type Events = List<Event> where it.size <= 30
 
 test "no break in circulation gets a dose given twice, or ends dosing for good" (events: Events) {
   sim.set_max_delay(0ms)
-  var doser = Doser(settings, :nothing_dosed, :fresh)
+  var doser = new_doser(low_chlorine_limit)
   for event in events {
     match event {
       :cycle => _ = doser.dose(both)
@@ -91,7 +91,7 @@ test "no break in circulation gets a dose given twice, or ends dosing for good" 
         from = Clock.monotonic() + 1s + 10s * wait
         Sensors.no_flow.push(Span { from, to: from + 1s + 10s * length })
       }
-      :restart => doser = Doser(settings, :unknown, :saved(doser.counts()))
+      :restart => doser = Doser(low_chlorine_limit, :unknown, :saved(doser.counts()))
       :reset(chemical) => doser.reset(chemical)
     }
   }

@@ -5,10 +5,11 @@ import tasks
 import /doser { Doser, Settings }
 import /src/pulses { Pumps }
 import /src/sensors { Reading, Sensors }
-import /src/sizing { Chemical, Levels, Ml, Pump, Targets }
+import /src/sizing { Chemical, Ml, Pump, Targets }
+import ./rig { both, new_doser, ph_only, readme_settings }
 
 // The chlorine limit that README.md advises for a pool that uses 4.1 liters a day.
-const advised_limit_ml = 1500
+const advised_limit_ml = readme_settings.chlorine.overfeed_limit_ml
 
 // A pool that uses chlorine at a steady rate while it has any, and whose pH stays on target.
 shared type Pool {
@@ -45,41 +46,18 @@ Pool is Pumps {
 
 with Sensors, Pumps = Pool {}
 
-const targets = Targets.both(Levels { chlorine_ppb: 2000, ph_milli: 7400 })
-
-fn new_doser(first_ppb: Int, ml_per_day: Int, tolerance: Int, limit_ml: Int) -> Doser {
-  pump = Pump {
-    ml_per_minute: 100,
-    resolution_ml: 10,
-    ml_per_unit: 500,
-    max_pulse_ml: 300,
-    hourly_cap_ml: 1000,
-    has_cutoff: false,
-    tolerance,
-    overfeed_limit_ml: limit_ml,
-  }
-
-  settings = Settings {
-    chlorine: pump,
-    acid: pump,
-    max_safe_chlorine_ppb: 10_000,
-    min_safe_ph_milli: 6800,
-    mixing_delay: 10m,
-    max_reading_age: 5m,
-    callback_timeout: 5s,
-    max_pulses: 20,
-  }
-
+fn doser_for_pool(first_ppb: Int, ml_per_day: Int, tolerance: Int, limit_ml: Int) -> Doser {
   sim.set_max_delay(0ms)
   Sensors.began = Clock.monotonic()
   Sensors.first_ppb = first_ppb
   Sensors.ml_per_day = ml_per_day
   Sensors.given_ml = 0
-  Doser(settings, :nothing_dosed, :fresh)
+  chlorine = Pump { ..readme_settings.chlorine, tolerance, overfeed_limit_ml: limit_ml }
+  new_doser(Settings { ..readme_settings, chlorine })
 }
 
 // Runs cycles for this long, with ten minutes between them.
-fn dose_for(edit doser: Doser, time: Duration, chosen: Targets = targets) {
+fn dose_for(edit doser: Doser, time: Duration, chosen: Targets = both) {
   end = Clock.monotonic() + time
   while Clock.monotonic() < end {
     _ = doser.dose(chosen)
@@ -88,7 +66,7 @@ fn dose_for(edit doser: Doser, time: Duration, chosen: Targets = targets) {
 }
 
 fn is_locked_out_in_a_day(first_ppb: Int, ml_per_day: Int, tolerance: Int, limit_ml: Int) -> Bool {
-  var doser = new_doser(first_ppb, ml_per_day, tolerance, limit_ml)
+  var doser = doser_for_pool(first_ppb, ml_per_day, tolerance, limit_ml)
   dose_for(edit doser, 24h)
   doser.counts().chlorine.is_locked_out
 }
@@ -98,12 +76,12 @@ type Pause = no_flow | left_out | no_cycles
 
 // Doses README.md's pool for a while, pauses, and then doses it for a day.
 fn is_locked_out_after(pause: Pause, length: Duration, limit_ml: Int, lead: Duration = 6h) -> Bool {
-  var doser = new_doser(2000, ml_per_day: 4100, tolerance: 200, limit_ml: limit_ml)
+  var doser = doser_for_pool(2000, ml_per_day: 4100, tolerance: 200, limit_ml: limit_ml)
   dose_for(edit doser, lead)
   Sensors.has_flow = pause is not :no_flow
   match pause {
     :no_flow => dose_for(edit doser, length)
-    :left_out => dose_for(edit doser, length, :ph_only(7400))
+    :left_out => dose_for(edit doser, length, ph_only)
     :no_cycles => _ = tasks.sleep(length)
   }
 

@@ -7,16 +7,16 @@ import /src/overfeed { Count, Counts }
 import /src/pulses { Pulse, PulseLog, Pumps }
 import /src/sensors { Sensors }
 import /src/sizing { Pump, max_ml }
-import ./rig { Rig, both, cycle, settings, water }
+import ./rig { Rig, both, cycle, new_doser, readme_settings, water }
 
 with Sensors, Pumps = Rig {}
 
 fn doser_with(acid: Pump) -> Doser {
   sim.set_max_delay(0ms)
-  Doser(Settings { ..settings, acid }, :nothing_dosed, :fresh)
+  new_doser(Settings { ..readme_settings, acid })
 }
 
-const roomy_acid = Pump { ..settings.acid, overfeed_limit_ml: 2000 }
+const roomy_acid = Pump { ..readme_settings.acid, overfeed_limit_ml: 2000 }
 const high_ph = water(2000, 8000)
 
 test "a pump that's on for 601 seconds has passed its cap, and gets no more in that hour" {
@@ -34,14 +34,14 @@ test "a pump that's on for 601 seconds has passed its cap, and gets no more in t
 }
 
 test "a late stop that passes the overfeed limit locks its chemical out" {
-  var doser = doser_with(settings.acid)
+  var doser = doser_with(readme_settings.acid)
   Pumps.stop_takes = 421s
   expect cycle(edit doser, both, [high_ph]) == "acid 150 finished(max_pulse), locked_out"
   expect doser.counts().acid == Count { ml: 501, is_locked_out: true }
 }
 
 test "a late stop adds nothing if the pump has a cutoff" {
-  var doser = doser_with(Pump { ..settings.acid, has_cutoff: true })
+  var doser = doser_with(Pump { ..readme_settings.acid, has_cutoff: true })
   Pumps.stop_takes = 421s
   expect cycle(edit doser, both, [high_ph])
     == "acid 150 finished(max_pulse), ".repeat(2) + "acid 50 finished(overfeed), locked_out"
@@ -77,7 +77,7 @@ test "a slow log adds nothing, since the pump is off by then" with PulseLog = Sl
 test "a count that would overflow stops at the largest, and leaves no room" {
   sim.set_max_delay(0ms)
   acid = Pump {
-    ..settings.acid,
+    ..readme_settings.acid,
     ml_per_minute: max_ml,
     hourly_cap_ml: max_ml,
     overfeed_limit_ml: Int.max_value(),
@@ -85,7 +85,7 @@ test "a count that would overflow stops at the largest, and leaves no room" {
 
   count = Count { ml: Int.max_value() - max_ml, is_locked_out: false }
   start = Counts { chlorine: count, acid: count }
-  var doser = Doser(Settings { ..settings, acid }, :nothing_dosed, :saved(start))
+  var doser = Doser(Settings { ..readme_settings, acid }, :nothing_dosed, :saved(start))
   Pumps.stop_takes = 1h
   expect cycle(edit doser, both, [high_ph]) == "acid 150 finished(max_pulse), locked_out"
   expect doser.counts().acid == Count { ml: Int.max_value(), is_locked_out: true }

@@ -4,9 +4,9 @@ import sim
 import tasks
 import /doser { Doser }
 import /src/pulses { Pumps }
-import /src/sensors { Reading, Sensors }
+import /src/sensors { Sensors }
 import /src/sizing { Chemical }
-import ./rig { Rig, both, cycle, settings, water }
+import ./rig { Rig, both, cycle, new_doser, water }
 
 with Sensors, Pumps = Rig {}
 
@@ -14,7 +14,7 @@ const no_flow = `sensors_failed(fault("no flow"))`
 
 test "a dose isn't given twice if circulation stops as it mixes" {
   sim.set_max_delay(0ms)
-  var doser = Doser(settings, :nothing_dosed, :fresh)
+  var doser = new_doser()
   Sensors.read.answer_next(:reading(water(2000, 7550)))
   Sensors.read.answer_next(:fault("no flow"))
   expect cycle(edit doser, both, []) == "acid 150 finished(target), {no_flow}"
@@ -27,7 +27,7 @@ test "a dose isn't given twice if circulation stops as it mixes" {
 
 fn doser_after_fault() -> Doser {
   sim.set_max_delay(0ms)
-  var doser = Doser(settings, :nothing_dosed, :fresh)
+  var doser = new_doser()
   Sensors.read.answer_next(:fault("no flow"))
   expect cycle(edit doser, both, []) == no_flow
   doser
@@ -42,7 +42,7 @@ fn time_to_trust(edit doser: Doser) -> Duration {
 
 test "a fault outlasts a stale reading, and the new delay outlasts a canceled cycle" {
   var doser = doser_after_fault()
-  expect cycle(edit doser, both, [Reading { ..water(2000, 7500), age_ms: 300_001 }])
+  expect cycle(edit doser, both, [water(2000, 7500, age: 5m + 1ms)])
     == "sensors_failed(stale_reading)"
   _ = tasks.sleep(1000s)
   expect tasks.limit_waits(300s, () => cycle(edit doser, both, [water(2000, 7500)])) == "canceled"
@@ -67,14 +67,14 @@ test "a fault costs one mixing delay, whatever other problems or resets follow i
 
 test "an impossible reading or a timeout costs no mixing delay" {
   sim.set_max_delay(0ms)
-  var doser = Doser(settings, :nothing_dosed, :fresh)
+  var doser = new_doser()
   Sensors.read.answer_next(each(:malformed, :timed_out))
   expect cycle(edit doser, both, []).starts_with("sensors_failed")
   expect time_to_trust(edit doser) == 0s
 }
 
 test "the reading that starts the delay again changes no count, and calls no water unsafe" {
-  var doser = Doser(settings, :nothing_dosed, :fresh)
+  var doser = new_doser()
   for answer in [Sensors.read.reading(water(2000, 7500)), :fault("no flow")] {
     Sensors.read.answer_next(answer)
   }

@@ -10,6 +10,7 @@ import /src/overfeed { Count, Counts }
 import /src/pulses { Pulse, PulseLog, Pumps }
 import /src/sensors { Reading, Sensors }
 import /src/sizing { Chemical, Levels, Ml, Pump, Targets }
+import ./rig { Blocking }
 
 // How a callback answers one call.
 data Reply { takes: Duration, is_fault: Bool }
@@ -186,21 +187,6 @@ Controller is PulseLog {
 
 with Sensors, Pumps, PulseLog = Controller {}
 
-// Passes each call on to the controller, and lets no timeout interrupt it.
-type Blocking {}
-
-Blocking is Sensors {
-  fn read(self) -> Sensors.read { tasks.uncanceled(10_000h, () => Sensors.read()) }
-}
-
-Blocking is Pumps {
-  fn run(self, chemical: Chemical, ml: Ml, time: Duration) -> Pumps.run {
-    tasks.uncanceled(10_000h, () => Pumps.run(chemical, ml, time))
-  }
-
-  forward stop
-}
-
 // Adds a milliliter at a time, until that covers what a pump with no cutoff gives in its timeout.
 fn margin(pump: Pump, callback_timeout: Duration) -> Int {
   var ml = 0
@@ -208,7 +194,7 @@ fn margin(pump: Pump, callback_timeout: Duration) -> Int {
   ml
 }
 
-fn both(counts: Counts) -> List<(Chemical, Count)> {
+fn by_chemical(counts: Counts) -> List<(Chemical, Count)> {
   [(:chlorine, counts.chlorine), (:acid, counts.acid)]
 }
 
@@ -256,7 +242,7 @@ fn Model.restart(edit self, start: Start?) {
   if start is none { return }
   for chemical in Chemical.all { @reset(chemical) }
   if start is some(:saved(counts)) {
-    for (chemical, count) in both(counts) {
+    for (chemical, count) in by_chemical(counts) {
       @unanswered.push(Given { chemical, ml: count.ml, stopped: @now })
       if count.is_locked_out { @locked.push(chemical) }
     }
@@ -466,7 +452,7 @@ fn compare(seed: Int) -> List<Text> {
     model.note("end {ending}")
     expect Sensors.calls == model.calls
     expect report.counts == doser.counts()
-    for (chemical, count) in both(report.counts) {
+    for (chemical, count) in by_chemical(report.counts) {
       expect count.ml == model.count(chemical) and count.is_locked_out == model.locked.has(chemical)
     }
   }

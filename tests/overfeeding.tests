@@ -6,37 +6,11 @@ import tasks
 import /doser { Doser, Settings }
 import /src/pulses { Pumps }
 import /src/sensors { Reading, Sensors }
-import /src/sizing { Chemical, Levels, Ml, Pump, Targets }
+import /src/sizing { Chemical, Ml, Targets }
+import ./rig { both, chlorine_only, low_chlorine_limit, new_doser, ph_only }
 
-const pump = Pump {
-  ml_per_minute: 100,
-  resolution_ml: 10,
-  ml_per_unit: 500,
-  max_pulse_ml: 300,
-  hourly_cap_ml: 1000,
-  has_cutoff: false,
-  tolerance: 200,
-  overfeed_limit_ml: 700,
-}
-
-const settings = Settings {
-  chlorine: pump,
-  acid: Pump {
-    ..pump,
-    max_pulse_ml: 150,
-    hourly_cap_ml: 400,
-    tolerance: 50,
-    overfeed_limit_ml: 350,
-  },
-  max_safe_chlorine_ppb: 10_000,
-  min_safe_ph_milli: 6800,
-  mixing_delay: 10m,
-  max_reading_age: 5m,
-  callback_timeout: 5s,
-  max_pulses: 3,
-}
-
-const targets = Targets.both(Levels { chlorine_ppb: 2000, ph_milli: 7400 })
+// Short cycles leave more of the dosing to be interrupted by events.
+const settings = Settings { ..low_chlorine_limit, max_pulses: 3 }
 
 // A pool whose sensors show what they're told to, and whose pumps are on until they're stopped.
 shared type Pool {
@@ -78,8 +52,8 @@ Pool is Pumps {
     @stopped = Clock.monotonic()
     @ms_on.get_or_insert(chemical, 0) += (@stopped - started).ms()
 
-    // A milliliter takes 600 ms.
-    expect @ms_on.get_or_insert(chemical, 0) <= 600 * if chemical is :chlorine { 700 } else { 350 }
+    (limit_ml, ms_per_ml) = if chemical is :chlorine { (700, 600) } else { (350, 1200) }
+    expect @ms_on.get_or_insert(chemical, 0) <= limit_ml * ms_per_ml
   }
 }
 
@@ -87,9 +61,9 @@ with Sensors, Pumps = Pool {}
 
 fn targets_without(left_out: Chemical?) -> Targets {
   match left_out {
-    none => targets
-    some(:acid) => :chlorine_only(2000)
-    some(:chlorine) => :ph_only(7400)
+    none => both
+    some(:acid) => chlorine_only
+    some(:chlorine) => ph_only
   }
 }
 
@@ -109,7 +83,7 @@ type Events = List<Event> where it.size <= 40
 
 test "no run of events overfeeds the pool, or gets past a lockout" (events: Events) {
   sim.set_max_delay(0ms)  // The library can't limit how late it's woken.
-  var doser = Doser(settings, :nothing_dosed, :fresh)
+  var doser = new_doser(settings)
   for event in events {
     chosen = targets_without(Pumps.left_out)
     match event {
@@ -143,16 +117,16 @@ test "over a day on stuck probes gets each limit and no more, through restarts t
   sim.set_max_delay(0ms)
   Pumps.late_by = each(0s, 24h)
   restarts = each(false, true)
-  var doser = Doser(settings, :nothing_dosed, :fresh)
+  var doser = new_doser(settings)
   for round in 0..24 * 60 {
     if restarts and round % 120 == 1 { doser = Doser(settings, :unknown, :saved(doser.counts())) }
-    _ = doser.dose(targets)
+    _ = doser.dose(both)
     _ = tasks.sleep(1m)
   }
 
-  expect doser.dose(targets).ending is :locked_out
+  expect doser.dose(both).ending is :locked_out
   expect Pumps.run.calls.filter(call => call.args.chemical is :chlorine).map(call => call.args.ml)
     == [300, 300, 70]
   expect Pumps.run.calls.filter(call => call.args.chemical is :acid).map(call => call.args.ml)
-    == [150, 150, 20]
+    == [150, 150, 35]
 }

@@ -7,13 +7,13 @@ import /doser { Doser, Settings }
 import /src/pulses { Pumps }
 import /src/sensors { Reading, Sensors }
 import /src/sizing { Chemical, Ml, Pump }
-import ./rig { both, settings }
+import ./rig { Blocking, both, new_doser, readme_settings }
 
 // Each limit is above its cap, so that either can be the one that's reached.
 const chosen = Settings {
-  ..settings,
-  chlorine: Pump { ..settings.chlorine, overfeed_limit_ml: 2000 },
-  acid: Pump { ..settings.acid, overfeed_limit_ml: 800 },
+  ..readme_settings,
+  chlorine: Pump { ..readme_settings.chlorine, overfeed_limit_ml: 2000 },
+  acid: Pump { ..readme_settings.acid, overfeed_limit_ml: 800 },
   max_pulses: 2,
 }
 
@@ -61,17 +61,6 @@ fn fits(pump: Pump, ml: Int, earlier: [Run], limit: Int) -> Bool {
 
 with Sensors, Pumps = Pool {}
 
-// Lets no timeout interrupt a run, as when its callback blocks or the cycle isn't polled.
-type Blocking {}
-
-Blocking is Pumps {
-  fn run(self, chemical: Chemical, ml: Ml, time: Duration) -> Pumps.run {
-    tasks.uncanceled(24h, () => Pumps.run(chemical, ml, time))
-  }
-
-  forward stop
-}
-
 type Event =
   | cycle
   | blocking_cycle
@@ -87,7 +76,7 @@ type Events = List<Event> where it.size <= 40
 
 test "no pulse starts unless it fits beside all that the pumps have really given" (events: Events) {
   sim.set_max_delay(0ms)
-  var doser = Doser(chosen, :nothing_dosed, :fresh)
+  var doser = new_doser(chosen)
   for event in events {
     match event {
       :cycle => _ = doser.dose(both)

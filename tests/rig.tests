@@ -1,7 +1,10 @@
-// README.md's settings and targets, and a rig that answers as a test tells it to.
+// What the tests share: README.md's settings and targets, and a rig that answers as it's told to. A
+// test that needs other settings starts from these, and changes only what matters to it.
 
 import sim
-import /doser { Doser, Settings }
+import tasks
+import /doser { Doser, Report, Settings }
+import /src/overfeed { Count }
 import /src/pulses { Pumps }
 import /src/sensors { Reading, Sensors }
 import /src/sizing { Chemical, Levels, Ml, Pump, Targets }
@@ -35,10 +38,23 @@ pub const readme_settings = Settings {
   max_pulses: 20,
 }
 
-// Chlorine's overfeed limit is lower here, so that one cycle can reach it.
-pub const settings = Settings {
+// One cycle can reach this overfeed limit before it reaches the cap.
+pub const low_chlorine_limit = Settings {
   ..readme_settings,
   chlorine: Pump { ..readme_settings.chlorine, overfeed_limit_ml: 700 },
+}
+
+// These pumps have no margins and no late stops, so a pulse counts as just its volume.
+pub fn with_cutoffs(settings: Settings) -> Settings {
+  Settings {
+    ..settings,
+    chlorine: Pump { ..settings.chlorine, has_cutoff: true },
+    acid: Pump { ..settings.acid, has_cutoff: true },
+  }
+}
+
+pub fn new_doser(settings: Settings = readme_settings) -> Doser {
+  Doser(settings, :nothing_dosed, :fresh)
 }
 
 pub const both = Targets.both(Levels { chlorine_ppb: 2000, ph_milli: 7400 })
@@ -49,8 +65,10 @@ pub const ph_only = Targets.ph_only(7400)
 pub shared type Rig {
   pub readings: List<Reading> = [],
   pub read_at: List<MonotonicTime> = [],
-  // If it's set, each run reports a fault after this long.
-  pub jams_after: Duration? = none,
+  // Whether each run reports a fault.
+  pub is_jammed: Bool = false,
+  // If it's set, each run answers after this long, in place of its run time.
+  pub run_takes: Duration? = none,
   pub stop_takes: Duration = 0s,
   // If it's set, one stop takes this long instead.
   pub next_stop_takes: Duration? = none,
@@ -65,8 +83,8 @@ pub Rig is Sensors {
 
 pub Rig is Pumps {
   fn run(self, _chemical: Chemical, _ml: Ml, time: Duration) -> Pumps.run {
-    Sim.delay((@jams_after else time).ms())
-    if @jams_after is none { :done } else { :fault("jammed") }
+    Sim.delay((@run_takes else time).ms())
+    if @is_jammed { :fault("jammed") } else { :done }
   }
 
   fn stop(edit self, _chemical: Chemical) {
@@ -76,14 +94,54 @@ pub Rig is Pumps {
 
 with Sensors, Pumps = Rig {}
 
-pub fn water(chlorine_ppb: Int, ph_milli: Int) -> Reading {
-  Reading { chlorine_ppb, ph_milli, age_ms: 0 }
+// Passes each call on, and lets no timeout interrupt it, as when a callback blocks the thread or
+// the cycle isn't polled.
+pub data Blocking {}
+
+pub Blocking is Sensors {
+  fn read(self) -> Sensors.read { tasks.uncanceled(10_000h, () => Sensors.read()) }
 }
 
-// Runs a cycle in which the sensors show these readings, and returns its pulses and its ending.
-pub fn cycle(edit doser: Doser, targets: Targets, readings: [Reading]) -> Text {
-  Sensors.readings = copy readings
-  report = doser.dose(targets)
+pub Blocking is Pumps {
+  fn run(self, chemical: Chemical, ml: Ml, time: Duration) -> Pumps.run {
+    tasks.uncanceled(10_000h, () => Pumps.run(chemical, ml, time))
+  }
+
+  forward stop
+}
+
+pub fn water(chlorine_ppb: Int, ph_milli: Int = 7400, age: Duration = 0s) -> Reading {
+  Reading { chlorine_ppb, ph_milli, age_ms: age.ms() }
+}
+
+// Returns a report's pulses and its ending.
+pub fn summary(report: Report) -> Text {
   lines = report.pulses.map(pulse => "{pulse.chemical} {pulse.ml} {pulse.outcome}")
   (lines + ["{report.ending}"]).join(", ")
+}
+
+// The same, followed by the counts of chlorine and acid.
+pub fn summary_with_counts(report: Report) -> Text {
+  "{summary(report)}; {describe(report.counts.chlorine)} and {describe(report.counts.acid)}"
+}
+
+fn describe(count: Count) -> Text {
+  if count.is_locked_out { "{count.ml} locked" } else { "{count.ml}" }
+}
+
+// Runs a cycle in which the sensors show these readings, and returns its summary.
+pub fn cycle(edit doser: Doser, targets: Targets, readings: [Reading]) -> Text {
+  summary(dose_on(edit doser, targets, readings))
+}
+
+// The same, with the counts.
+pub fn counted_cycle(edit doser: Doser, targets: Targets, readings: [Reading]) -> Text {
+  summary_with_counts(dose_on(edit doser, targets, readings))
+}
+
+fn dose_on(edit doser: Doser, targets: Targets, readings: [Reading]) -> Report {
+  Sensors.readings = copy readings
+  report = doser.dose(targets)
+  expect report.counts == doser.counts()
+  report
 }

@@ -3,9 +3,9 @@
 import /doser { Doser, Settings }
 import /src/overfeed { Count, Counts }
 import /src/pulses { Pumps }
-import /src/sensors { Reading, Sensors }
+import /src/sensors { Sensors }
 import /src/sizing { Levels }
-import ./rig { Rig, both, chlorine_only, cycle, ph_only, settings, water }
+import ./rig { Rig, both, chlorine_only, cycle, new_doser, ph_only, readme_settings, water }
 
 with Sensors, Pumps = Rig {}
 
@@ -15,14 +15,14 @@ fn unsafe(chlorine_ppb: Int, ph_milli: Int) -> Text {
 
 test "dangerous water gets nothing, and isn't called fine" {
   reading = each(water(1500, 3000), water(52_000, 7500), water(52_000, 7400))
-  var doser = Doser(settings, :nothing_dosed, :fresh)
+  var doser = new_doser()
   summary = cycle(edit doser, each(both, chlorine_only, ph_only), [reading])
   expect Pumps.run never called
   expect summary == unsafe(reading.chlorine_ppb, reading.ph_milli)
 }
 
 test "a pH that's just too low stops chlorine, until the water is safe again" {
-  var doser = Doser(settings, :nothing_dosed, :fresh)
+  var doser = new_doser()
   expect cycle(edit doser, both, [water(1500, 6799)]) == unsafe(1500, 6799)
   expect cycle(edit doser, chlorine_only, [water(1500, 6799)]) == unsafe(1500, 6799)
   expect cycle(edit doser, both, [water(1500, 6800), water(2000, 6800)])
@@ -30,9 +30,9 @@ test "a pH that's just too low stops chlorine, until the water is safe again" {
 }
 
 test "chlorine that's just too high stops acid" {
-  var doser = Doser(settings, :nothing_dosed, :fresh)
+  var doser = new_doser()
   expect cycle(edit doser, both, [water(10_001, 7500)]) == unsafe(10_001, 7500)
-  doser = Doser(settings, :nothing_dosed, :fresh)
+  doser = new_doser()
   expect cycle(edit doser, both, [water(10_000, 7500), water(10_000, 7400)])
     == "acid 100 finished(target), nothing_needed"
 }
@@ -40,31 +40,31 @@ test "chlorine that's just too high stops acid" {
 test "unsafe water still clears a count or locks it out, and comes before locked_out" {
   acid = Count { ml: 350, is_locked_out: each(true, false) }
   saved = Counts { chlorine: Count { ml: 600, is_locked_out: false }, acid }
-  var doser = Doser(settings, :nothing_dosed, :saved(saved))
+  var doser = Doser(readme_settings, :nothing_dosed, :saved(saved))
   expect cycle(edit doser, both, [water(10_001, 7500)]) == unsafe(10_001, 7500)
   expect doser.counts().chlorine == Count { ml: 0, is_locked_out: false }
   expect doser.counts().acid == Count { ml: 350, is_locked_out: true }
 }
 
 test "unsafe water comes before hourly_cap and pulse_limit" {
-  var doser = Doser(settings, :unknown, :fresh)
+  var doser = Doser(readme_settings, :unknown, :fresh)
   expect cycle(edit doser, both, [water(0, 6000)]) == unsafe(0, 6000)
-  doser = Doser(Settings { ..settings, max_pulses: 1 }, :nothing_dosed, :fresh)
+  doser = new_doser(Settings { ..readme_settings, max_pulses: 1 })
   expect cycle(edit doser, both, [water(0, 7500), water(0, 6000)])
     == "acid 100 finished(target), {unsafe(0, 6000)}"
 }
 
 test "a reading that isn't trusted doesn't call the water unsafe" {
-  early = Reading { ..water(52_000, 3000), age_ms: 60_000 }
-  var doser = Doser(settings, :nothing_dosed, :fresh)
+  early = water(52_000, 3000, age: 1m)
+  var doser = new_doser()
   expect cycle(edit doser, both, [water(2000, 7500), early, water(2000, 7400)])
     == "acid 100 finished(target), nothing_needed"
-  expect cycle(edit doser, both, [Reading { ..early, age_ms: 300_001 }])
+  expect cycle(edit doser, both, [water(52_000, 3000, age: 5m + 1ms)])
     == "sensors_failed(stale_reading)"
 }
 
 test "a target that's beyond a safe level is dosed toward, until the water is unsafe" {
-  var doser = Doser(settings, :nothing_dosed, :fresh)
+  var doser = new_doser()
   expect cycle(edit doser, :ph_only(6000), [water(2000, 6900), water(2000, 6750)])
     == "acid 150 finished(max_pulse), {unsafe(2000, 6750)}"
 }

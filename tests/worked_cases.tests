@@ -5,16 +5,11 @@ import tasks
 import /doser { Doser, Settings }
 import /src/overfeed { Count, Counts }
 import /src/pulses { PulseLog, Pumps }
-import /src/sensors { Reading, Sensors }
+import /src/sensors { Sensors }
 import /src/sizing { Levels, Pump }
-import ./rig { Rig, both, cycle, ph_only, readme_settings, water }
+import ./rig { Rig, both, cycle, new_doser, ph_only, readme_settings, water }
 
 with Sensors, Pumps = Rig {}
-
-fn new_doser(settings: Settings = readme_settings) -> Doser {
-  sim.set_max_delay(0ms)
-  Doser(settings, :nothing_dosed, :fresh)
-}
 
 fn lose_flow(edit doser: Doser) {
   Sensors.read.answer_next(:fault("no flow"))
@@ -24,15 +19,16 @@ fn lose_flow(edit doser: Doser) {
 fn count(ml: Int) -> Count { Count { ml, is_locked_out: false } }
 
 test "after lost flow, a reading's age is waited on top of the new delay" {
+  sim.set_max_delay(0ms)
   var doser = new_doser()
   lose_flow(edit doser)
   began = Clock.monotonic()
-  expect cycle(edit doser, both, [Reading { ..water(2000, 7400), age_ms: 60_000 }])
-    == "nothing_needed"
+  expect cycle(edit doser, both, [water(2000, age: 1m)]) == "nothing_needed"
   expect Sensors.read_at.map(time => time - began) == [0s, 600s, 660s]
 }
 
 test "after lost flow, unsafe water is reported from the reading that follows the new delay" {
+  sim.set_max_delay(0ms)
   var doser = new_doser()
   lose_flow(edit doser)
   began = Clock.monotonic()
@@ -42,6 +38,7 @@ test "after lost flow, unsafe water is reported from the reading that follows th
 }
 
 test "unsafe water clears the count of a chemical that has a target, and not one that's left out" {
+  sim.set_max_delay(0ms)
   saved = Counts { chlorine: count(600), acid: count(100) }
   var doser = Doser(readme_settings, :nothing_dosed, :saved(saved))
   expect cycle(edit doser, ph_only, [water(10_001, 7400)])
@@ -50,6 +47,7 @@ test "unsafe water clears the count of a chemical that has a target, and not one
 }
 
 test "a reset clears a late stop from the count, and not from the cap" {
+  sim.set_max_delay(0ms)
   var doser = new_doser()
   Pumps.next_stop_takes = 480s
   expect cycle(edit doser, both, [water(0, 7400)]) == "chlorine 300 finished(max_pulse), hourly_cap"
@@ -62,6 +60,7 @@ test "a reset clears a late stop from the count, and not from the cap" {
 }
 
 test "the pulse after a late stop gets what that left of the overfeed limit" {
+  sim.set_max_delay(0ms)
   var doser = new_doser()
   Pumps.next_stop_takes = 180s
   expect cycle(edit doser, both, [water(2000, 8000)])
@@ -70,8 +69,10 @@ test "the pulse after a late stop gets what that left of the overfeed limit" {
 }
 
 test "a run that reports a fault is still counted until its stop returns" {
+  sim.set_max_delay(0ms)
   var doser = new_doser()
-  Pumps.jams_after = 10s
+  Pumps.is_jammed = true
+  Pumps.run_takes = 10s
   Pumps.next_stop_takes = 290s
   expect cycle(edit doser, both, [water(2000, 7500)])
     == `acid 100 aborted(pump_fault("jammed")), pulse_aborted`
@@ -81,6 +82,7 @@ test "a run that reports a fault is still counted until its stop returns" {
 }
 
 test "the delay that follows lost flow doesn't keep a pulse counting against its cap" {
+  sim.set_max_delay(0ms)
   acid = Pump { ..readme_settings.acid, overfeed_limit_ml: 2000 }
   var doser = new_doser(Settings { ..readme_settings, acid })
   first_began = Clock.monotonic()
