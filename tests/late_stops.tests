@@ -7,7 +7,7 @@ import /src/overfeed { Count, Counts }
 import /src/pulses { Pulse, PulseLog, Pumps }
 import /src/sensors { Sensors }
 import /src/sizing { Pump, max_ml }
-import ./rig { Rig, both, cycle, new_doser, readme_settings, water }
+import ./rig { Rig, both, counted_cycle, cycle, new_doser, readme_settings, water }
 
 with Sensors, Pumps = Rig {}
 
@@ -89,4 +89,32 @@ test "a count that would overflow stops at the largest, and leaves no room" {
   Pumps.stop_takes = 1h
   expect cycle(edit doser, both, [high_ph]) == "acid 150 finished(max_pulse), locked_out"
   expect doser.counts().acid == Count { ml: Int.max_value(), is_locked_out: true }
+}
+
+test "a reset clears a late stop from the count, and not from the cap" {
+  var doser = doser_with(readme_settings.acid)
+  Pumps.next_stop_takes = 480s
+  expect counted_cycle(edit doser, both, [water(0, 7400)])
+    == "chlorine 300 finished(max_pulse), hourly_cap; 1100 and 0"
+  doser.reset(:chlorine)
+  expect counted_cycle(edit doser, both, [water(0, 7500), water(0, 7400)])
+    == "acid 100 finished(target), hourly_cap; 0 and 0"
+}
+
+test "the pulse after a late stop gets what that left of the overfeed limit" {
+  var doser = doser_with(readme_settings.acid)
+  Pumps.next_stop_takes = 180s
+  expect counted_cycle(edit doser, both, [high_ph])
+    == "acid 150 finished(max_pulse), acid 45 finished(overfeed), locked_out; 0 and 350 locked"
+}
+
+test "a run that reports a fault is still counted until its stop returns" {
+  var doser = doser_with(readme_settings.acid)
+  Pumps.is_jammed = true
+  Pumps.run_takes = 10s
+  Pumps.next_stop_takes = 290s
+  expect counted_cycle(edit doser, both, [water(2000, 7500)])
+    == `acid 100 aborted(pump_fault("jammed")), pulse_aborted; 0 and 250`
+  expect PulseLog.record.calls.map(call => (call.args.pulse.ml, call.args.pulse.outcome))
+    == [(100, :aborted(:pump_fault("jammed")))]
 }

@@ -2,11 +2,11 @@
 
 import sim
 import tasks
-import /doser { Doser }
-import /src/pulses { Pumps }
+import /doser { Doser, Settings }
+import /src/pulses { PulseLog, Pumps }
 import /src/sensors { Sensors }
-import /src/sizing { Chemical }
-import ./rig { Rig, both, cycle, new_doser, water }
+import /src/sizing { Chemical, Levels, Pump }
+import ./rig { Rig, both, cycle, new_doser, readme_settings, water }
 
 with Sensors, Pumps = Rig {}
 
@@ -25,11 +25,15 @@ test "a dose isn't given twice if circulation stops as it mixes" {
   expect Clock.monotonic() - began == 600s
 }
 
+fn lose_flow(edit doser: Doser) {
+  Sensors.read.answer_next(:fault("no flow"))
+  expect cycle(edit doser, both, []) == no_flow
+}
+
 fn doser_after_fault() -> Doser {
   sim.set_max_delay(0ms)
   var doser = new_doser()
-  Sensors.read.answer_next(:fault("no flow"))
-  expect cycle(edit doser, both, []) == no_flow
+  lose_flow(edit doser)
   doser
 }
 
@@ -91,4 +95,35 @@ test "sensors that fault on every other read get no dosing" {
     Sensors.read.answer_next(:fault("no flow"))
     expect cycle(edit doser, both, []) == no_flow
   }
+}
+
+test "after lost flow, a reading's age is waited on top of the new delay" {
+  var doser = doser_after_fault()
+  began = Clock.monotonic()
+  expect cycle(edit doser, both, [water(2000, age: 1m)]) == "nothing_needed"
+  expect Sensors.read_at.map(time => time - began) == [0s, 600s, 660s]
+}
+
+test "after lost flow, unsafe water is reported from the reading that follows the new delay" {
+  var doser = doser_after_fault()
+  began = Clock.monotonic()
+  expect cycle(edit doser, both, [water(1500, 6500), water(1400, 6600)])
+    == "unsafe_water({Levels { chlorine_ppb: 1400, ph_milli: 6600 }})"
+  expect Sensors.read_at.map(time => time - began) == [0s, 600s]
+}
+
+test "the delay that follows lost flow doesn't keep a pulse counting against its cap" {
+  sim.set_max_delay(0ms)
+  acid = Pump { ..readme_settings.acid, overfeed_limit_ml: 2000 }
+  var doser = new_doser(Settings { ..readme_settings, acid })
+  first_began = Clock.monotonic()
+  expect cycle(edit doser, both, [water(2000, 8000)])
+    == "acid 150 finished(max_pulse), ".repeat(2) + "acid 85 finished(hourly_cap), hourly_cap"
+  lose_flow(edit doser)
+
+  _ = tasks.sleep(first_began + 3200s - Clock.monotonic())
+  began = Clock.now()
+  expect cycle(edit doser, both, [water(2000, 8000), water(2000, 8000), water(2000, 7400)])
+    == "acid 150 finished(hourly_cap), nothing_needed"
+  expect PulseLog.record.calls[3].args.pulse.started - began == 600s
 }

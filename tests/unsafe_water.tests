@@ -5,7 +5,9 @@ import /src/overfeed { Count, Counts }
 import /src/pulses { Pumps }
 import /src/sensors { Sensors }
 import /src/sizing { Levels }
-import ./rig { Rig, both, chlorine_only, cycle, new_doser, ph_only, readme_settings, water }
+import ./rig {
+  Rig, both, chlorine_only, counted_cycle, cycle, new_doser, ph_only, readme_settings, water,
+}
 
 with Sensors, Pumps = Rig {}
 
@@ -67,4 +69,12 @@ test "a target that's beyond a safe level is dosed toward, until the water is un
   var doser = new_doser()
   expect cycle(edit doser, :ph_only(6000), [water(2000, 6900), water(2000, 6750)])
     == "acid 150 finished(max_pulse), {unsafe(2000, 6750)}"
+}
+
+test "unsafe water clears the count of a chemical that has a target, and not one that's left out" {
+  chlorine = Count { ml: 600, is_locked_out: false }
+  saved = Counts { chlorine, acid: Count { ml: 100, is_locked_out: false } }
+  var doser = Doser(readme_settings, :nothing_dosed, :saved(saved))
+  expect counted_cycle(edit doser, ph_only, [water(10_001, 7400)])
+    == "{unsafe(10_001, 7400)}; 600 and 0"
 }

@@ -7,7 +7,7 @@ import /doser { Doser }
 import /src/pulses { Pumps }
 import /src/sensors { Reading, Sensors }
 import /src/sizing { Chemical, Ml }
-import ./rig { both, low_chlorine_limit, new_doser }
+import /tests/rig { both, low_chlorine_limit, new_doser }
 
 data Span { from: MonotonicTime, to: MonotonicTime }
 data Given { chemical: Chemical, ml: Int, at: MonotonicTime }

@@ -7,7 +7,7 @@ import /doser { Doser, Settings }
 import /src/pulses { Pumps }
 import /src/sensors { Reading, Sensors }
 import /src/sizing { Chemical, Ml, Pump }
-import ./rig { Blocking, both, new_doser, readme_settings }
+import /tests/rig { Blocking, both, new_doser, readme_settings }
 
 // Each limit is above its cap, so that either can be the one that's reached.
 const chosen = Settings {

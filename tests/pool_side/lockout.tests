@@ -7,7 +7,7 @@ import /doser { Doser, Settings }
 import /src/pulses { Pumps }
 import /src/sensors { Reading, Sensors }
 import /src/sizing { Chemical, Ml, Targets }
-import ./rig { both, chlorine_only, low_chlorine_limit, new_doser, ph_only }
+import /tests/rig { both, chlorine_only, low_chlorine_limit, new_doser, ph_only }
 
 // Short cycles leave more of the dosing to be interrupted by events.
 const settings = Settings { ..low_chlorine_limit, max_pulses: 3 }
