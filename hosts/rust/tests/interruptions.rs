@@ -1,5 +1,8 @@
 //! However a pump run ends, the pump is switched off and the run is logged once.
 
+mod common;
+
+use common::new_doser;
 use controller::{settings, Pool, MIXING_DELAY, TARGETS};
 use std::{
     cell::{Cell, RefCell},
@@ -127,10 +130,7 @@ impl Rig {
 
     /// Runs a cycle that isn't polled for a while, from the first wait at which `is_time` holds.
     fn pause_cycle_when(&self, is_time: impl Fn() -> bool) -> Report {
-        let mut doser = new_doser(Settings {
-            callback_timeout: Duration::from_secs(2).into(),
-            ..settings()
-        });
+        let mut doser = new_doser(&short_timeout());
         let mut cycle = pin!(self.dose(&mut doser));
         poll_until(cycle.as_mut(), is_time);
         thread::sleep(Duration::from_millis(2100));
@@ -213,15 +213,18 @@ impl PulseLog for &Rig {
     }
 }
 
-fn new_doser(settings: Settings) -> Doser {
-    let pumps = Pool::new(2000, 7400);
-    Doser::new(&settings, PastHour::NothingDosed, &Start::Fresh, &pumps).unwrap()
+/// Settings whose timeout is short enough to wait for.
+fn short_timeout() -> Settings {
+    Settings {
+        callback_timeout: Duration::from_secs(2).into(),
+        ..settings()
+    }
 }
 
 #[test]
 fn a_pump_reports_a_fault() {
     let rig = Rig::new(Trouble::Fault);
-    let report = block_on(rig.dose(&mut new_doser(settings()))).unwrap();
+    let report = block_on(rig.dose(&mut new_doser(&settings()))).unwrap();
     assert_eq!(report.ending, Ending::PulseAborted);
     assert_eq!(
         rig.calls(),
@@ -232,10 +235,7 @@ fn a_pump_reports_a_fault() {
 #[test]
 fn a_pump_hangs() {
     let rig = Rig::new(Trouble::Hang);
-    let mut doser = new_doser(Settings {
-        callback_timeout: Duration::from_secs(2).into(),
-        ..settings()
-    });
+    let mut doser = new_doser(&short_timeout());
     let began = Instant::now();
     assert_eq!(
         block_on(rig.dose(&mut doser)).unwrap().ending,
@@ -252,7 +252,7 @@ fn a_pump_hangs() {
 fn the_future_is_dropped_and_the_next_cycle_still_counts_the_pulse() {
     let mut settings = settings();
     settings.acid.hourly_cap_ml = 70;
-    let (rig, mut doser) = (Rig::new(Trouble::Hang), new_doser(settings));
+    let (rig, mut doser) = (Rig::new(Trouble::Hang), new_doser(&settings));
     let dropped_at = {
         let mut cycle = pin!(rig.dose(&mut doser));
         block_on(poll_fn(|context| {
@@ -292,7 +292,7 @@ fn a_callback_returns_an_error_which_closes_the_doser() {
             "run Acid 50, stop Acid, stop Acid, log Acid 50 Aborted(CallbackFailed)",
         ),
     ] {
-        let (rig, mut doser) = (Rig::new(trouble), new_doser(settings()));
+        let (rig, mut doser) = (Rig::new(trouble), new_doser(&settings()));
         assert!(block_on(rig.dose(&mut doser)).unwrap_err().handles_closed);
         assert!(block_on(rig.dose(&mut doser)).is_err());
         assert_eq!(rig.calls(), calls);
@@ -301,7 +301,7 @@ fn a_callback_returns_an_error_which_closes_the_doser() {
 
 #[test]
 fn a_callback_panics() {
-    let (rig, mut doser) = (Rig::new(Trouble::RunPanic), new_doser(settings()));
+    let (rig, mut doser) = (Rig::new(Trouble::RunPanic), new_doser(&settings()));
     assert!(catch_unwind(AssertUnwindSafe(|| block_on(rig.dose(&mut doser)))).is_err());
     assert_eq!(
         rig.calls(),
@@ -313,7 +313,7 @@ fn a_callback_panics() {
 fn a_glitch_that_fails_both_a_run_and_its_stop_does_not_leave_the_pump_on() {
     for (water, pump) in [(NEEDS_ACID, "Acid"), (NEEDS_CHLORINE, "Chlorine")] {
         let rig = Rig::with_all(&[water], &[Trouble::RunError, Trouble::StopGlitch]);
-        assert!(block_on(rig.dose(&mut new_doser(settings()))).is_err());
+        assert!(block_on(rig.dose(&mut new_doser(&settings()))).is_err());
         assert_eq!(
             rig.calls(),
             format!(
@@ -332,7 +332,7 @@ fn a_failed_run_is_logged_with_its_own_chemical_and_start_and_not_the_previous_o
         ([NEEDS_CHLORINE, NEEDS_ACID], Chlorine, Acid),
     ] {
         let rig = Rig::with_all(&waters, &[Trouble::RunError]);
-        assert!(block_on(rig.dose(&mut new_doser(settings()))).is_err());
+        assert!(block_on(rig.dose(&mut new_doser(&settings()))).is_err());
 
         let logged = rig.logged.take();
         assert_eq!(
@@ -377,7 +377,7 @@ fn expect_stopped_and_logged(waters: &[Water], earlier: &str, pump: Chemical) {
         for stop in [Nothing, StopGlitch, StopError, StopPanic] {
             for log in [Nothing, LogError, LogPanic] {
                 let rig = Rig::with_all(waters, &[run, stop, log]);
-                let mut doser = new_doser(settings());
+                let mut doser = new_doser(&settings());
                 if run == Hang {
                     rig.drop_cycle_when(&mut doser, || rig.has_begun_last_run());
                 } else {
@@ -416,10 +416,7 @@ const ONE_FINISHED_PULSE: &str = "run Acid 50, stop Acid, log Acid 50 Finished(T
 #[test]
 fn the_sensors_hang_after_a_pulse() {
     let rig = Rig::new(Trouble::ReadHang);
-    let mut doser = new_doser(Settings {
-        callback_timeout: Duration::from_secs(2).into(),
-        ..settings()
-    });
+    let mut doser = new_doser(&short_timeout());
     let began = Instant::now();
     let report = block_on(rig.dose(&mut doser)).unwrap();
     assert!(began.elapsed() >= MIXING_DELAY + Duration::from_secs(2));
@@ -434,10 +431,10 @@ fn the_sensors_hang_after_a_pulse() {
 #[test]
 fn the_sensors_return_an_error_or_panic_after_a_pulse() {
     let rig = Rig::new(Trouble::ReadError);
-    assert!(block_on(rig.dose(&mut new_doser(settings()))).is_err());
+    assert!(block_on(rig.dose(&mut new_doser(&settings()))).is_err());
     assert_eq!(rig.calls(), ONE_FINISHED_PULSE);
 
-    let (rig, mut doser) = (Rig::new(Trouble::ReadPanic), new_doser(settings()));
+    let (rig, mut doser) = (Rig::new(Trouble::ReadPanic), new_doser(&settings()));
     assert!(catch_unwind(AssertUnwindSafe(|| block_on(rig.dose(&mut doser)))).is_err());
     assert_eq!(rig.calls(), ONE_FINISHED_PULSE);
 }
@@ -449,7 +446,7 @@ fn the_future_is_dropped_between_pulses_and_the_doser_remembers() {
         let mut settings = settings();
         settings.acid.hourly_cap_ml = 70;
         settings.mixing_delay = Duration::from_secs(1).into();
-        let (rig, mut doser) = (Rig::new(Trouble::ReadHang), new_doser(settings));
+        let (rig, mut doser) = (Rig::new(Trouble::ReadHang), new_doser(&settings));
         let began = Instant::now();
         rig.drop_cycle_when(&mut doser, || {
             rig.calls().contains("log") && rig.reads.get() >= reads
@@ -474,7 +471,7 @@ impl Sensors for NoFlow {
 #[test]
 fn the_delay_that_follows_a_sensor_fault_outlasts_a_dropped_future() {
     for drops_before_reading in [true, false] {
-        let mut doser = new_doser(Settings {
+        let mut doser = new_doser(&Settings {
             mixing_delay: Duration::from_secs(1).into(),
             ..settings()
         });
@@ -516,14 +513,13 @@ fn a_pump_that_was_left_on_past_its_timeout_is_logged_as_timed_out() {
     assert_eq!(report.ending, Ending::PulseAborted);
 }
 
-/// Its acid pump has no cutoff, and gives 100 ml a second.
-fn doser_on_relay() -> Doser {
-    let mut settings = settings();
-    settings.callback_timeout = Duration::from_secs(2).into();
+/// Settings whose acid pump has no cutoff, and gives 100 ml a second.
+fn acid_on_relay() -> Settings {
+    let mut settings = short_timeout();
     settings.acid.has_cutoff = false;
     settings.acid.ml_per_minute = 6000;
     settings.acid.overfeed_limit_ml = i64::MAX;
-    new_doser(settings)
+    settings
 }
 
 /// Checks that a run which was on for `least` counts for that, and has used up the cap.
@@ -539,7 +535,7 @@ fn expect_counted(doser: &mut Doser, least: Duration, most: Duration) {
 
 #[test]
 fn a_pump_with_no_cutoff_is_counted_while_the_cycle_is_not_polled() {
-    let (rig, mut doser) = (Rig::new(Trouble::Hang), doser_on_relay());
+    let (rig, mut doser) = (Rig::new(Trouble::Hang), new_doser(&acid_on_relay()));
     let (began, pause) = (Instant::now(), Duration::from_secs(4));
     {
         let mut cycle = pin!(rig.dose(&mut doser));
@@ -553,7 +549,7 @@ fn a_pump_with_no_cutoff_is_counted_while_the_cycle_is_not_polled() {
 #[test]
 fn a_slow_stop_is_counted_when_the_future_is_dropped() {
     let rig = Rig::with_all(&[NEEDS_ACID], &[Trouble::Hang, Trouble::StopSlow]);
-    let (began, mut doser) = (Instant::now(), doser_on_relay());
+    let (began, mut doser) = (Instant::now(), new_doser(&acid_on_relay()));
     rig.drop_cycle_when(&mut doser, || rig.has_begun_last_run());
     assert_eq!(
         rig.calls(),
