@@ -37,8 +37,28 @@ enum Trouble {
     ReadHang,
     ReadError,
     ReadPanic,
-    /// `read` and `run` each leave their answer for the cycle's next poll.
-    Yield,
+}
+
+/// How a callback ends, if it has either of its own two ways to fail.
+fn may_fail(troubles: &[Trouble], error: Trouble, panic: Trouble) -> Result<(), BoxError> {
+    if troubles.contains(&panic) {
+        panic!("a bug in the controller");
+    }
+    if troubles.contains(&error) {
+        return Err("no bus".into());
+    }
+    Ok(())
+}
+
+/// How a call of `stop` ends.
+fn try_to_stop(troubles: &[Trouble], is_first: bool) -> Result<(), BoxError> {
+    if is_first && troubles.contains(&Trouble::StopGlitch) {
+        return Err("bus busy".into());
+    }
+    if troubles.contains(&Trouble::StopSlow) {
+        thread::sleep(Duration::from_millis(5500));
+    }
+    may_fail(troubles, Trouble::StopError, Trouble::StopPanic)
 }
 
 /// Chlorine in parts per billion, and pH in thousandths.
@@ -50,11 +70,13 @@ const NEEDS_CHLORINE: Water = (1900, 7400);
 const NEEDS_BOTH: Water = (1900, 7450);
 
 /// Pumps and a log that note each call that they get. The sensors show each of `waters` until a
-/// pump has run, and then the targets. Every trouble but `Yield` begins with the last water's run.
+/// pump has run, and then the targets. Its troubles begin with the last water's run.
 #[derive(Default)]
 struct Rig {
     waters: Vec<Water>,
     troubles: Vec<Trouble>,
+    /// Whether `read` and `run` each leave their answer for the cycle's next poll.
+    yields: bool,
     calls: RefCell<Vec<String>>,
     reads: Cell<u32>,
     runs: Cell<usize>,
@@ -80,26 +102,31 @@ impl Rig {
         }
     }
 
+    fn yielding() -> Rig {
+        Rig {
+            yields: true,
+            ..Rig::new(Trouble::Nothing)
+        }
+    }
+
     fn has_begun_last_run(&self) -> bool {
         self.runs.get() >= self.waters.len()
     }
 
-    fn has(&self, trouble: Trouble) -> bool {
-        self.troubles.contains(&trouble) && (trouble == Trouble::Yield || self.has_begun_last_run())
+    fn troubles_now(&self) -> &[Trouble] {
+        if self.has_begun_last_run() {
+            &self.troubles
+        } else {
+            &[]
+        }
     }
 
-    fn may_fail(&self, error: Trouble, panic: Trouble) -> Result<(), BoxError> {
-        if self.has(panic) {
-            panic!("a bug in the controller");
-        }
-        if self.has(error) {
-            return Err("no bus".into());
-        }
-        Ok(())
+    fn has(&self, trouble: Trouble) -> bool {
+        self.troubles_now().contains(&trouble)
     }
 
     async fn may_yield(&self) {
-        let mut is_ready = !self.has(Trouble::Yield);
+        let mut is_ready = !self.yields;
         poll_fn(|context| {
             if is_ready {
                 return Poll::Ready(());
@@ -124,8 +151,11 @@ impl Rig {
     }
 
     /// Starts a cycle, and drops its future at the first wait at which `is_time` holds.
-    fn drop_cycle_when(&self, doser: &mut Doser, is_time: impl Fn() -> bool) {
-        poll_until(pin!(self.dose(doser)), is_time)
+    /// Returns the time just before the drop.
+    fn drop_cycle_when(&self, doser: &mut Doser, is_time: impl Fn() -> bool) -> Instant {
+        let cycle = pin!(self.dose(doser));
+        poll_until(cycle, is_time);
+        Instant::now()
     }
 
     /// Runs a cycle that isn't polled for a while, from the first wait at which `is_time` holds.
@@ -160,7 +190,7 @@ impl Sensors for Rig {
         if self.has(Trouble::ReadHang) {
             pending::<()>().await;
         }
-        self.may_fail(Trouble::ReadError, Trouble::ReadPanic)?;
+        may_fail(self.troubles_now(), Trouble::ReadError, Trouble::ReadPanic)?;
         Pool::new(2000, 7400).read().await
     }
 }
@@ -177,7 +207,7 @@ impl Pumps for Rig {
         if self.has(Trouble::Hang) {
             pending::<()>().await;
         }
-        self.may_fail(Trouble::RunError, Trouble::RunPanic)?;
+        may_fail(self.troubles_now(), Trouble::RunError, Trouble::RunPanic)?;
         if self.has(Trouble::Fault) {
             return Ok(PumpsRun::Fault("jammed".into()));
         }
@@ -192,13 +222,7 @@ impl Pumps for Rig {
         let is_first =
             !matches!(self.calls.borrow().last(), Some(call) if call.starts_with("stop"));
         self.note(format!("stop {chemical:?}"));
-        if is_first && self.has(Trouble::StopGlitch) {
-            return Err("bus busy".into());
-        }
-        if self.has(Trouble::StopSlow) {
-            thread::sleep(Duration::from_millis(5500));
-        }
-        self.may_fail(Trouble::StopError, Trouble::StopPanic)?;
+        try_to_stop(self.troubles_now(), is_first)?;
         self.pumps_on.borrow_mut().retain(|&on| on != chemical);
         Ok(())
     }
@@ -209,7 +233,7 @@ impl PulseLog for &Rig {
         let (chemical, ml, outcome) = (pulse.chemical, pulse.ml, &pulse.outcome);
         self.note(format!("log {chemical:?} {ml} {outcome:?}"));
         self.logged.borrow_mut().push(pulse);
-        self.may_fail(Trouble::LogError, Trouble::LogPanic)
+        may_fail(self.troubles_now(), Trouble::LogError, Trouble::LogPanic)
     }
 }
 
@@ -219,17 +243,6 @@ fn short_timeout() -> Settings {
         callback_timeout: Duration::from_secs(2).into(),
         ..settings()
     }
-}
-
-#[test]
-fn a_pump_reports_a_fault() {
-    let rig = Rig::new(Trouble::Fault);
-    let report = block_on(rig.dose(&mut new_doser(&settings()))).unwrap();
-    assert_eq!(report.ending, Ending::PulseAborted);
-    assert_eq!(
-        rig.calls(),
-        r#"run Acid 50, stop Acid, log Acid 50 Aborted(PumpFault("jammed"))"#
-    );
 }
 
 #[test]
@@ -253,17 +266,7 @@ fn the_future_is_dropped_and_the_next_cycle_still_counts_the_pulse() {
     let mut settings = settings();
     settings.acid.hourly_cap_ml = 70;
     let (rig, mut doser) = (Rig::new(Trouble::Hang), new_doser(&settings));
-    let dropped_at = {
-        let mut cycle = pin!(rig.dose(&mut doser));
-        block_on(poll_fn(|context| {
-            assert!(cycle.as_mut().poll(context).is_pending());
-            if rig.calls().is_empty() {
-                Poll::Pending
-            } else {
-                Poll::Ready(Instant::now())
-            }
-        }))
-    };
+    let dropped_at = rig.drop_cycle_when(&mut doser, || rig.has_begun_last_run());
     assert_eq!(
         rig.calls(),
         "run Acid 50, stop Acid, log Acid 50 Aborted(Canceled)"
@@ -273,55 +276,6 @@ fn the_future_is_dropped_and_the_next_cycle_still_counts_the_pulse() {
     let report = block_on(Rig::new(Trouble::Fault).dose(&mut doser)).unwrap();
     assert_eq!(report.pulses[0].ml, 20);
     assert!(dropped_at.elapsed() >= MIXING_DELAY);
-}
-
-#[test]
-fn a_callback_returns_an_error_which_closes_the_doser() {
-    for (trouble, calls) in [
-        (
-            Trouble::RunError,
-            "run Acid 50, stop Acid, stop Acid, log Acid 50 Aborted(CallbackFailed)",
-        ),
-        (
-            Trouble::LogError,
-            "run Acid 50, stop Acid, log Acid 50 Finished(Target)",
-        ),
-        // A stop that fails is tried once more.
-        (
-            Trouble::StopError,
-            "run Acid 50, stop Acid, stop Acid, log Acid 50 Aborted(CallbackFailed)",
-        ),
-    ] {
-        let (rig, mut doser) = (Rig::new(trouble), new_doser(&settings()));
-        assert!(block_on(rig.dose(&mut doser)).unwrap_err().handles_closed);
-        assert!(block_on(rig.dose(&mut doser)).is_err());
-        assert_eq!(rig.calls(), calls);
-    }
-}
-
-#[test]
-fn a_callback_panics() {
-    let (rig, mut doser) = (Rig::new(Trouble::RunPanic), new_doser(&settings()));
-    assert!(catch_unwind(AssertUnwindSafe(|| block_on(rig.dose(&mut doser)))).is_err());
-    assert_eq!(
-        rig.calls(),
-        "run Acid 50, stop Acid, stop Acid, log Acid 50 Aborted(CallbackFailed)"
-    );
-}
-
-#[test]
-fn a_glitch_that_fails_both_a_run_and_its_stop_does_not_leave_the_pump_on() {
-    for (water, pump) in [(NEEDS_ACID, "Acid"), (NEEDS_CHLORINE, "Chlorine")] {
-        let rig = Rig::with_all(&[water], &[Trouble::RunError, Trouble::StopGlitch]);
-        assert!(block_on(rig.dose(&mut new_doser(&settings()))).is_err());
-        assert_eq!(
-            rig.calls(),
-            format!(
-                "run {pump} 50, stop {pump}, stop {pump}, log {pump} 50 Aborted(CallbackFailed)"
-            )
-        );
-        assert!(rig.pumps_on.borrow().is_empty());
-    }
 }
 
 #[test]
@@ -345,7 +299,7 @@ fn a_failed_run_is_logged_with_its_own_chemical_and_start_and_not_the_previous_o
 
         // The library's clock drops fractions of a microsecond.
         let earliest = rig.read_at.get().unwrap() - Duration::from_micros(1);
-        let started = SystemTime::from(logged[1].started);
+        let started = logged[1].started;
         assert!((earliest..=rig.run_at.get().unwrap()).contains(&started));
     }
 }
@@ -381,7 +335,8 @@ fn expect_stopped_and_logged(waters: &[Water], earlier: &str, pump: Chemical) {
                 if run == Hang {
                     rig.drop_cycle_when(&mut doser, || rig.has_begun_last_run());
                 } else {
-                    let _ = catch_unwind(AssertUnwindSafe(|| block_on(rig.dose(&mut doser))));
+                    let result = catch_unwind(AssertUnwindSafe(|| block_on(rig.dose(&mut doser))));
+                    expect_passed_on(&rig.troubles, result);
                 }
 
                 let has_pump_failed = stop != Nothing || matches!(run, RunError | RunPanic);
@@ -403,11 +358,28 @@ fn expect_stopped_and_logged(waters: &[Water], earlier: &str, pump: Chemical) {
                 if has_pump_failed || log != Nothing {
                     let counts = doser.counts();
                     assert_eq!(counts.unwrap_err().kind, stet::ErrorKind::HandleClosed);
-                    let next = block_on(Rig::new(Nothing).dose(&mut doser));
+                    let next_rig = Rig::new(Nothing);
+                    let next = block_on(next_rig.dose(&mut doser));
                     assert_eq!(next.unwrap_err().kind, stet::ErrorKind::HandleClosed);
+                    assert_eq!(next_rig.calls(), "");
                 }
             }
         }
+    }
+}
+
+/// Checks that the controller gets back a callback's panic or error, and otherwise a report.
+fn expect_passed_on(troubles: &[Trouble], result: thread::Result<Result<Report, CallError>>) {
+    use Trouble::*;
+    let has_any = |wanted: &[Trouble]| troubles.iter().any(|trouble| wanted.contains(trouble));
+    if has_any(&[RunPanic, StopPanic, LogPanic]) {
+        assert!(result.is_err(), "{troubles:?}");
+    } else if has_any(&[RunError, StopGlitch, StopError, LogError]) {
+        assert!(result.unwrap().unwrap_err().handles_closed, "{troubles:?}");
+    } else if has_any(&[Fault]) {
+        assert_eq!(result.unwrap().unwrap().ending, Ending::PulseAborted);
+    } else {
+        assert_eq!(result.unwrap().unwrap().ending, Ending::NothingNeeded);
     }
 }
 
@@ -475,7 +447,7 @@ fn the_delay_that_follows_a_sensor_fault_outlasts_a_dropped_future() {
             mixing_delay: Duration::from_secs(1).into(),
             ..settings()
         });
-        let rig = Rig::new(Trouble::Yield);
+        let rig = Rig::yielding();
         let report = block_on(doser.dose(&TARGETS, &mut &rig, &rig, &NoFlow)).unwrap();
         assert!(matches!(report.ending, Ending::SensorsFailed(_)));
 
@@ -493,7 +465,7 @@ fn the_delay_that_follows_a_sensor_fault_outlasts_a_dropped_future() {
 
 #[test]
 fn no_pulse_is_sized_from_a_reading_that_was_left_waiting_past_its_timeout() {
-    let rig = Rig::new(Trouble::Yield);
+    let rig = Rig::yielding();
     let report = rig.pause_cycle_when(|| rig.reads.get() == 1);
     assert_eq!(rig.calls(), "");
     assert_eq!(
@@ -504,7 +476,7 @@ fn no_pulse_is_sized_from_a_reading_that_was_left_waiting_past_its_timeout() {
 
 #[test]
 fn a_pump_that_was_left_on_past_its_timeout_is_logged_as_timed_out() {
-    let rig = Rig::new(Trouble::Yield);
+    let rig = Rig::yielding();
     let report = rig.pause_cycle_when(|| !rig.calls().is_empty());
     assert_eq!(
         rig.calls(),
@@ -560,8 +532,9 @@ fn a_slow_stop_is_counted_when_the_future_is_dropped() {
 
 /// Pumps that a crash left on. Each has `Nothing` or a trouble with its `stop`.
 struct LeftOn {
-    chlorine: Rig,
-    acid: Rig,
+    chlorine: Trouble,
+    acid: Trouble,
+    stops: RefCell<Vec<Chemical>>,
 }
 
 impl Pumps for LeftOn {
@@ -570,9 +543,11 @@ impl Pumps for LeftOn {
     }
 
     fn stop(&self, chemical: Chemical) -> Result<(), BoxError> {
+        let is_first = !self.stops.borrow().contains(&chemical);
+        self.stops.borrow_mut().push(chemical);
         match chemical {
-            Chemical::Chlorine => self.chlorine.stop(chemical),
-            Chemical::Acid => self.acid.stop(chemical),
+            Chemical::Chlorine => try_to_stop(&[self.chlorine], is_first),
+            Chemical::Acid => try_to_stop(&[self.acid], is_first),
         }
     }
 }
@@ -584,8 +559,9 @@ fn a_new_doser_stops_both_pumps_and_is_not_made_if_a_stop_fails() {
     for past_hour in [PastHour::NothingDosed, PastHour::Unknown] {
         for (chlorine, acid) in troubles.iter().flat_map(|&a| troubles.map(|b| (a, b))) {
             let pumps = LeftOn {
-                chlorine: Rig::with_all(&[], &[chlorine]),
-                acid: Rig::with_all(&[], &[acid]),
+                chlorine,
+                acid,
+                stops: RefCell::default(),
             };
             let made = catch_unwind(AssertUnwindSafe(|| {
                 Doser::new(&settings(), past_hour, &Start::Fresh, &pumps)
@@ -595,7 +571,9 @@ fn a_new_doser_stops_both_pumps_and_is_not_made_if_a_stop_fails() {
             assert_eq!(matches!(made, Ok(Ok(_))), is_fine);
 
             // Chlorine goes first, and acid is told twice if either fails.
-            let stops = [pumps.chlorine, pumps.acid].map(|rig| rig.calls.take().len());
+            let told = pumps.stops.take();
+            let stops = [Chemical::Chlorine, Chemical::Acid]
+                .map(|pump| told.iter().filter(|&&each| each == pump).count());
             let wanted = [chlorine == Nothing, is_fine].map(|is_once| if is_once { 1 } else { 2 });
             assert_eq!(stops, wanted, "{chlorine:?} and {acid:?}");
         }
