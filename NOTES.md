@@ -27,7 +27,6 @@ These are the ones that neither SPEC.md nor README.md gives.
 **Pulses**
 - A pulse aims at the target itself, and not at the edge of the tolerance.
 - If one more step would break several limits, the pulse names the first of `Target`, `Overfeed`, `HourlyCap` and `MaxPulse`.
-- An aborted pulse counts in full against the cap and the overfeed limit, and is followed by a full mixing delay.
 - All that a pulse counts as is held against its cap until more than an hour after its pump was stopped, and starting the mixing delay again doesn't make that longer.
 - A late stop doesn't change whether its pulse is logged as finished.
 - For a pump with no cutoff, its run time plus `callback_timeout` is rounded down to a millisecond, so it can be timed out up to 1 ms early. If that leaves no time, the pump isn't started, and the pulse is counted and logged as timed out.

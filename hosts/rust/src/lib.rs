@@ -147,3 +147,8 @@ async fn sleep(time: Duration) {
     })
     .await
 }
+
+/// This has `cargo test` compile README.md's example.
+#[cfg(doctest)]
+#[doc = include_str!("../../../README.md")]
+struct Readme;
