@@ -96,7 +96,8 @@ export fn Doser.dose(edit self, targets: Targets) waits -> Report {
 
   var log = List<Pulse>()
   loop {
-    invariant @ledger_holds_so_far(first)
+    // These restate the claims. Joined into one, they're more than the prover can search through.
+    invariant @settings == settings and has_dose_for_each_run(settings, first.ledger, @ledger)
     invariant @waits_hold_so_far(first)
     invariant @runs_hold_so_far(first, log)
     invariant @counts_hold_unmet_pulses(targets)
@@ -117,7 +118,8 @@ export fn Doser.dose(edit self, targets: Targets) waits -> Report {
       return @report(log, ending)
     }
 
-    // Updating lowers a count only if this reading doesn't need its chemical, so it keeps its runs.
+    // The prover loses this invariant unless it's restated after each of the three things that bear
+    // on it: the reading, the update and the pulse.
     prove @counts_hold_unmet_pulses(targets)
     @update_counts(trusted, targets)
     prove @counts_hold_unmet_pulses(targets)
@@ -130,7 +132,7 @@ export fn Doser.dose(edit self, targets: Targets) waits -> Report {
 
     if log.size >= @settings.max_pulses { return @report(log, :pulse_limit) }
 
-    // The count has the runs, and the pulse fits beside the count, so it fits beside the runs.
+    // The count holds the unmet pulses, and this one fits beside the count, so it fits beside them.
     spec most = @settings.most_before(plan.chemical, plan.size.ml)
     prove @counts.of(plan.chemical).ml <= most
     prove unmet_pulses_fit_in(@settings, targets, plan.chemical, most)

@@ -151,9 +151,6 @@ pub fn Ledger.room(self, chemical: Chemical, now: MonotonicTime) -> Ml {
     invariant room == @caps.of(chemical) - counted_in_hour(@recent[..at], chemical, now - 1h)
 
     if dose.chemical == chemical and still_counts(dose, now) {
-      prove counted_in_hour(@recent[..at + 1], chemical, now - 1h)
-        <= counted_in_hour(@recent, chemical, now - 1h)
-
       // A cap that's been passed has no room.
       if dose.counted_ml > room { return 0 }
       room -= Int(dose.counted_ml)

@@ -1,5 +1,5 @@
 // What the claims of `Doser.dose` mean, rule by rule. None of this runs. A function here that asks
-// about calls sees those that the cycle has made so far.
+// about calls sees those that the cycle has made so far, and `first` is a value as the cycle began.
 
 part of doser
 
@@ -68,19 +68,18 @@ spec fn goes_by_reading(ending: Ending) -> Bool {
 // Whether the ledger has gained exactly the runs that were made, each with its margin, and with
 // what its pulse counted as.
 spec fn has_dose_for_each_run(settings: Settings, earlier: Ledger, later: Ledger) -> Bool {
-  reserved(later.history) == reserved(earlier.history) + runs_with_margins(settings)
+  only_adds_to(earlier.history, later.history)
+    and reserve_runs_with_margins(settings, later.history[earlier.history.size..])
     and reserve_all_that_pumps_can_give(settings, later.history[earlier.history.size..])
     and count_as_their_pulses(later.history[earlier.history.size..])
 }
 
-spec fn reserved(doses: [Dose]) -> [(Chemical, Int)] {
-  doses.map(dose => (dose.chemical, Int(dose.reserved_ml)))
-}
-
-spec fn runs_with_margins(settings: Settings) -> [(Chemical, Int)] {
-  Pumps.run.calls.map(
-    call => (call.args.chemical, call.args.ml + settings.margin(call.args.chemical))
-  )
+spec fn reserve_runs_with_margins(settings: Settings, doses: [Dose]) -> Bool {
+  doses.size == Pumps.run.calls.size and every i in 0..doses.size {
+    run = Pumps.run.calls[i].args
+    doses[i].chemical == run.chemical
+      and doses[i].reserved_ml == run.ml + settings.margin(run.chemical)
+  }
 }
 
 // A pump with no cutoff can be on for its run time, and then for all of `callback_timeout`.
@@ -89,8 +88,7 @@ spec fn reserve_all_that_pumps_can_give(settings: Settings, doses: [Dose]) -> Bo
     run = Pumps.run.calls[i].args
     pump = settings.pump(run.chemical)
     micros_on = run.time.micros() + settings.callback_timeout.micros()
-    doses[i].chemical == run.chemical
-      and doses[i].reserved_ml >= run.ml
+    doses[i].reserved_ml >= run.ml
       and (pump.has_cutoff or doses[i].reserved_ml * 60_000_000 >= micros_on * pump.ml_per_minute)
   }
 }
@@ -143,7 +141,7 @@ spec fn names_its_limit(settings: Settings, targets: Targets, ledger: Ledger, pl
 // The ledger claims this too. Here it's stated as the clock saw it.
 
 // Whether, since any run was stopped, there's been time for the water to mix, and then to reach the
-// sensors. `first` is the ledger as the cycle began, which stands for the runs of earlier cycles.
+// sensors. `first` stands for the runs of earlier cycles.
 spec fn has_waited_since_stops(settings: Settings, first: Ledger) -> Bool {
   last Sensors.read returned :reading(reading)
     and last sensors.read(asked) returned _
@@ -427,14 +425,7 @@ spec fn names_why_reading_failed(settings: Settings, ending: Ending) -> Bool {
 }
 
 // ## The loop's invariants
-// These hold each time that the cycle goes to read the sensors. `first` is the doser as it began.
-// As a single invariant, they're more than the prover can search through.
-
-spec fn Doser.ledger_holds_so_far(self, first: Doser) -> Bool {
-  @settings == first.settings
-    and only_adds_to(first.ledger.history, @ledger.history)
-    and has_dose_for_each_run(first.settings, first.ledger, @ledger)
-}
+// These gather what has to hold each time that the cycle goes to read the sensors.
 
 spec fn Doser.waits_hold_so_far(self, first: Doser) -> Bool {
   mixes_from_last_stop(@ledger) and sensors.tracks_lost_flow(first.ledger, @ledger)
